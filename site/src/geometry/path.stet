@@ -1,0 +1,64 @@
+// Paths of straight steps, and the polygons that they enclose.
+import ./point { Point }
+
+// This is negative for a polygon that runs clockwise.
+pub fn area(polygon: [Point]) -> F64 {
+  var doubled = 0.0
+  for at, point in polygon { doubled += point.cross(polygon[(at + 1) % polygon.size]) }
+  doubled / 2.0
+}
+
+pub fn encloses(polygon: [Point], point: Point) -> Bool {
+  var is_inside = false
+  for at, from in polygon {
+    to = polygon[(at + 1) % polygon.size]
+    if (from.y > point.y) == (to.y > point.y) { continue }
+    if from.mix(to, (point.y - from.y) / (to.y - from.y)).x > point.x { is_inside = not is_inside }
+  }
+
+  is_inside
+}
+
+pub fn distance(path: [Point], point: Point) -> F64 {
+  var nearest = F64.infinity()
+  for at in 1..path.size {
+    (from, step) = (path[at - 1], path[at] - path[at - 1])
+    along = (point - from).dot(step) / max(step.dot(step), 1e-12)
+    nearest = min(nearest, point.distance_to(from + step * along.clamp(0.0, 1.0)))
+  }
+
+  nearest
+}
+
+// Where a line meets a path, as a share of the way along each. A path's share counts its steps.
+pub data Crossing { along_path: F64, along_line: F64 }
+
+// Every place where the path crosses the endless line through `from` and `to`.
+pub fn crossings(path: [Point], from: Point, to: Point) -> List<Crossing> {
+  line = to - from
+  var found = List<Crossing>()
+  for at in 1..path.size {
+    (before, after) = (line.cross(path[at - 1] - from), line.cross(path[at] - from))
+    if (before > 0.0) == (after > 0.0) { continue }
+    share = before / (before - after)
+    found.push(Crossing {
+      along_path: (F64(at - 1) + share) / F64(path.size - 1),
+      along_line: (path[at - 1].mix(path[at], share) - from).dot(line) / line.dot(line),
+    })
+  }
+
+  found
+}
+
+// Paths that only meet at an end of the first one don't cross.
+pub fn cross(first: [Point], second: [Point]) -> Bool {
+  for at in 1..first.size {
+    low = if at == 1 { 1e-6 } else { 0.0 }
+    high = if at == first.size - 1 { 1.0 - 1e-6 } else { 1.0 }
+    if crossings(second, first[at - 1], first[at]).any(it => low <= it.along_line <= high) {
+      return true
+    }
+  }
+
+  false
+}
