@@ -1,0 +1,37 @@
+import ../geometry/path
+import ./samples { disc, halves, lumpy, tee }
+
+test "an uncut slab is one portion" {
+  whole = Network { slab: disc }
+  expect whole.weights(400.0) == [400.0]
+  expect whole.length() == 0.0
+}
+
+test "three radii make two quarters and a half" {
+  expect tee.weights(400.0) == [100.0, 100.0, 200.0]
+  expect tee.length().is_near(30.0, 1e-9)
+  expect tee.neighbors() == [(0, 2), (1, 0), (2, 1)]
+}
+
+test "a bow gives weight to the portion on its left" {
+  var bowed = halves
+  bowed.cuts[0].bow = tau / 12.0
+
+  // A sixth of a circle of radius 20 has a segment of 36.23, which is 46.1 g of this slab.
+  expect bowed.weights(400.0) == [246.1, 153.9]
+  expect bowed.length().is_near(20.0 * tau / 6.0, 1e-9)
+}
+
+test "a junction that has gone all the way around the rim changes nothing" {
+  var wound = tee
+  wound.junctions[1] = :on_rim(each(-2.0 * tau, tau))
+  expect wound.weights(400.0) == [100.0, 100.0, 200.0]
+}
+
+test "each outline encloses the area that the formula gives" {
+  var network = Network { ..tee, slab: lumpy }
+  network.cuts[1].bow = 0.4
+  for portion, area in network.areas() {
+    expect path.area(network.outline(portion)).is_near(area, 0.2)
+  }
+}
