@@ -46,6 +46,10 @@ pub fn Network.position(self, junction: Int) -> Point {
   }
 }
 
+pub fn Network.positions(self) -> List<Point> {
+  List.filled_by(@junctions.size, junction => @position(junction))
+}
+
 pub fn Network.rim_angle(self, junction: Int) -> F64? {
   if @junctions[junction] is :on_rim(angle) { angle } else { none }
 }
@@ -104,25 +108,40 @@ pub fn Network.stretch_from(self, junction: Int) -> Stretch? {
   stretch
 }
 
+// The cuts that meet at a junction, each facing away from it.
+pub fn Network.spokes(self, junction: Int) -> List<Cut> {
+  @cuts.filter(cut => cut.touches(junction)).map(cut => cut.leaving(junction))
+}
+
 // The cut that leaves a junction with this portion on its left.
 pub fn Network.cut_leaving(self, junction: Int, portion: Int) -> Int? {
   @cuts.find_where(cut => cut.touches(junction) and cut.leaving(junction).left == portion)
 }
 
-// The edge of a portion, as a polygon that runs counterclockwise.
-pub fn Network.outline(self, portion: Int) -> List<Point> {
-  first = @cuts.find_where(cut => cut.borders(portion)) else return @slab.trace()
-  var points = List<Point>(), index = first
+// The cuts around a portion, in counterclockwise order, each with the portion on its left.
+pub fn Network.boundary(self, portion: Int) -> List<Cut> {
+  first = @cuts.find_where(cut => cut.borders(portion)) else return []
+  var boundary = List<Cut>(), index = first
   for _ in @cuts {
     cut = @cuts[index].with_on_left(portion)
-    points += @arc(cut).trace()
-    rim = @stretch_from(cut.to)
-    if rim is some(stretch) {
-      points += @slab.trace(start: stretch.start, turn: stretch.turn)
-    }
-
-    index = @cut_leaving(rim?.to else cut.to, portion) else panic("a portion's edge is closed")
+    boundary.push(cut)
+    resumes_at = @stretch_from(cut.to)?.to else cut.to
+    index = @cut_leaving(resumes_at, portion) else panic("a portion's edge is closed")
     if index == first { break }
+  }
+
+  boundary
+}
+
+// The edge of a portion, as a polygon that runs counterclockwise.
+pub fn Network.outline(self, portion: Int) -> List<Point> {
+  if @cuts.is_empty() { return @slab.trace() }
+  var points = List<Point>()
+  for cut in @boundary(portion) {
+    points += @arc(cut).trace()
+    if @stretch_from(cut.to) is some(rim) {
+      points += @slab.trace(start: rim.start, turn: rim.turn)
+    }
   }
 
   points
