@@ -1,4 +1,5 @@
 // Paths of straight steps, and the polygons that they enclose.
+import math { pi }
 import ./point { Point }
 
 // This is negative for a polygon that runs clockwise.
@@ -61,4 +62,41 @@ pub fn cross(first: [Point], second: [Point]) -> Bool {
   }
 
   false
+}
+
+pub fn length(path: [Point]) -> F64 {
+  var total = 0.0
+  for at in 1..path.size { total += path[at - 1].distance_to(path[at]) }
+  total
+}
+
+fn centroid(polygon: [Point]) -> Point {
+  var moment = Point {}
+  for at, from in polygon {
+    to = polygon[(at + 1) % polygon.size]
+    moment += (from + to) * from.cross(to)
+  }
+
+  moment / (6.0 * area(polygon))
+}
+
+// A point well inside a polygon. That's its centroid, unless it's shaped like a crescent.
+pub fn roomiest_point(polygon: [Point]) -> Point {
+  center = centroid(polygon)
+  var best = center, most_room = room_at(polygon, center) * 1.4
+  for step in 0..4 {
+    direction = Point.toward(pi * F64(step) / 4.0)
+    stops = crossings(polygon, center, center + direction).map(it => it.along_line).sorted()
+    for at in 1..stops.size {
+      point = center + direction * (stops[at - 1] + stops[at]) / 2.0
+      room = room_at(polygon, point)
+      if room > most_room { (best, most_room) = (point, room) }
+    }
+  }
+
+  best
+}
+
+fn room_at(polygon: [Point], point: Point) -> F64 {
+  if encloses(polygon, point) { distance(polygon, point) } else { 0.0 }
 }

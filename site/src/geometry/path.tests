@@ -15,3 +15,10 @@ test "paths cross in their middles, and not where their ends meet" {
   expect not cross(bend, [Point(0.0, 0.0), Point(1.0, 1.0)])
   expect not cross(bend, [Point(5.0, -1.0), Point(5.0, 1.0)])
 }
+
+test "the roomiest point of an L is inside it, though its centroid isn't" {
+  corners = [(0.0, 0.0), (9.0, 0.0), (9.0, 1.0), (1.0, 1.0), (1.0, 9.0), (0.0, 9.0), (0.0, 0.0)]
+  ell = corners.map(((x, y)) => Point(x, y))
+  expect not encloses(ell, centroid(ell))
+  expect room_at(ell, roomiest_point(ell)) > 0.49
+}

@@ -1,0 +1,151 @@
+// Straight strokes of the knife. A stroke divides each portion that it goes well into, and the cut
+// carries on to that portion's edges.
+import math { pi, tau }
+import ../geometry/path
+import ../geometry/point { Point }
+import ./network { Cut, Network }
+import ./soundness { is_sound }
+
+// A stroke has to go this share of the way across a portion to divide it.
+const min_coverage = 0.4
+
+// A new junction keeps this many centimeters from the old ones, so that four cuts never meet.
+const clearance = 1.0
+
+pub data Stroke { from: Point, to: Point }
+
+// A place on a portion's edge.
+type Landing = on_cut(index: Int, share: F64) | on_rim(angle: F64)
+
+// `along` is 0 at the stroke's start and 1 at its end.
+data Hit { landing: Landing, along: F64 }
+
+// A part of the stroke's line that lies within one portion.
+data Chord { entry: Hit, exit: Hit }
+
+fn Chord.covered(self) -> F64 { min(@exit.along, 1.0) - max(@entry.along, 0.0) }
+
+// Divides the portions in the order that the stroke reaches them, until there are `limit`.
+pub fn slice(network: Network, stroke: Stroke, limit: Int) -> Network {
+  claim if is_sound(network) { is_sound(result) }
+  claim result.portion_count() <= max(limit, network.portion_count())
+
+  var sliced = network
+  for portion in portions_reached(network, stroke) {
+    divided = divide(sliced, portion, stroke) else continue
+    if divided.portion_count() <= limit and is_sound(divided) { sliced = divided }
+  }
+
+  sliced
+}
+
+// Slices the largest portion by the shortest of several strokes through its middle.
+pub fn halve_largest(network: Network) -> Network? {
+  claim if result is some(halved) { is_sound(halved) }
+
+  areas = network.areas()
+  portion = try areas.find(try areas.max())
+  middle = path.roomiest_point(network.outline(portion))
+  var choices = List<Network>()
+  for step in 0..12 {
+    reach = Point.toward(pi * F64(step) / 12.0) * network.slab.half_width
+    halved =
+      divide(network, portion, Stroke { from: middle - reach, to: middle + reach }) else continue
+    if is_sound(halved) { choices.push(halved) }
+  }
+
+  choices.min_by(choice => choice.length())
+}
+
+fn portions_reached(network: Network, stroke: Stroke) -> List<Int> {
+  var reached = List<(F64, Int)>()
+  for portion in 0..network.portion_count() {
+    if chord_across(network, portion, stroke) is some(chord) {
+      reached.push((chord.entry.along, portion))
+    }
+  }
+
+  reached.sorted_by(it => it.0).map(it => it.1)
+}
+
+fn divide(network: Network, portion: Int, stroke: Stroke) -> Network? {
+  chord = try chord_across(network, portion, stroke)
+
+  // A sliver off the side of one cut isn't a portion that anyone means to make.
+  if (chord.entry.landing, chord.exit.landing) is (:on_cut(a, _), :on_cut(b, _)) and a == b {
+    return none
+  }
+
+  var divided = network
+  from = add_junction(edit divided, chord.entry.landing)
+  to = add_junction(edit divided, chord.exit.landing)
+  cut = Cut { from, to, left: portion, right: network.portion_count() }
+  if not hand_over_edge(edit divided, cut) { return none }
+  divided.cuts.push(cut)
+  divided
+}
+
+fn chord_across(network: Network, portion: Int, stroke: Stroke) -> Chord? {
+  hits = hits_on_edge(network, portion, stroke).sorted_by(hit => hit.along)
+  List
+    .filled_by(hits.size / 2, pair => Chord { entry: hits[2 * pair], exit: hits[2 * pair + 1] })
+    .filter(chord => chord.covered() >= min_coverage * (chord.exit.along - chord.entry.along))
+    .max_by(chord => chord.covered())
+}
+
+fn hits_on_edge(network: Network, portion: Int, stroke: Stroke) -> List<Hit> {
+  if network.cuts.is_empty() { return hits_on_rim(network, 0.0, tau, stroke, 0.0) }
+  var hits = List<Hit>()
+  for index, cut in network.cuts {
+    if not cut.borders(portion) { continue }
+    for crossing in clear_crossings(network.arc(cut).trace(), stroke, clearance) {
+      hits.push(Hit { landing: :on_cut(index, crossing.along_path), along: crossing.along_line })
+    }
+
+    if network.stretch_from(cut.with_on_left(portion).to) is some(rim) {
+      hits += hits_on_rim(network, rim.start, rim.turn, stroke, clearance)
+    }
+  }
+
+  hits
+}
+
+fn hits_on_rim(network: Network, start: F64, turn: F64, stroke: Stroke, gap: F64) -> List<Hit> {
+  clear_crossings(network.slab.trace(start: start, turn: turn), stroke, gap)
+    .map(it => Hit { landing: :on_rim(start + turn * it.along_path), along: it.along_line })
+}
+
+// Where the stroke's line crosses a side, moved if need be to `gap` from the side's ends.
+fn clear_crossings(side: [Point], stroke: Stroke, gap: F64) -> List<path.Crossing> {
+  margin = min(gap / path.length(side), 0.5)
+  path.crossings(side, stroke.from, stroke.to)
+    .map(it => path.Crossing { ..it, along_path: it.along_path.clamp(margin, 1.0 - margin) })
+}
+
+fn add_junction(edit network: Network, landing: Landing) -> Int {
+  junction = network.junctions.size
+  match landing {
+    :on_rim(angle) => network.junctions.push(:on_rim(angle))
+    :on_cut(index, share) => {
+      cut = network.cuts[index]
+      network.junctions.push(:inside(network.arc(cut).point_at(share)))
+      network.cuts[index] = Cut { ..cut, to: junction, bow: cut.bow * share }
+      network.cuts.push(Cut { ..cut, from: junction, bow: cut.bow * (1.0 - share) })
+    }
+  }
+
+  junction
+}
+
+// Walks around the part of a portion that a new cut has on its right, and renames it on each cut
+// there. Returns false if the walk doesn't come back to the new cut.
+fn hand_over_edge(edit network: Network, new_cut: Cut) -> Bool {
+  var junction = new_cut.from
+  loop {
+    junction = network.stretch_from(junction)?.to else junction
+    if junction == new_cut.to { return true }
+    index = network.cut_leaving(junction, new_cut.left) else return false
+    network.cuts[index] = Cut { ..network.cuts[index].leaving(junction), left: new_cut.right }
+    junction = network.cuts[index].to
+  }
+}
