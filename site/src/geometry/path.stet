@@ -64,6 +64,26 @@ pub fn cross(first: [Point], second: [Point]) -> Bool {
   false
 }
 
+// Whether the boxes around two paths come within `gap` of each other. It's a quick way to rule out
+// paths that are far apart.
+pub fn are_boxes_within(first: [Point], second: [Point], gap: F64) -> Bool {
+  ((low, high), (other_low, other_high)) = (corners(first), corners(second))
+  low.x - gap <= other_high.x
+    and other_low.x - gap <= high.x
+    and low.y - gap <= other_high.y
+    and other_low.y - gap <= high.y
+}
+
+fn corners(path: [Point]) -> (Point, Point) {
+  var low = path[0], high = path[0]
+  for point in path {
+    low = Point(min(low.x, point.x), min(low.y, point.y))
+    high = Point(max(high.x, point.x), max(high.y, point.y))
+  }
+
+  (low, high)
+}
+
 pub fn length(path: [Point]) -> F64 {
   var total = 0.0
   for at in 1..path.size { total += path[at - 1].distance_to(path[at]) }

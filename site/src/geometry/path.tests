@@ -17,8 +17,8 @@ test "paths cross in their middles, and not where their ends meet" {
 }
 
 test "the roomiest point of an L is inside it, though its centroid isn't" {
-  corners = [(0.0, 0.0), (9.0, 0.0), (9.0, 1.0), (1.0, 1.0), (1.0, 9.0), (0.0, 9.0), (0.0, 0.0)]
-  ell = corners.map(((x, y)) => Point(x, y))
+  turns = [(0.0, 0.0), (9.0, 0.0), (9.0, 1.0), (1.0, 1.0), (1.0, 9.0), (0.0, 9.0), (0.0, 0.0)]
+  ell = turns.map(((x, y)) => Point(x, y))
   expect not encloses(ell, centroid(ell))
   expect room_at(ell, roomiest_point(ell)) > 0.49
 }

@@ -4,13 +4,16 @@
 import math { tau }
 import ../geometry/path
 import ../geometry/point { Point }
-import ./network { Network }
+import ./network { Cut, Network }
 
 // These are the least room for the knife, in centimeters and radians.
 pub const min_spacing = 0.5
-pub const min_wedge = 0.15
-pub const max_bow = 2.2
+const min_wedge = 0.15
+const max_bow = 2.2
 const min_area = 3.0
+
+// Cuts are compared by their traces, and this is more than an arc can stray from its trace.
+const min_gap = 0.05
 
 // Each test relies on the ones before it.
 pub fn is_sound(network: Network) -> Bool {
@@ -86,14 +89,37 @@ fn are_portions_whole(network: Network) -> Bool {
   true
 }
 
-// No cut leaves the slab or crosses another.
+// No cut leaves the slab or touches another, except at its ends.
 fn are_cuts_clear(network: Network) -> Bool {
   traces = network.cuts.map(cut => network.arc(cut).trace())
   for at, trace in traces {
-    // A junction on the rim is drawn in a hair, so that rounding can't put it outside.
-    if not trace.all(point => network.slab.contains(point * 0.999999)) { return false }
-    if traces[..at].any(other => path.cross(trace, other)) { return false }
+    if not stays_on_slab(network, network.cuts[at], trace) { return false }
+    if traces[..at].any(other => are_touching(trace, other)) { return false }
   }
 
   true
+}
+
+fn stays_on_slab(network: Network, cut: Cut, trace: [Point]) -> Bool {
+  first = if network.rim_angle(cut.from) is none { 0 } else { 1 }
+  last = if network.rim_angle(cut.to) is none { trace.size } else { trace.size - 1 }
+  heads_inward =
+    [0.001, 0.999].all(share => network.slab.contains(network.arc(cut).point_at(share)))
+  heads_inward
+    and trace[first..last].all(point => network.slab.contains(point + point.unit() * min_gap))
+}
+
+fn are_touching(first: [Point], second: [Point]) -> Bool {
+  path.are_boxes_within(first, second, min_gap)
+    and (path.cross(first, second) or grazes(first, second) or grazes(second, first))
+}
+
+fn grazes(trace: [Point], other: [Point]) -> Bool {
+  for point in trace {
+    is_shared_end =
+      min(point.distance_to(other[0]), point.distance_to(other[other.size - 1])) < 1e-6
+    if not is_shared_end and path.distance(other, point) < min_gap { return true }
+  }
+
+  false
 }
