@@ -1,0 +1,54 @@
+// The judge of a relaxation. The soap film only proposes layouts, and this decides which of them
+// count, so the rules hold whatever the film's arithmetic does.
+import ./matching { Matching }
+import ./network { Network }
+import ./soundness { is_sound }
+import ./ticket { Ticket }
+
+pub fn fills(network: Network, ticket: Ticket, matching: Matching) -> Bool {
+  claim if result { network.portion_count() == ticket.orders.size }
+
+  is_sound(network) and ticket.is_filled_by(network.weights(ticket.total()), matching)
+}
+
+// The player's layout, and then each shorter one that was accepted.
+pub type Relaxation {
+  pub readonly ticket: Ticket,
+  pub readonly matching: Matching,
+  pub readonly steps: List<Network>,
+}
+  claim @steps.size >= 1
+  // Every portion is within the margin of its own order, all the way through.
+  claim every step in @steps { fills(step, @ticket, @matching) }
+  claim every step in @steps { step.neighbors() == @steps[0].neighbors() }
+  claim every at in 1..@steps.size { @steps[at].length() < @steps[at - 1].length() }
+  // The player is never shown a layout that's worse than their own.
+  claim every at in 1..@steps.size { @steps[at].length() < @steps[0].length() }
+
+pub fn Relaxation.begin(network: Network, ticket: Ticket, matching: Matching) -> Relaxation? {
+  claim (result is not none) == fills(network, ticket, matching)
+  claim if result is some(begun) { begun.steps.size == 1 and identical(begun.steps[0], network) }
+
+  if not fills(network, ticket, matching) { return none }
+  Relaxation { ticket, matching, steps: [network] }
+}
+
+pub fn Relaxation.first(self) -> read Network { @steps[0] }
+pub fn Relaxation.last(self) -> read Network { @steps[@steps.size - 1] }
+
+// Returns whether the layout was accepted.
+pub fn Relaxation.offer(edit self, layout: Network) -> Bool {
+  claim result
+    == (layout.length() < old @last().length()
+      and layout.neighbors() == old @first().neighbors()
+      and fills(layout, @ticket, @matching))
+  claim if result { identical(@last(), layout) } else { identical(self, old self) }
+  claim identical(@first(), old @first())
+  claim identical(@ticket, old @ticket) and identical(@matching, old @matching)
+
+  is_acceptable = layout.length() < @last().length()
+    and layout.neighbors() == @last().neighbors()
+    and fills(layout, @ticket, @matching)
+  if is_acceptable { @steps.push(layout) }
+  is_acceptable
+}
