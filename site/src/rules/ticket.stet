@@ -5,6 +5,8 @@ import ./matching { Matching }
 // The shop's scale reads to a tenth of a gram.
 pub type Grams = Decimal(1)
 
+pub fn in_grams(weight: Grams) -> F64 { F64(weight.units) / 10.0 }
+
 pub data Ticket { orders: List<Grams>, margin: Grams }
 
 pub fn Ticket.total(self) -> Grams { Grams.units(@orders.sum(order => order.units)) }

@@ -1,0 +1,123 @@
+// Moves a network as soap film would: every cut pulls itself shorter, and each portion pushes back
+// when its area reaches the edge of its margin.
+import math
+import ./limits { Limit }
+import ./matching { Matching }
+import ./network { Network }
+import ./relaxation { Relaxation }
+import ./slopes { Dial }
+import ./soundness { is_sound, min_spacing }
+import ./ticket { Ticket, in_grams }
+
+const max_rounds = 400
+const steps_per_round = 5
+
+// The tension starts low and builds, so that the film settles where the player left it, and doesn't
+// leap to another part of the slab.
+const first_tension = 0.0003
+const max_tension = 0.15
+const tension_growth = 1.1
+
+// A film keeps this share of its speed from one step to the next.
+const inertia = 0.97
+
+// Slopes only hold for a short way, so no step is longer than this many centimeters.
+const max_speed = 0.04
+const resting_speed = 2e-4
+
+// Real film would pinch off and change neighbors. This stops with its junctions this far apart.
+pub const pinched_spacing = min_spacing + 0.02
+
+// The areas that a portion may have.
+data Allowance { low: F64, high: F64 }
+
+type Film { network: Network, dials: List<Dial>, velocity: List<F64> }
+
+fn Film.new(network: Network) -> Film {
+  dials = slopes.dials(network)
+  Film { network, velocity: List.filled(dials.size, 0.0), dials }
+}
+
+fn Film.speed(self) -> F64 { math.dot(@velocity, @velocity).sqrt() }
+
+fn Film.step(edit self, tension: F64, allowances: [Allowance]) {
+  measured = slopes.measure(@network, @dials)
+  for dial, pull in measured.length { @velocity[dial] = @velocity[dial] * inertia - pull * tension }
+
+  var bounds = @spacing_limits()
+  for portion, area in @network.areas() {
+    allowed = allowances[portion]
+    bounds.push(Limit {
+      slope: measured.areas[portion],
+      low: allowed.low - area,
+      high: allowed.high - area,
+    })
+  }
+
+  limits.enforce(edit @velocity, bounds)
+  brake = max_speed / max(@speed(), max_speed)
+  for edit speed in @velocity { speed *= brake }
+  for at, dial in @dials { slopes.turn(edit @network, dial, @velocity[at]) }
+}
+
+fn Film.spacing_limits(self) -> List<Limit> {
+  points = @network.positions()
+  var found = List<Limit>()
+  for second, point in points {
+    for first in 0..second {
+      room = point.distance_to(points[first]) - pinched_spacing
+      if room > 0.3 { continue }
+      slope = slopes.of_spacing(@network, @dials, first, second)
+      found.push(Limit { slope, low: -room, high: F64.infinity() })
+    }
+  }
+
+  found
+}
+
+// The areas that are within `leeway` grams of each portion's order.
+fn allowances(
+  network: Network,
+  ticket: Ticket,
+  matching: Matching,
+  leeway: F64,
+) -> List<Allowance> {
+  area_per_gram = network.slab.area() / in_grams(ticket.total())
+  matching.order_of.map(order => {
+    grams = in_grams(ticket.orders[order])
+    Allowance { low: (grams - leeway) * area_per_gram, high: (grams + leeway) * area_per_gram }
+  })
+}
+
+// This is none unless the network fills the ticket.
+pub fn relax(network: Network, ticket: Ticket, matching: Matching) -> Relaxation? {
+  claim (result is not none) == relaxation.fills(network, ticket, matching)
+  claim if result is some(relaxed) {
+    identical(relaxed.first(), network)
+      and identical(relaxed.ticket, ticket)
+      and identical(relaxed.matching, matching)
+  }
+
+  var judge = try Relaxation.begin(network, ticket, matching)
+
+  // The film aims just inside the margin, since each step is a little off.
+  allowed = allowances(network, ticket, matching, in_grams(ticket.margin) - 0.01)
+  var film = Film(network), tension = first_tension
+  for _ in 0..max_rounds {
+    for _ in 0..steps_per_round { film.step(tension, allowed) }
+    is_shorter = judge.offer(film.network)
+    if is_shorter or is_sound(film.network) {
+      if tension == max_tension and film.speed() < resting_speed { break }
+      tension = min(tension * tension_growth, max_tension)
+
+      // A film that has overshot is stopped, or it would wobble for a long time.
+      if not is_shorter { film = Film(film.network) }
+    } else {
+      // The film has run into something, so it goes back and tries more gently.
+      (film, tension) = (Film(judge.last()), tension / 4.0)
+      if tension < first_tension / 100.0 { break }
+    }
+  }
+
+  judge
+}

@@ -1,0 +1,63 @@
+import ../geometry/point { Point }
+import ./samples { hacked, halves, lumpy, tee }
+import ./survey { surveyed_areas }
+
+fn relaxed(network: Network, wanted: Ticket) -> Relaxation {
+  relax(network, wanted, Matching(wanted.orders.size)) else panic("the network fills the ticket")
+}
+
+// A ticket for just what has been cut.
+fn ticket_for(network: Network) -> Ticket { Ticket { orders: network.weights(600.0), margin: 4.0 } }
+
+test "a bowed cut between two halves relaxes to a diameter" {
+  var bowed = Network { ..halves, junctions: [:on_rim(2.9), :on_rim(0.24)] }
+  bowed.cuts[0].bow = 0.7
+  relaxing = relaxed(bowed, Ticket { orders: [100.0, 100.0], margin: 1.0 })
+  expect relaxing.first().length() > 21.0
+  expect relaxing.last().length().is_near(20.0, 0.01)
+}
+
+test "relaxed cuts meet each other at 120 degrees, and the rim squarely" {
+  network = relaxed(tee, ticket_for(tee)).last()
+  pulls = network.cuts.map(cut => Point.toward(network.arc(cut).heading()))
+  expect (pulls[0] + pulls[1] + pulls[2]).length() < 0.01
+  for cut in network.cuts {
+    inward = Point.toward(network.arc(cut.reversed()).heading())
+    expect inward.cross(network.position(cut.to).unit()).abs() < 0.01
+  }
+}
+
+test "a head start leads to the same length" {
+  start = hacked(lumpy, 5, 1)
+  settled = relaxed(start, ticket_for(start))
+  again = relaxed(settled.steps[settled.steps.size / 4], ticket_for(start))
+  expect again.last().length().is_near(settled.last().length(), 0.005)
+}
+
+test "the film runs until it's at rest, even when it has far to slide" {
+  start = hacked(lumpy, each(4, 6), 6)
+  settled = relaxed(start, ticket_for(start)).last()
+  expect relaxed(settled, ticket_for(start)).last().length().is_near(settled.length(), 0.001)
+}
+
+test "a cut that would vanish stops short, so its portions stay neighbors" {
+  pinches = List.filled_by(12, seed => hacked(lumpy, 6, seed)).count(start => {
+    last = relaxed(start, ticket_for(start)).last()
+    last.cuts.any(cut => last.arc(cut).chord().length().is_near(pinched_spacing, 0.001))
+  })
+
+  expect pinches > 0
+}
+
+test "by the survey, a relaxed network keeps its neighbors and its margins" (seed: u16) {
+  set_time_limit(120s)
+  start = hacked(lumpy, 2 + Int(seed) % 5, seed)
+  wanted = ticket_for(start)
+  last = relaxed(start, wanted).last()
+  expect last.length() < start.length()
+  areas = surveyed_areas(last) else panic("the portions that touch aren't the ones named")
+  for portion, area in areas {
+    // The survey itself can be out by half a gram.
+    expect (area / lumpy.area() * 600.0).is_near(in_grams(wanted.orders[portion]), 4.5)
+  }
+}
