@@ -121,3 +121,35 @@ pub fn relax(network: Network, ticket: Ticket, matching: Matching) -> Relaxation
 
   judge
 }
+
+// Evening out moves this many square centimeters in a step, under a little tension to keep it tidy.
+const evening_rate = 0.15
+const evening_tension = 0.001
+
+// The layouts on the way to one in which each portion weighs what its order says. It's none if the
+// cuts get in each other's way.
+pub fn even_out(network: Network, ticket: Ticket, matching: Matching) -> List<Network>? {
+  require matching.order_of.size == network.portion_count()
+
+  goals = allowances(network, ticket, matching, 0.0)
+  var film = Film(network), layouts: List<Network> = [network]
+  for _ in 0..max_rounds {
+    var has_arrived = false
+    for _ in 0..steps_per_round { has_arrived = film.step_toward(goals) }
+    if not is_sound(film.network) { return none }
+    layouts.push(film.network)
+    if has_arrived { return layouts }
+  }
+
+  none
+}
+
+// Returns whether the goals were within one step.
+fn Film.step_toward(edit self, goals: [Allowance]) -> Bool {
+  areas = @network.areas()
+  lacking = List.filled_by(areas.size, portion => goals[portion].low - areas[portion])
+  share = evening_rate / max(lacking.map(area => area.abs()).max() else 0.0, evening_rate)
+  next = List.filled_by(areas.size, portion => areas[portion] + lacking[portion] * share)
+  @step(evening_tension, next.map(area => Allowance { low: area, high: area }))
+  share == 1.0
+}

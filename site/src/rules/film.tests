@@ -61,3 +61,10 @@ test "by the survey, a relaxed network keeps its neighbors and its margins" (see
     expect (area / lumpy.area() * 600.0).is_near(in_grams(wanted.orders[portion]), 4.5)
   }
 }
+
+test "evening out brings each portion to its order, and keeps its neighbors" {
+  wanted = Ticket { orders: [200.0, 120.0, 80.0], margin: 4.0 }
+  evened = even_out(tee, wanted, Matching(3))?.last() else panic("there's room to even out")
+  expect evened.weights(400.0) == [200.0, 120.0, 80.0]
+  expect evened.neighbors() == tee.neighbors()
+}
