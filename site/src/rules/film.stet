@@ -33,7 +33,7 @@ data Allowance { low: F64, high: F64 }
 
 type Film { network: Network, dials: List<Dial>, velocity: List<F64> }
 
-fn Film.new(network: Network) -> Film {
+fn Film.new(take network: Network) -> Film {
   dials = slopes.dials(network)
   Film { network, velocity: List.filled(dials.size, 0.0), dials }
 }

@@ -61,7 +61,7 @@ pub fn flip(network: Network, index: Int) -> Network? {
 
   for bend in [1.0, 0.5, 0.0] {
     for reach in [1.2, 0.6, 0.3] {
-      flipped = try flipped_by(network, index, reach, bend)
+      flipped = try flipped_by(copy network, index, reach, bend)
       if is_sound(flipped) { return flipped }
     }
   }

@@ -1,0 +1,17 @@
+.board {
+  position: relative;
+  aspect-ratio: 31 / 26;
+  container-type: inline-size;
+  overflow: hidden;
+  border-radius: 18px;
+  background: linear-gradient(140deg, #bd8a54, #99663a);
+  box-shadow: 0 7px 0 #6f4523, 0 18px 28px -8px rgb(50 25 5 / 0.5);
+  user-select: none;
+}
+
+canvas {
+  position: absolute;
+  inset: 0;
+  width: 100%;
+  height: 100%;
+}

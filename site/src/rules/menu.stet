@@ -1,0 +1,84 @@
+// The day's jobs, from the easiest to the hardest.
+import ../geometry/slab { Slab, Wave }
+import ./ticket { Ticket }
+
+pub data Job { id: Text, title: Text, story: Text, slab: Slab, ticket: Ticket }
+
+fn slab_of(half_width: F64, half_height: F64, waves: List<Wave>) -> Slab {
+  Slab { half_width, half_height, waves }
+}
+
+pub const jobs: List<Job> = [
+  Job {
+    id: "tea",
+    title: "Tea for two",
+    story: "Two old friends, who will each insist that the other got more.",
+    slab: slab_of(12.0, 9.3, [
+      Wave(2, 0.06, 1.0), Wave(3, 0.2, 0.6), Wave(4, 0.1, 2.4), Wave(5, 0.14, 4.0),
+    ]),
+    ticket: Ticket { orders: [200.0, 200.0], margin: 5.0 },
+  },
+  Job {
+    id: "generations",
+    title: "Three generations",
+    story: "Grandmother takes the large one. That has never been in question.",
+    slab: slab_of(11.8, 9.4, [
+      Wave(2, 0.1, 4.0), Wave(3, 0.16, 2.5), Wave(4, 0.18, 0.7), Wave(6, 0.08, 1.0),
+    ]),
+    ticket: Ticket { orders: [220.0, 150.0, 80.0], margin: 5.0 },
+  },
+  Job {
+    id: "moon",
+    title: "Moon viewing",
+    story: "Four equal shares. Everyone cuts a cross, and a cross is never shortest.",
+    slab: slab_of(11.2, 9.9, [
+      Wave(2, 0.08, 2.0), Wave(3, 0.12, 5.0), Wave(5, 0.16, 1.2), Wave(7, 0.06, 3.0),
+    ]),
+    ticket: Ticket { orders: [120.0, 120.0, 120.0, 120.0], margin: 5.0 },
+  },
+  Job {
+    id: "sumo",
+    title: "The sumo stable",
+    story: "One portion for the champion, and four for those who carry his bags.",
+    slab: slab_of(12.2, 9.4, [
+      Wave(2, 0.08, 5.2), Wave(3, 0.18, 3.6), Wave(4, 0.1, 1.0), Wave(5, 0.1, 5.5),
+      Wave(7, 0.06, 0.4),
+    ]),
+    ticket: Ticket { orders: [260.0, 70.0, 70.0, 70.0, 70.0], margin: 4.0 },
+  },
+  Job {
+    id: "picnic",
+    title: "Blossom picnic",
+    story: "Five cousins of five ages, and a slab that has spread like a flower.",
+    slab: slab_of(11.2, 9.7, [Wave(2, 0.06, 0.4), Wave(3, 0.08, 2.0), Wave(5, 0.28, 4.4)]),
+    ticket: Ticket { orders: [170.0, 140.0, 110.0, 80.0, 50.0], margin: 4.0 },
+  },
+  Job {
+    id: "temple",
+    title: "Temple offering",
+    story: "Five portions for the monks, and a small one to leave for the fox.",
+    slab: slab_of(12.2, 9.3, [
+      Wave(2, 0.1, 1.4), Wave(3, 0.12, 0.2), Wave(4, 0.16, 3.6), Wave(6, 0.1, 5.0),
+    ]),
+    ticket: Ticket { orders: [130.0, 130.0, 100.0, 100.0, 100.0, 40.0], margin: 4.0 },
+  },
+  Job {
+    id: "gods",
+    title: "Seven lucky gods",
+    story: "They share one boat, and are particular about who sits next to whom.",
+    slab: slab_of(12.0, 9.2, [
+      Wave(2, 0.1, 5.6), Wave(3, 0.22, 4.6), Wave(5, 0.1, 2.2), Wave(7, 0.08, 1.0),
+    ]),
+    ticket: Ticket { orders: [150.0, 150.0, 100.0, 100.0, 100.0, 50.0, 50.0], margin: 4.0 },
+  },
+  Job {
+    id: "new-year",
+    title: "New Year's Eve",
+    story: "The whole street is at the door, and this is the last slab of the year.",
+    slab: slab_of(12.2, 9.6, [
+      Wave(2, 0.06, 2.4), Wave(3, 0.12, 1.4), Wave(4, 0.14, 4.4), Wave(5, 0.08, 0.3),
+      Wave(7, 0.08, 3.3),
+    ]),
+    ticket: Ticket { orders: [180.0, 140.0, 110.0, 110.0, 80.0, 80.0, 50.0, 50.0], margin: 4.0 },
+  },
+]
