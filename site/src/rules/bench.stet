@@ -1,0 +1,84 @@
+// The work on one job: the cuts so far, which portion is for which order, and how they relaxed.
+import ../geometry/point { Point }
+import ./film
+import ./knife { Stroke }
+import ./matching { Matching }
+import ./network { Network }
+import ./rearranging
+import ./relaxation { Relaxation, fills }
+import ./shaping { Handle }
+import ./soundness { is_sound }
+import ./ticket { Grams, Ticket }
+
+pub type Bench {
+  pub readonly ticket: Ticket,
+  pub readonly network: Network,
+  pub readonly matching: Matching,
+  pub readonly relaxed: Frozen<Relaxation>? = none,
+}
+  claim is_sound(@network)
+  claim @matching.order_of.size == @ticket.orders.size
+  // A result is never left over from before the cuts were changed.
+  claim if @relaxed is some(relaxed) {
+    identical(relaxed.last(), @network)
+      and identical(relaxed.ticket, @ticket)
+      and identical(relaxed.matching, @matching)
+  }
+
+pub fn Bench.new(take ticket: Ticket, take network: Network) -> Bench {
+  require is_sound(network)
+
+  weights = network.weights(ticket.total())
+  matching = if weights.size == ticket.orders.size {
+    ticket.match_by_size(weights)
+  } else {
+    Matching(ticket.orders.size)
+  }
+
+  Bench { ticket, network, matching }
+}
+
+// Portions are given their orders only once there are enough of them.
+pub fn Bench.has_every_portion(self) -> Bool { @network.portion_count() == @ticket.orders.size }
+
+pub fn Bench.weights(self) -> List<Grams> { @network.weights(@ticket.total()) }
+pub fn Bench.is_filled(self) -> Bool { @ticket.is_filled_by(@weights(), @matching) }
+
+// The same portions in another shape. They keep their orders, unless it takes only a trade of
+// orders to fill the ticket.
+pub fn Bench.reshaped(self, take network: Network) -> Bench {
+  by_size = Bench(@ticket, network)
+  kept = Bench { ..by_size, matching: @matching }
+  if by_size.is_filled() and not kept.is_filled() { by_size } else { kept }
+}
+
+pub fn Bench.pulled(self, handle: Handle, target: Point) -> Bench {
+  @reshaped(shaping.pull(@network, handle, target))
+}
+
+pub fn Bench.traded(self, first: Int, second: Int) -> Bench {
+  var matching = @matching
+  matching.trade(first, second)
+  Bench { ..self, matching, relaxed: none }
+}
+
+// These three are none if they'd change nothing.
+pub fn Bench.sliced(self, stroke: Stroke) -> Bench? {
+  sliced = knife.slice(@network, stroke, @ticket.orders.size)
+  if sliced == @network { none } else { Bench(@ticket, sliced) }
+}
+
+pub fn Bench.without(self, cut: Int) -> Bench? {
+  Bench(@ticket, try rearranging.remove(@network, cut))
+}
+
+pub fn Bench.flipped(self, cut: Int) -> Bench? { @reshaped(try rearranging.flip(@network, cut)) }
+
+// Relaxes the cuts if they fill the ticket.
+pub fn Bench.settled(self) -> Bench {
+  claim (result.relaxed is not none) == fills(@network, @ticket, @matching)
+  claim result.network.neighbors() == @network.neighbors()
+
+  relaxed = film.relax(@network, @ticket, @matching) else return self
+  Bench { ..self, network: relaxed.last(), relaxed: Frozen.of(relaxed) }
+}

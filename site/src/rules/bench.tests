@@ -1,0 +1,28 @@
+import ./samples { halves, stroke, tee }
+
+const wanted = Ticket { orders: [200.0, 110.0, 90.0], margin: 4.0 }
+
+// Each centimeter that the upright cut's end moves to the left gives the right quarter 6.4 g.
+fn leaning(bench: Bench, x: F64) -> Bench { bench.pulled(:junction(2), Point(x, 10.0)) }
+
+test "the stroke that makes the last portion deals out the orders by size" {
+  bench = Bench(wanted, halves)
+  sliced = bench.sliced(stroke(3.0, 12.0, 3.0, 0.0)) else panic("the stroke crosses the top half")
+  expect not bench.has_every_portion() and sliced.has_every_portion()
+  expect sliced.matching.order_of == [2, 0, 1]
+  expect sliced.sliced(stroke(3.0, -12.0, 3.0, 0.0)) is none
+}
+
+test "portions keep their orders as they're reshaped, until a trade would fill the ticket" {
+  bench = Bench(wanted, tee)
+  expect bench.matching.order_of == [2, 1, 0]
+  expect leaning(bench, -5.0).matching.order_of == [2, 1, 0]
+  expect leaning(bench, -1.6).matching.order_of == [1, 2, 0]
+}
+
+test "cuts relax once they fill the ticket, and any change drops the result" {
+  expect Bench(wanted, tee).settled().relaxed is none
+  settled = leaning(Bench(wanted, tee), 1.6).settled()
+  expect settled.relaxed is not none and settled.network.length() < 29.5
+  expect each(leaning(settled, 5.0), settled.traded(0, 1)).relaxed is none
+}
