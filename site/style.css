@@ -10,7 +10,7 @@
   --rule: #d9ccb4;
 }
 
-body, .shop { background: #f1e8d6; font-variant-numeric: tabular-nums; }
+.shop { min-height: 100dvh; background: #f1e8d6; font-variant-numeric: tabular-nums; }
 h2 { font-family: var(--font-heading); }
 
 /* The board is as large as it can be while it and its tools fit the window's height. */

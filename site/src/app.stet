@@ -2,6 +2,7 @@
 // you can.
 import widgets/tabs
 import ./board { Board }
+import ./coach { Coach }
 import ./curtain { Curtain }
 import ./ticket_card { TicketCard }
 
@@ -11,7 +12,7 @@ view Page() {
     <main>
       <tabs.Panel id="jobs" class="counter">
         <TicketCard/>
-        <div class="bench"><Board/></div>
+        <div class="bench"><Coach/><Board/></div>
       </tabs.Panel>
     </main>
   </div>

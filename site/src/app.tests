@@ -1,4 +1,9 @@
+// The weights and lengths of straight cuts here were worked out apart from the page, by clipping a
+// polygon of 20,000 sides.
 import test_tabs { css, open_tab }
+import ./player {
+  aim, choose, coaching, color_on_board, hold_and_move, open_job, pixels, slab, swipe, tag_texts,
+}
 
 with test_tabs
 
@@ -8,4 +13,65 @@ test "each flap of the curtain brings its own ticket and slab" {
   tab.click(css("[role=tab]", showing: "Three generations"))
   expect tab.texts(css(".order")) == ["Sakura 220 g", "Matcha 150 g", "Yuzu 80 g"]
   expect tab.is_visible("Each may be up to 5 g over or under.")
+}
+
+test "a stroke divides the slab, and each portion shows its own order, weight and color" {
+  tab = open_job("Tea for two")
+  expect tag_texts(tab) == ["400.0 g"]
+  swipe(tab, -4.0, -12.0, -4.0, 12.0)
+  expect tag_texts(tab) == ["Sakura 76.0 g short", "Matcha 76.0 g over"]
+  expect tab.texts(css(".weight")) == ["124.0 g", "276.0 g"]
+  expect color_on_board(tab, -7.0, 2.0) == "#f7c1cd" and color_on_board(tab, 3.0, 0.0) == "#bdd494"
+}
+
+test "portions stay plain until there are as many as were ordered" {
+  tab = open_job("Three generations")
+  swipe(tab, -15.0, 0.0, 15.0, 0.0)
+  expect tag_texts(tab) == ["220.4 g", "229.6 g"]
+  expect coaching(tab).starts_with("That's 2 of 3 portions.")
+  expect color_on_board(tab, 3.0, -4.0) == "#faf4e8"
+  swipe(tab, -2.0, 12.0, -2.0, 1.0)
+  expect tab.texts(css(".weight")) == ["229.6 g", "143.6 g", "76.8 g"]
+  expect tab.texts(css("li.right .order")) == ["Yuzu 80 g"]
+  expect tab.attribute(css("li.right i"), "style")?.contains("43.6%") == true
+  expect tag_texts(tab) == ["Matcha 6.4 g short", "Sakura 9.6 g over", "Yuzu ✓ 76.8 g"]
+  expect color_on_board(tab, 3.0, -4.0) == "#f7c1cd"
+}
+
+test "the knife won't cut more portions than were ordered, and says why" {
+  tab = open_job("Tea for two")
+  swipe(tab, -15.0, 12.0, 15.0, 12.0)
+  expect coaching(tab).starts_with("That stroke didn't divide anything.")
+  swipe(tab, -4.0, -12.0, -4.0, 12.0)
+  swipe(tab, 6.0, -12.0, 6.0, 12.0)
+  expect tag_texts(tab).size == 2 and coaching(tab).starts_with("Every portion is cut already.")
+}
+
+test "dragging a tag onto another portion trades their orders" {
+  tab = open_job("Tea for two")
+  swipe(tab, -4.0, -12.0, -4.0, 12.0)
+  swipe(tab, -7.5, 0.0, 6.0, -2.0)
+  expect tab.texts(css(".weight")) == ["276.0 g", "124.0 g"]
+}
+
+test "each ticket keeps its cuts while another is open" {
+  tab = open_job("Tea for two")
+  swipe(tab, -4.0, -12.0, -4.0, 12.0)
+  choose(tab, "Moon viewing")
+  expect tag_texts(tab) == ["480.0 g"]
+  choose(tab, "Tea for two")
+  expect tab.texts(css(".weight")) == ["124.0 g", "276.0 g"]
+}
+
+test "a second finger can't take over a stroke, and an interrupted one cuts nothing" {
+  tab = open_job("Tea for two")
+  (start, end) = (pixels(tab, -4.0, -12.0), pixels(tab, -4.0, 12.0))
+  tab.finger_down(slab, start.0, start.1)
+  tab.finger_move(slab, end.0, end.1)
+  tab.finger_down(slab, 400.0, 50.0, finger: 2)
+  tab.finger_move(slab, 500.0, 90.0, finger: 2)
+  tab.finger_up(finger: 2)
+  expect tab.texts(css(".weight")) == ["124.0 g", "276.0 g"]
+  tab.cancel_touch()
+  expect tag_texts(tab) == ["400.0 g"]
 }

@@ -15,3 +15,7 @@ canvas {
   width: 100%;
   height: 100%;
 }
+
+#mochi { cursor: crosshair; touch-action: none; }
+#mochi.can-grab { cursor: grab; }
+#mochi.can-grab:active { cursor: grabbing; }

@@ -1,17 +1,73 @@
 // The cutting board. It's two canvases, so that the still one isn't painted for every move.
 import browser
+import ./geometry/point { Point }
 import ./picture/backdrop
+import ./picture/frame
 import ./picture/mochi
 import ./picture/pen { Pen }
+import ./picture/scene { Scene }
+import ./rules/gesture { Hold }
 import ./shop
+import ./tags { Tags }
+import ./toppings { topping_of }
+
+// The board's width, in the page's pixels.
+var width = 0.0
+
+// Only the pointer that began a drag can go on with it.
+var dragging_pointer = 0
+
+var hover: Point? = none
+
+live hold: Hold? = if shop.drag is some(drag) {
+  drag.hold
+} else {
+  @hover.map(at => gesture.hold_at(shop.current, at, reach(false)))
+}
+
+live picture = Scene {
+  network: shop.shown,
+  colors: List.filled_by(shop.shown.portion_count(), color_of),
+  highlighted: if @hold is some(:handle(handle)) { [handle] } else { [] },
+  stroke: if shop.drag is some(drag) and drag.hold == :knife and drag.is_drag {
+    drag.stroke
+  } else {
+    none
+  },
+}
+
+fn color_of(portion: Size) -> Text {
+  if not shop.current.has_every_portion() { return mochi.plain }
+  "{topping_of(shop.current.matching.order_of[portion]).color}"
+}
+
+// How far a press may miss by, in centimeters.
+fn reach(is_finger: Bool) -> F64 {
+  (if is_finger { 20.0 } else { 12.0 }) * frame.width / max(@width, 1.0)
+}
+
+fn point_of(event: PointerEvent) -> Point { frame.point_at(event.x, event.y, event.width) }
+
+fn press(event: PointerEvent) {
+  if event.button != 0 or (shop.drag is not none and event.id != @dragging_pointer) { return }
+  @dragging_pointer = event.id
+  @hover = none
+  shop.press(point_of(event), reach(event.touch))
+}
+
+fn move(event: PointerEvent) {
+  if shop.drag is none {
+    if not event.touch { @hover = point_of(event) }
+  } else if event.id == @dragging_pointer {
+    shop.move(point_of(event))
+  }
+}
+
+fn watch_width(element: HTMLElement) {
+  ResizeObserver(_ => @width = element.get_bounding_client_rect().width).observe(element)
+}
 
 pub view Board() {
-  var width = 0.0
-
-  fn watch_width(element: HTMLElement) {
-    ResizeObserver(_ => @width = element.get_bounding_client_rect().width).observe(element)
-  }
-
   task paint_backdrop {
     run while @width > 0.0
     restart on @width, shop.job_number
@@ -22,16 +78,25 @@ pub view Board() {
 
   task paint_mochi {
     run while @width > 0.0
-    restart on @width, shop.job_number
+    restart on @width, @picture
 
     canvas = document.element("canvas#mochi")
-    ready = Pen.start(canvas, @width) else return
-    mochi.paint_portion(ready, shop.job.slab.trace(), mochi.plain)
-    mochi.paint_dusting(ready, shop.job.slab)
+    if Pen.start(canvas, @width) is some(ready) { @picture.paint(ready) }
   }
 
   <div class="board" on.mount={watch_width(element)}>
     <canvas id="backdrop" aria-hidden="true"></canvas>
-    <canvas id="mochi" role="img" aria-label="The slab of mochi"></canvas>
+    <canvas
+      id="mochi"
+      role="img"
+      aria-label="The slab of mochi"
+      class.can-grab={@hold is some(:handle(_) | :tag(_))}
+      on.pointerdown={press(event)}
+      on.pointermove={move(event)}
+      on.pointerup={if event.id == @dragging_pointer { shop.release() }}
+      on.pointercancel={if event.id == @dragging_pointer { shop.let_go() }}
+      on.pointerleave={@hover = none}
+    ></canvas>
+    <Tags/>
   </div>
 }

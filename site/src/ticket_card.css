@@ -21,3 +21,26 @@ li { display: grid; grid-template-columns: auto 1fr auto; align-items: center; g
   border-radius: 52% 48% 42% 44% / 62% 60% 40% 38%;
   box-shadow: inset -2px -3px 4px rgb(105 60 35 / 0.22), inset 2px 2px 3px rgb(255 255 255 / 0.6);
 }
+
+.weight { color: var(--muted-foreground); }
+.right .weight { color: var(--leaf); font-weight: 600; }
+
+.gauge {
+  grid-column: span 2;
+  position: relative;
+  height: 5px;
+  border-radius: 3px;
+  background: linear-gradient(to right, #ece3d0 40%, #a4c795 40% 60%, #ece3d0 60%);
+}
+
+.gauge i {
+  position: absolute;
+  top: -3px;
+  width: 3px;
+  height: 11px;
+  translate: -50%;
+  border-radius: 2px;
+  background: var(--vermilion);
+}
+
+.right .gauge i { background: var(--leaf); }

@@ -1,5 +1,5 @@
-// The paper ticket, which lists the orders.
-import ./rules/ticket { in_grams }
+// The paper ticket, which lists the orders and shows how near each portion is to its own.
+import ./rules/ticket { Grams, in_grams }
 import ./shop
 import ./toppings { topping_of }
 
@@ -9,13 +9,37 @@ pub view TicketCard() {
     <h2>{shop.job.title}</h2>
     <p class="story">{shop.job.story}</p>
     <ul>
-      for order, grams in shop.job.ticket.orders key order {
-        <li>
-          <span class="swatch" style.background-color={topping_of(order).color}></span>
-          <span class="order">"{topping_of(order).label} " <b>"{in_grams(grams)} g"</b></span>
-        </li>
+      for order, wanted in shop.job.ticket.orders key order {
+        <Order order={order} wanted={wanted}/>
       }
     </ul>
     <p class="margin">"Each may be up to {in_grams(shop.job.ticket.margin)} g over or under."</p>
   </section>
+}
+
+view Order(order: Int, wanted: Grams) {
+  reading = weight_for(order)
+
+  <li class.right={reading is some(weight) and shop.job.ticket.accepts(order, weight)}>
+    <span class="swatch" style.background-color={topping_of(order).color}></span>
+    <span class="order">"{topping_of(order).label} " <b>"{in_grams(wanted)} g"</b></span>
+    <span class="weight">
+      if reading is some(weight) { "{weight} g" } else { "–" }
+    </span>
+    <span class="gauge">
+      if reading is some(weight) {
+        <i style.left="{needle_percent(weight - wanted).round_to(1)}%"></i>
+      }
+    </span>
+  </li>
+}
+
+fn weight_for(order: Int) -> Grams? {
+  if not shop.current.has_every_portion() { return none }
+  shop.weights[shop.current.matching.portion_for(order)]
+}
+
+// The margin is the middle fifth of the gauge, which the style sheet colors.
+fn needle_percent(excess: Grams) -> F64 {
+  (50.0 + 10.0 * in_grams(excess) / in_grams(shop.job.ticket.margin)).clamp(0.0, 100.0)
 }

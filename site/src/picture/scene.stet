@@ -1,0 +1,62 @@
+// Everything on the board that moves: the portions, the cuts, their handles and the knife.
+import ../geometry/point { Point }
+import ../rules/knife { Stroke }
+import ../rules/network { Network }
+import ../rules/shaping { Handle }
+import ./mochi
+import ./pen { Pen }
+
+const indigo = "#24365e"
+const vermilion = "#d2452c"
+
+pub data Scene {
+  network: Network,
+  // There's one for each portion.
+  colors: List<Text>,
+  highlighted: List<Handle>,
+  stroke: Stroke?,
+}
+
+pub fn Scene.paint(self, pen: Pen) {
+  for portion, color in @colors { mochi.paint_portion(pen, @network.outline(portion), color) }
+  mochi.paint_dusting(pen, @network.slab)
+  @paint_cuts(pen)
+  @paint_handles(pen)
+  if @stroke is some(stroke) { paint_knife(pen, stroke) }
+}
+
+fn Scene.paint_cuts(self, pen: Pen) {
+  for index, cut in @network.cuts {
+    trace = @network.arc(cut).trace()
+    pen.stroke(trace, "rgb(95 55 25 / 0.16)", 0.32)
+    pen.stroke(trace, "#74492a", 0.12)
+    if @highlighted.has(:cut(index)) { pen.stroke(trace, vermilion, 4.0 * pen.pixel) }
+  }
+}
+
+// A junction is a solid dot, and the middle of a cut is a hollow one.
+fn Scene.paint_handles(self, pen: Pen) {
+  unit = min(pen.pixel, 0.065)
+  for handle in shaping.handles(@network) {
+    center = handle.position(@network)
+    (color, size) = if @highlighted.has(handle) { (vermilion, unit * 1.3) } else { (indigo, unit) }
+    if handle is :junction(_) {
+      pen.dot(center, 8.0 * size, "white")
+      pen.dot(center, 6.0 * size, color)
+    } else {
+      pen.dot(center, 5.5 * size, color)
+      pen.dot(center, 3.7 * size, "white")
+    }
+  }
+}
+
+// The blade is seen from above, as a sliver of steel whose handle is at the pointer.
+fn paint_knife(pen: Pen, stroke: Stroke) {
+  along = (stroke.to - stroke.from).unit()
+  side = along.turned_left() * 0.28
+  blade = [stroke.from, stroke.to + side, stroke.to - side]
+  pen.fill(blade, "rgb(40 20 0 / 0.25)", offset: Point(0.15, -0.25))
+  pen.fill(blade, "#8e99a8")
+  pen.fill([stroke.from, stroke.to + side, stroke.to], "#eef3f8")
+  pen.stroke([stroke.to + along * 0.3, stroke.to + along * 2.6], "#3a2418", 0.75)
+}

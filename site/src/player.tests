@@ -1,0 +1,43 @@
+// Steps for page tests. Places on the board are in centimeters from its middle, with y pointing up.
+import test_tabs { BrowserTab, TestColor, css, open_tab }
+
+pub const slab = css("#mochi")
+
+pub fn open_job(title: Str) -> BrowserTab {
+  tab = open_tab("/")
+  tab.set_frame_rate(10)
+  choose(tab, title)
+  tab
+}
+
+pub fn choose(tab: BrowserTab, title: Str) { tab.click(css("[role=tab]", showing: title)) }
+
+pub fn pixels(tab: BrowserTab, x: F64, y: F64) -> (F64, F64) {
+  box = tab.bounding_box(slab)
+  (box.width * (0.5 + x / 31.0), box.height * (0.5 - y / 26.0))
+}
+
+pub fn aim(tab: BrowserTab, x: F64, y: F64) {
+  (across, down) = pixels(tab, x, y)
+  tab.point_at(slab, across, down)
+}
+
+pub fn hold_and_move(tab: BrowserTab, x1: F64, y1: F64, x2: F64, y2: F64) {
+  aim(tab, x1, y1)
+  tab.pointer_down()
+  aim(tab, x2, y2)
+}
+
+pub fn swipe(tab: BrowserTab, x1: F64, y1: F64, x2: F64, y2: F64) {
+  hold_and_move(tab, x1, y1, x2, y2)
+  tab.pointer_up()
+}
+
+pub fn color_on_board(tab: BrowserTab, x: F64, y: F64) -> Text {
+  (across, down) = pixels(tab, x, y)
+  color = tab.color_at(slab, across, down)
+  "#{color.r.hex(2)}{color.g.hex(2)}{color.b.hex(2)}"
+}
+
+pub fn tag_texts(tab: BrowserTab) -> List<Text> { tab.texts(css(".tag")) }
+pub fn coaching(tab: BrowserTab) -> Text { tab.texts(css(".coach"))[0] }
