@@ -27,6 +27,8 @@ h2 { font-family: var(--font-heading); }
 
 .bench { grid-area: bench; display: grid; grid-template-columns: minmax(0, 1fr); gap: 0.5rem; }
 
+.score { grid-area: score; display: grid; gap: 0.9rem; }
+
 .paper {
   padding: 1rem 1.1rem;
   border-radius: 4px;

@@ -4,6 +4,7 @@ import widgets/tabs
 import ./board { Board }
 import ./coach { Coach }
 import ./curtain { Curtain }
+import ./length_card { LengthCard }
 import ./ticket_card { TicketCard }
 
 view Page() {
@@ -13,6 +14,7 @@ view Page() {
       <tabs.Panel id="jobs" class="counter">
         <TicketCard/>
         <div class="bench"><Coach/><Board/></div>
+        <div class="score"><LengthCard/></div>
       </tabs.Panel>
     </main>
   </div>

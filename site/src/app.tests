@@ -1,8 +1,9 @@
 // The weights and lengths of straight cuts here were worked out apart from the page, by clipping a
 // polygon of 20,000 sides.
-import test_tabs { css, open_tab }
+import test_tabs { css, open_tab, wait }
 import ./player {
-  aim, choose, coaching, color_on_board, hold_and_move, open_job, pixels, slab, swipe, tag_texts,
+  aim, choose, coaching, color_on_board, halve_first_slab, hold_and_move, length_shown, open_job,
+  pixels, slab, swipe, tag_texts,
 }
 
 with test_tabs
@@ -74,4 +75,44 @@ test "a second finger can't take over a stroke, and an interrupted one cuts noth
   expect tab.texts(css(".weight")) == ["124.0 g", "276.0 g"]
   tab.cancel_touch()
   expect tag_texts(tab) == ["400.0 g"]
+}
+
+test "once the weights are right and the pointer lets go, the cuts relax" {
+  tab = open_job("Tea for two")
+  hold_and_move(tab, -0.5, -12.0, -0.5, 12.0)
+  wait(1s)
+  expect length_shown(tab) == "17.89 cm" and coaching(tab).contains("Let go")
+  tab.pointer_up()
+  always(() => tab.count(css("li.right")) == 2, () => wait(6s))
+  expect length_shown(tab) == "17.09 cm"
+  expect tab.texts(css(".saving")) == ["Relaxing took 0.80 cm off your 17.89, which is 4.5%."]
+}
+
+test "bowing a cut or sliding its end can make the weights right" {
+  tab = open_job("Tea for two")
+  swipe(tab, -4.0, -12.0, -4.0, 12.0)
+  if each(true, false) { swipe(tab, -4.0, 3.0, 0.95, 3.0) } else { swipe(tab, -4.0, 9.7, 2.7, 8.3) }
+  wait(6s)
+  expect length_shown(tab) == "17.09 cm"
+}
+
+test "the slider goes back to the player's own cut" {
+  tab = open_job("Tea for two")
+  halve_first_slab(tab)
+  tab.type("From your cut to the relaxed one", "0")
+  wait(1s)
+  expect length_shown(tab) == "17.89 cm" and tab.texts(css(".weight")) == ["199.3 g", "200.7 g"]
+  tab.click("Watch again")
+  wait(6s)
+  expect length_shown(tab) == "17.09 cm"
+}
+
+test "leaving while the cuts relax loses nothing" {
+  tab = open_job("Tea for two")
+  halve_first_slab(tab)
+  choose(tab, "Moon viewing")
+  wait(1s)
+  expect length_shown(tab) == "0.00 cm"
+  choose(tab, "Tea for two")
+  expect length_shown(tab) == "17.09 cm"
 }

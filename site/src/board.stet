@@ -28,6 +28,7 @@ live hold: Hold? = if shop.drag is some(drag) {
 live picture = Scene {
   network: shop.shown,
   colors: List.filled_by(shop.shown.portion_count(), color_of),
+  before: shop.current.relaxed?.first(),
   highlighted: if @hold is some(:handle(handle)) { [handle] } else { [] },
   stroke: if shop.drag is some(drag) and drag.hold == :knife and drag.is_drag {
     drag.stroke
@@ -94,7 +95,7 @@ pub view Board() {
       on.pointerdown={press(event)}
       on.pointermove={move(event)}
       on.pointerup={if event.id == @dragging_pointer { shop.release() }}
-      on.pointercancel={if event.id == @dragging_pointer { shop.let_go() }}
+      on.pointercancel={if event.id == @dragging_pointer { shop.come_to_rest() }}
       on.pointerleave={@hover = none}
     ></canvas>
     <Tags/>

@@ -13,7 +13,15 @@ fn next_step() -> Text {
     return "That's {cut} of {ordered} portions. Drag across one to divide it."
   }
 
-  if shop.current.is_filled() { return "Every weight is right." }
+  if shop.play.running {
+    return "Every weight is right. Now the cuts relax like soap film…"
+  }
+
+  if shop.current.relaxed is not none { return "That's as short as these cuts will go." }
+  if shop.current.is_filled() {
+    return "Every weight is right. Let go, and the cuts will relax."
+  }
+
   "Now get the weights right. Drag a dark dot to move a junction, or drag a cut to bow it."
 }
 

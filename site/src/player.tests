@@ -41,3 +41,7 @@ pub fn color_on_board(tab: BrowserTab, x: F64, y: F64) -> Text {
 
 pub fn tag_texts(tab: BrowserTab) -> List<Text> { tab.texts(css(".tag")) }
 pub fn coaching(tab: BrowserTab) -> Text { tab.texts(css(".coach"))[0] }
+pub fn length_shown(tab: BrowserTab) -> Text { tab.texts(css(".length"))[0] }
+
+// This cut is 17.89 cm long, and leaves 199.3 g on its left.
+pub fn halve_first_slab(tab: BrowserTab) { swipe(tab, -0.5, -12.0, -0.5, 12.0) }

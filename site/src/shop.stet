@@ -5,6 +5,8 @@ import ./rules/gesture { Gesture }
 import ./rules/menu { Job }
 import ./rules/network { Network }
 
+const layouts_per_second = 45.0
+
 pub var job_number = 0
 pub live job = menu.jobs[@job_number]
 
@@ -18,30 +20,67 @@ pub var refusal: Text? = none
 
 // The bench as it looks now, with any drag that's under way.
 pub live current = @drag?.draft else @benches[@job_number]
-pub live shown = @current.network
+
+// The layouts that led up to the bench's own, which can be played like a film.
+pub live reel = @current.relaxed?.visible_steps() else []
+
+// Which of them is showing, or none for the last.
+pub var playhead: Int? = none
+
+pub live shown = if @playhead is some(at) and @drag?.draft is none {
+  @reel[at]
+} else {
+  @current.network
+}
+
 pub live weights = @shown.weights(@job.ticket.total())
 
 fn fresh_bench(chosen: Job) -> Bench { Bench(chosen.ticket, Network { slab: chosen.slab }) }
 
-// Drops whatever belonged to the bench as it was.
-pub fn let_go() {
+// Drops any drag or animation, and shows the bench as it stands.
+pub fn come_to_rest() {
   @drag = none
   @refusal = none
+  play.stop()
+  @playhead = none
 }
 
+// The cuts relax at once, and the animation only replays that, so it's safe to interrupt.
 fn commit(changed: Bench) {
-  let_go()
-  @benches[@job_number] = changed
+  come_to_rest()
+  @benches[@job_number] = changed.settled()
+  if not Window.matches_media("(prefers-reduced-motion: reduce)") { play() }
+}
+
+pub action play() {
+  restart if running
+
+  if @reel.is_empty() { return }
+  @playhead = 0
+  started = await Window.next_frame()
+  loop {
+    at = ((await Window.next_frame() - started) / 1000.0 * layouts_per_second).to_int_clamped(0)
+    if at >= @reel.size { break }
+    @playhead = at
+  }
+
+  @playhead = none
+}
+
+pub fn scrub(at: Int) {
+  come_to_rest()
+  if 0 <= at < @reel.size - 1 { @playhead = at }
 }
 
 pub fn choose_job(number: Int) {
-  let_go()
+  come_to_rest()
   @job_number = number
 }
 
 pub fn press(at: Point, reach: F64) {
   @refusal = none
-  @drag = Gesture(@current, at, reach)
+  play.stop()
+  @drag = Gesture(if @playhead is none { @current } else { @current.reshaped(@shown) }, at, reach)
 }
 
 pub fn move(to: Point) {
@@ -50,6 +89,7 @@ pub fn move(to: Point) {
 
 pub fn release() {
   ended = @drag.take() else return
+  come_to_rest()
   if ended.draft is some(draft) {
     commit(draft)
   } else if ended.is_drag and ended.hold == :knife {

@@ -36,6 +36,12 @@ pub fn Pen.stroke(self, points: [Point], color: Str, width: F64, offset: Point =
   @context.stroke()
 }
 
+pub fn Pen.dash(self, points: [Point], color: Str, width: F64) {
+  @context.set_line_dash([width * 2.0, width * 3.0])
+  @stroke(points, color, width)
+  @context.set_line_dash([])
+}
+
 pub fn Pen.fill(self, polygon: [Point], color: Str, offset: Point = Point {}) {
   @follow(polygon, offset)
   @context.fill_style = color

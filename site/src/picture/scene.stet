@@ -13,6 +13,8 @@ pub data Scene {
   network: Network,
   // There's one for each portion.
   colors: List<Text>,
+  // Where the cuts were before they relaxed, if they have.
+  before: Network?,
   highlighted: List<Handle>,
   stroke: Stroke?,
 }
@@ -20,6 +22,7 @@ pub data Scene {
 pub fn Scene.paint(self, pen: Pen) {
   for portion, color in @colors { mochi.paint_portion(pen, @network.outline(portion), color) }
   mochi.paint_dusting(pen, @network.slab)
+  if @before is some(before) { paint_ghost(pen, before) }
   @paint_cuts(pen)
   @paint_handles(pen)
   if @stroke is some(stroke) { paint_knife(pen, stroke) }
@@ -29,8 +32,23 @@ fn Scene.paint_cuts(self, pen: Pen) {
   for index, cut in @network.cuts {
     trace = @network.arc(cut).trace()
     pen.stroke(trace, "rgb(95 55 25 / 0.16)", 0.32)
-    pen.stroke(trace, "#74492a", 0.12)
+    if @before is none { pen.stroke(trace, "#74492a", 0.12) } else { paint_film(pen, trace) }
     if @highlighted.has(:cut(index)) { pen.stroke(trace, vermilion, 4.0 * pen.pixel) }
+  }
+}
+
+fn paint_ghost(pen: Pen, before: Network) {
+  for cut in before.cuts {
+    pen.dash(before.arc(cut).trace(), "rgb(85 50 25 / 0.4)", 1.5 * pen.pixel)
+  }
+}
+
+// The colors are fixed to the board, so they shimmer along a cut as it moves.
+fn paint_film(pen: Pen, trace: [Point]) {
+  pen.stroke(trace, indigo, 0.26)
+  for at in 1..trace.size {
+    hue = trace[at].x * 31.0 + trace[at].length() * 47.0 + trace[at].y * 19.0
+    pen.stroke(trace[at - 1..at + 1], "hsl({hue} 90% 82%)", 0.15)
   }
 }
 

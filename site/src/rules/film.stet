@@ -9,14 +9,15 @@ import ./slopes { Dial }
 import ./soundness { is_sound, min_spacing }
 import ./ticket { Ticket, in_grams }
 
-const max_rounds = 400
-const steps_per_round = 5
+// Each round ends in a layout that the page may show, so short rounds make a smooth animation.
+const max_rounds = 1000
+const steps_per_round = 2
 
 // The tension starts low and builds, so that the film settles where the player left it, and doesn't
 // leap to another part of the slab.
-const first_tension = 0.0003
+const first_tension = 0.0001
 const max_tension = 0.15
-const tension_growth = 1.1
+const tension_growth = 1.06
 
 // A film keeps this share of its speed from one step to the next.
 const inertia = 0.97

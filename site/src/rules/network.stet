@@ -7,6 +7,9 @@ import ../geometry/point { Point }
 import ../geometry/slab { Slab }
 import ./ticket { Grams }
 
+// Lengths are shown and ranked to a hundredth of a centimeter.
+pub type Centimeters = Decimal(2)
+
 // Three cuts meet at a junction inside the slab, and one ends at a junction on its rim.
 pub type Junction = inside(Point) | on_rim(angle: F64)
 pub Junction is Json
@@ -59,6 +62,10 @@ pub fn Network.arc(self, cut: Cut) -> Arc {
 }
 
 pub fn Network.length(self) -> F64 { @cuts.sum(cut => @arc(cut).length()) }
+
+pub fn Network.centimeters(self) -> Centimeters {
+  Centimeters.units((@length() * 100.0).round().to_int_clamped())
+}
 
 // What a cut adds to the area on its left, and takes from the area on its right. This is Green's
 // theorem, with each stretch of the rim charged to the two cuts that end it.

@@ -36,6 +36,12 @@ pub fn Relaxation.begin(network: Network, ticket: Ticket, matching: Matching) ->
 pub fn Relaxation.first(self) -> read Network { @steps[0] }
 pub fn Relaxation.last(self) -> read Network { @steps[@steps.size - 1] }
 
+// The film creeps on for a while after there's anything to see, and this leaves that out.
+pub fn Relaxation.visible_steps(self) -> List<Network> {
+  shortest = @last().length()
+  @steps.filter(step => step.length() > shortest + 0.001) + [@last()]
+}
+
 // Returns whether the layout was accepted.
 pub fn Relaxation.offer(edit self, layout: Network) -> Bool {
   claim result

@@ -1,0 +1,53 @@
+// How long the cuts are, and how much relaxing took off them.
+import icons { Icon }
+import ./rules/network { Centimeters }
+import ./shop
+
+pub view LengthCard() {
+  <section class="paper">
+    <h2 class="eyebrow">"Total cut"</h2>
+    <p class="length">"{shop.shown.centimeters()} " <small>"cm"</small></p>
+    if shop.current.relaxed is some(relaxed) {
+      <Saving before={relaxed.first().centimeters()} after={relaxed.last().centimeters()}/>
+      <Replay/>
+    } else {
+      <p class="note">
+        "When every weight is right, your cuts relax to show how much shorter they could be."
+      </p>
+    }
+  </section>
+}
+
+view Saving(before: Centimeters, after: Centimeters) {
+  percent = 100.0 * F64((before - after).units) / F64(before.units)
+
+  <p class="note saving">
+    if before == after {
+      "These cuts were relaxed already."
+    } else {
+      "Relaxing took "
+      <b>"{before - after} cm"</b>
+      " off your {before}, which is {percent.to_fixed(1)}%."
+    }
+  </p>
+}
+
+view Replay() {
+  last = shop.reel.size - 1
+  at = shop.playhead else last
+
+  <div class="replay">
+    <button class="icon ghost small" aria-label="Watch again" on.click={shop.play()}>
+      <Icon name={icons.play}/>
+    </button>
+    <input
+      type="range"
+      aria-label="From your cut to the relaxed one"
+      min="0"
+      max={last}
+      value={at}
+      on.focus={shop.scrub(at)}
+      on.input={shop.scrub(value)}
+    />
+  </div>
+}
