@@ -1,21 +1,34 @@
 // The Shortest Mochi Cut: divide a slab into the portions on a ticket, with as little cutting as
 // you can.
+import widgets/shortcuts
 import widgets/tabs
+import widgets/tooltips
 import ./board { Board }
 import ./coach { Coach }
+import ./commands
 import ./curtain { Curtain }
 import ./length_card { LengthCard }
+import ./shop
 import ./ticket_card { TicketCard }
+import ./toolbar { Toolbar }
+
+var listener = shortcuts.Listener()
+
+fn hear_key(event: KeyEvent) {
+  if event.key == "Escape" { shop.come_to_rest() }
+  if @listener.press(event, commands.keyed) is some(command) { commands.run(command) }
+}
 
 view Page() {
-  <div class="shop light">
+  <div class="shop light" on.keydown={hear_key(event)}>
     <Curtain/>
     <main>
       <tabs.Panel id="jobs" class="counter">
         <TicketCard/>
-        <div class="bench"><Coach/><Board/></div>
+        <div class="bench"><Coach/><Board/><Toolbar/></div>
         <div class="score"><LengthCard/></div>
       </tabs.Panel>
     </main>
+    <tooltips.Tooltips/>
   </div>
 }

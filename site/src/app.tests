@@ -2,8 +2,8 @@
 // polygon of 20,000 sides.
 import test_tabs { css, open_tab, wait }
 import ./player {
-  aim, choose, coaching, color_on_board, halve_first_slab, hold_and_move, length_shown, open_job,
-  pixels, slab, swipe, tag_texts,
+  aim, choose, click_at, coaching, color_on_board, halve_first_slab, hold_and_move, length_shown,
+  open_job, pixels, slab, swipe, tag_texts,
 }
 
 with test_tabs
@@ -115,4 +115,44 @@ test "leaving while the cuts relax loses nothing" {
   expect length_shown(tab) == "0.00 cm"
   choose(tab, "Tea for two")
   expect length_shown(tab) == "17.09 cm"
+}
+
+test "a chosen cut can be removed, and that can be undone and redone" {
+  tab = open_job("Tea for two")
+  expect tab.is_disabled("Undo") and tab.is_disabled("Fresh slab")
+  halve_first_slab(tab)
+  wait(6s)
+  expect tab.is_disabled("Remove")
+  click_at(tab, -0.8, 1.2)
+  tab.click("Flip")
+  expect coaching(tab).starts_with("That cut can't be flipped.")
+  tab.click("Remove")
+  expect tag_texts(tab) == ["400.0 g"] and tab.is_disabled("Remove")
+  tab.click("Undo")
+  expect length_shown(tab) == "17.09 cm"
+  tab.press("ctrl+shift+z")
+  expect tag_texts(tab) == ["400.0 g"]
+}
+
+test "flipping a cut brings a third portion between the two that it parted" {
+  tab = open_job("Three generations")
+  swipe(tab, -15.0, 0.0, 15.0, 0.0)
+  swipe(tab, -2.0, 12.0, -2.0, 1.0)
+  expect color_on_board(tab, 0.0, 2.0) == "#bdd494"
+  click_at(tab, -2.0, 4.0)
+  tab.click("Flip")
+  expect color_on_board(tab, 0.0, 2.0) == "#f7c1cd"
+  tab.click("Fresh slab")
+  expect tag_texts(tab) == ["450.0 g"]
+}
+
+test "in the middle of a drag, Undo waits, and Escape puts things back" {
+  tab = open_job("Tea for two")
+  swipe(tab, -4.0, -12.0, -4.0, 12.0)
+  hold_and_move(tab, -4.0, 3.0, 0.95, 3.0)
+  tab.press("ctrl+z")
+  expect tab.count(css("li.right")) == 2
+  tab.press("escape")
+  tab.pointer_up()
+  expect tab.texts(css(".weight")) == ["124.0 g", "276.0 g"]
 }

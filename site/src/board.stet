@@ -7,6 +7,7 @@ import ./picture/mochi
 import ./picture/pen { Pen }
 import ./picture/scene { Scene }
 import ./rules/gesture { Hold }
+import ./rules/shaping { Handle }
 import ./shop
 import ./tags { Tags }
 import ./toppings { topping_of }
@@ -25,11 +26,13 @@ live hold: Hold? = if shop.drag is some(drag) {
   @hover.map(at => gesture.hold_at(shop.current, at, reach(false)))
 }
 
+live held_handle: Handle? = if @hold is some(:handle(handle)) { handle } else { none }
+
 live picture = Scene {
   network: shop.shown,
   colors: List.filled_by(shop.shown.portion_count(), color_of),
   before: shop.current.relaxed?.first(),
-  highlighted: if @hold is some(:handle(handle)) { [handle] } else { [] },
+  highlighted: [shop.chosen, @held_handle].filter_map(handle => handle),
   stroke: if shop.drag is some(drag) and drag.hold == :knife and drag.is_drag {
     drag.stroke
   } else {

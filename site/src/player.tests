@@ -5,7 +5,7 @@ pub const slab = css("#mochi")
 
 pub fn open_job(title: Str) -> BrowserTab {
   tab = open_tab("/")
-  tab.set_frame_rate(10)
+  tab.set_frame_rate(4)
   choose(tab, title)
   tab
 }
@@ -32,6 +32,8 @@ pub fn swipe(tab: BrowserTab, x1: F64, y1: F64, x2: F64, y2: F64) {
   hold_and_move(tab, x1, y1, x2, y2)
   tab.pointer_up()
 }
+
+pub fn click_at(tab: BrowserTab, x: F64, y: F64) { swipe(tab, x, y, x, y) }
 
 pub fn color_on_board(tab: BrowserTab, x: F64, y: F64) -> Text {
   (across, down) = pixels(tab, x, y)

@@ -1,17 +1,26 @@
 // The state of the game, and everything that the player can do to it.
+import extra/undo { History }
 import ./geometry/point { Point }
 import ./rules/bench { Bench }
 import ./rules/gesture { Gesture }
 import ./rules/menu { Job }
 import ./rules/network { Network }
+import ./rules/shaping { Handle }
 
 const layouts_per_second = 45.0
 
 pub var job_number = 0
 pub live job = menu.jobs[@job_number]
 
-// Each job keeps its cuts while the player looks at another.
+// Each job keeps its cuts and its history while the player looks at another.
 var benches = menu.jobs.map(fresh_bench)
+var histories = menu.jobs.map(_ => History<Bench>.new(max_steps: 100))
+
+pub live can_undo = @histories[@job_number].can_undo()
+pub live can_redo = @histories[@job_number].can_redo()
+
+// What the tools and the keys act on.
+pub var chosen: Handle? = none
 
 pub var drag: Gesture? = none
 
@@ -35,11 +44,12 @@ pub live shown = if @playhead is some(at) and @drag?.draft is none {
 
 pub live weights = @shown.weights(@job.ticket.total())
 
-fn fresh_bench(chosen: Job) -> Bench { Bench(chosen.ticket, Network { slab: chosen.slab }) }
+fn fresh_bench(uncut: Job) -> Bench { Bench(uncut.ticket, Network { slab: uncut.slab }) }
 
 // Drops any drag or animation, and shows the bench as it stands.
 pub fn come_to_rest() {
   @drag = none
+  @chosen = none
   @refusal = none
   play.stop()
   @playhead = none
@@ -48,6 +58,7 @@ pub fn come_to_rest() {
 // The cuts relax at once, and the animation only replays that, so it's safe to interrupt.
 fn commit(changed: Bench) {
   come_to_rest()
+  @histories[@job_number].record(@benches[@job_number])
   @benches[@job_number] = changed.settled()
   if not Window.matches_media("(prefers-reduced-motion: reduce)") { play() }
 }
@@ -92,11 +103,45 @@ pub fn release() {
   come_to_rest()
   if ended.draft is some(draft) {
     commit(draft)
-  } else if ended.is_drag and ended.hold == :knife {
+  } else if not ended.is_drag {
+    @chosen = ended.cut_clicked().map(cut => Handle.cut(cut))
+  } else if ended.hold == :knife {
     @refusal = if @current.has_every_portion() {
-      "Every portion is cut already. To cut another way, remove a cut first."
+      "Every portion is cut already. To cut another way, click a cut and remove it."
     } else {
       "That stroke didn't divide anything. Drag right across a portion."
     }
   }
+}
+
+pub fn flip() {
+  some(:cut(cut)) = @chosen else return
+  commit_or_refuse(
+    @current.flipped(cut),
+    "That cut can't be flipped. It needs a junction inside the slab, and room to turn.",
+  )
+}
+
+pub fn remove() {
+  some(:cut(cut)) = @chosen else return
+  commit_or_refuse(
+    @current.without(cut),
+    "The other cuts would tangle without that one. Remove one of them first.",
+  )
+}
+
+fn commit_or_refuse(changed: Bench?, reason: Str) {
+  if changed is some(possible) { commit(possible) } else { @refusal = reason }
+}
+
+pub fn start_over() { commit(fresh_bench(@job)) }
+
+pub fn step_back() {
+  come_to_rest()
+  @histories[@job_number].undo(edit @benches[@job_number])
+}
+
+pub fn step_forward() {
+  come_to_rest()
+  @histories[@job_number].redo(edit @benches[@job_number])
 }

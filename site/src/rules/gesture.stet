@@ -76,6 +76,20 @@ pub fn Gesture.move_to(edit self, point: Point) {
   }
 }
 
+// The cut that a click chooses. A very short cut hides behind its junctions, so a click on a
+// junction chooses the shortest one there.
+pub fn Gesture.cut_clicked(self) -> Int? {
+  network = @start.network
+  match @hold {
+    :handle(:cut(index)) => index
+    :handle(:junction(junction)) => {
+      meeting = network.cuts.filter(cut => cut.touches(junction))
+      network.cuts.find(try meeting.min_by(cut => network.arc(cut).length()))
+    }
+    :knife | :tag(_) => none
+  }
+}
+
 fn other_portion_at(network: Network, point: Point, own: Int) -> Int? {
   for portion in 0..network.portion_count() {
     if portion != own and path.encloses(network.outline(portion), point) { return portion }

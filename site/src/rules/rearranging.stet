@@ -1,5 +1,6 @@
 // Removing and flipping cuts, which is how the player tries another arrangement of neighbors.
 import ../geometry/arc { Arc }
+import ../geometry/point { Point }
 import ./network { Cut, Network }
 import ./soundness { is_sound }
 
@@ -59,7 +60,7 @@ fn dissolve(edit network: Network, junction: Int, bend: F64) {
 pub fn flip(network: Network, index: Int) -> Network? {
   claim if result is some(flipped) { is_sound(flipped) }
 
-  for bend in [1.0, 0.5, 0.0] {
+  for bend in [1.0, 0.5, 1.4, 0.0] {
     for reach in [1.2, 0.6, 0.3] {
       flipped = try flipped_by(copy network, index, reach, bend)
       if is_sound(flipped) { return flipped }
@@ -77,10 +78,12 @@ fn flipped_by(take network: Network, index: Int, reach: F64, bend: F64) -> Netwo
   if network.rim_angle(cut.from) is not none { return none }
 
   if network.rim_angle(cut.to) is some(angle) {
+    corner = network.position(cut.from)
     turn = reach / network.position(cut.to).length()
     network.junctions[cut.from] = :on_rim(angle + turn)
     network.junctions[cut.to] = :on_rim(angle - turn)
     regroup(edit network, cut, bend)
+    bow_around(edit network, cut, corner, bend * 0.6)
   } else {
     arc = network.arc(cut)
     leftward = arc.chord().unit().turned_left() * reach
@@ -107,5 +110,15 @@ fn regroup(edit network: Network, flipped: Cut, bend: F64) {
     if not flipped.touches(cut.from) { continue }
     cut.from = if cut.borders(flipped.left) { flipped.from } else { flipped.to }
     cut.bow *= bend
+  }
+}
+
+// The two cuts that now end on the rim bow toward where they used to meet. If they were straight,
+// they'd leave the slab at any dent in it.
+fn bow_around(edit network: Network, flipped: Cut, corner: Point, bend: F64) {
+  for index in 0..network.cuts.size {
+    if not flipped.touches(network.cuts[index].from) { continue }
+    arc = network.arc(network.cuts[index])
+    network.cuts[index].bow = Arc.through(arc.from, corner, arc.to).bow * bend
   }
 }

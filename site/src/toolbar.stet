@@ -1,0 +1,29 @@
+// The buttons under the board.
+import icons { Icon }
+import ./commands { Command }
+
+pub view Toolbar() {
+  <div class="tools">
+    <div>
+      <Tool command={:flip}><Icon name={icons.shuffle}/></Tool>
+      <Tool command={:remove}><Icon name={icons.eraser}/></Tool>
+    </div>
+    <div>
+      <Tool command={:undo} is_compact><Icon name={icons.undo_2}/></Tool>
+      <Tool command={:redo} is_compact><Icon name={icons.redo_2}/></Tool>
+      <Tool command={:fresh_slab}><Icon name={icons.rotate_ccw}/></Tool>
+    </div>
+  </div>
+}
+
+view Tool(command: Command, is_compact: Bool = false, children: view()) {
+  <button
+    class.icon={is_compact}
+    data-tip={command.tip}
+    disabled={not commands.is_available(command)}
+    on.click={commands.run(command)}
+  >
+    children()
+    <span class.sr-only={is_compact}>{command.label}</span>
+  </button>
+}
