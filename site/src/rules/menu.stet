@@ -1,8 +1,32 @@
 // The day's jobs, from the easiest to the hardest.
 import ../geometry/slab { Slab, Wave }
+import ./network { Centimeters }
 import ./ticket { Ticket }
 
-pub data Job { id: Text, title: Text, story: Text, slab: Slab, ticket: Ticket }
+// `record` is the shop's, which is a good layout that can be beaten. `best_known` is the shortest
+// that search.tests has found, and nobody has proved that it's the shortest there is.
+pub data Job {
+  id: Text,
+  title: Text,
+  story: Text,
+  slab: Slab,
+  ticket: Ticket,
+  record: Centimeters,
+  best_known: Centimeters,
+}
+
+pub table Rank | stars: Int {
+  filled       | 1
+  record       | 2
+  master       | 3
+}
+
+pub fn Job.rank(self, length: Centimeters) -> Rank {
+  // A tie doesn't beat the record.
+  claim (result != :filled) == (length < @record)
+
+  if length >= @record { :filled } else if length > @best_known { :record } else { :master }
+}
 
 fn slab_of(half_width: F64, half_height: F64, waves: List<Wave>) -> Slab {
   Slab { half_width, half_height, waves }
@@ -17,6 +41,8 @@ pub const jobs: List<Job> = [
       Wave(2, 0.06, 1.0), Wave(3, 0.2, 0.6), Wave(4, 0.1, 2.4), Wave(5, 0.14, 4.0),
     ]),
     ticket: Ticket { orders: [200.0, 200.0], margin: 5.0 },
+    record: 20.79,
+    best_known: 17.09,
   },
   Job {
     id: "generations",
@@ -26,6 +52,8 @@ pub const jobs: List<Job> = [
       Wave(2, 0.1, 4.0), Wave(3, 0.16, 2.5), Wave(4, 0.18, 0.7), Wave(6, 0.08, 1.0),
     ]),
     ticket: Ticket { orders: [220.0, 150.0, 80.0], margin: 5.0 },
+    record: 26.72,
+    best_known: 25.54,
   },
   Job {
     id: "moon",
@@ -35,6 +63,8 @@ pub const jobs: List<Job> = [
       Wave(2, 0.08, 2.0), Wave(3, 0.12, 5.0), Wave(5, 0.16, 1.2), Wave(7, 0.06, 3.0),
     ]),
     ticket: Ticket { orders: [120.0, 120.0, 120.0, 120.0], margin: 5.0 },
+    record: 40.10,
+    best_known: 39.20,
   },
   Job {
     id: "sumo",
@@ -45,6 +75,8 @@ pub const jobs: List<Job> = [
       Wave(7, 0.06, 0.4),
     ]),
     ticket: Ticket { orders: [260.0, 70.0, 70.0, 70.0, 70.0], margin: 4.0 },
+    record: 43.48,
+    best_known: 42.04,
   },
   Job {
     id: "picnic",
@@ -52,6 +84,8 @@ pub const jobs: List<Job> = [
     story: "Five cousins of five ages, and a slab that has spread like a flower.",
     slab: slab_of(11.2, 9.7, [Wave(2, 0.06, 0.4), Wave(3, 0.08, 2.0), Wave(5, 0.28, 4.4)]),
     ticket: Ticket { orders: [170.0, 140.0, 110.0, 80.0, 50.0], margin: 4.0 },
+    record: 40.28,
+    best_known: 39.20,
   },
   Job {
     id: "temple",
@@ -61,6 +95,8 @@ pub const jobs: List<Job> = [
       Wave(2, 0.1, 1.4), Wave(3, 0.12, 0.2), Wave(4, 0.16, 3.6), Wave(6, 0.1, 5.0),
     ]),
     ticket: Ticket { orders: [130.0, 130.0, 100.0, 100.0, 100.0, 40.0], margin: 4.0 },
+    record: 52.74,
+    best_known: 51.73,
   },
   Job {
     id: "gods",
@@ -70,6 +106,8 @@ pub const jobs: List<Job> = [
       Wave(2, 0.1, 5.6), Wave(3, 0.22, 4.6), Wave(5, 0.1, 2.2), Wave(7, 0.08, 1.0),
     ]),
     ticket: Ticket { orders: [150.0, 150.0, 100.0, 100.0, 100.0, 50.0, 50.0], margin: 4.0 },
+    record: 58.54,
+    best_known: 56.96,
   },
   Job {
     id: "new-year",
@@ -80,5 +118,7 @@ pub const jobs: List<Job> = [
       Wave(7, 0.08, 3.3),
     ]),
     ticket: Ticket { orders: [180.0, 140.0, 110.0, 110.0, 80.0, 80.0, 50.0, 50.0], margin: 4.0 },
+    record: 66.27,
+    best_known: 63.92,
   },
 ]

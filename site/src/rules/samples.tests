@@ -47,3 +47,6 @@ pub fn hacked(slab: Slab, portions: Int, seed: Int) -> Network {
 
   network
 }
+
+// A saved notebook that has the best known layout for every job.
+pub const best_cuts: Str = embed "best_cuts.json"

@@ -1,0 +1,24 @@
+import ./samples { disc, halves, tee }
+import ./ticket { Ticket }
+
+const even_halves = Job {
+  ..menu.jobs[0],
+  slab: disc,
+  ticket: Ticket { orders: [200.0, 200.0], margin: 90.0 },
+}
+
+fn bowed(bow: F64) -> Network { Network { ..halves, cuts: [Cut { ..halves.cuts[0], bow }] } }
+
+test "the six shortest layouts are kept, in order, and each only once" {
+  var book = Notebook()
+  for bow in [0.5, 0.1, 0.7, 0.1, 0.3, 0.8, 0.2, 0.6, 0.4] { book.keep(even_halves, bowed(bow)) }
+  expect book.layouts(even_halves) == [0.1, 0.2, 0.3, 0.4, 0.5, 0.6].map(bowed)
+  expect book.layouts(Job { ..even_halves, id: "another" }) == []
+}
+
+test "a saved layout is ignored if it doesn't fill the ticket" {
+  broken = each(tee, bowed(1.2), Network { ..halves, junctions: [] })
+  var book = Notebook()
+  book.pages[even_halves.id] = [Sketch { junctions: broken.junctions, cuts: broken.cuts }]
+  expect book.layouts(even_halves) == []
+}
