@@ -8,6 +8,7 @@ import ./coach { Coach }
 import ./commands
 import ./curtain { Curtain }
 import ./length_card { LengthCard }
+import ./records_card { RecordsCard }
 import ./shop
 import ./ticket_card { TicketCard }
 import ./toolbar { Toolbar }
@@ -26,7 +27,7 @@ view Page() {
       <tabs.Panel id="jobs" class="counter">
         <TicketCard/>
         <div class="bench"><Coach/><Board/><Toolbar/></div>
-        <div class="score"><LengthCard/></div>
+        <div class="score"><LengthCard/><RecordsCard/></div>
       </tabs.Panel>
     </main>
     <tooltips.Tooltips/>

@@ -156,3 +156,31 @@ test "in the middle of a drag, Undo waits, and Escape puts things back" {
   tab.pointer_up()
   expect tab.texts(css(".weight")) == ["124.0 g", "276.0 g"]
 }
+
+test "a tie earns one star, the best known earns three, and both are kept after a reload" {
+  tab = open_job("Tea for two")
+  expect tab.count(css(".met")) == 0
+  swipe(tab, -15.0, -0.2, 15.0, -0.2)
+  wait(6s)
+  expect coaching(tab).starts_with("That ties the shop's record.")
+  expect tab.texts(css(".stamp b")) == ["Ticket filled"]
+  expect tab.texts(css(".goals li"))
+    == ["★ Fill the ticket", "☆ Beat the shop's record 20.79", "☆ Reach the best known 17.09"]
+  tab.click("Fresh slab")
+  halve_first_slab(tab)
+  expect tab.count(css(".stamp")) == 0
+  tab.reload()
+  expect tab.texts(css(".layouts button")) == ["17.09", "20.79"]
+  expect tab.texts(css(".stars"))[..2] == ["★★★", "☆☆☆"]
+  tab.click("Put back the 20.79 cm layout")
+  wait(1s)
+  expect length_shown(tab) == "20.79 cm" and tab.count(css(".met")) == 3
+}
+
+test "two tabs add to the same notebook" {
+  (first, second) = (open_job("Tea for two"), open_job("Tea for two"))
+  hold_and_move(first, -15.0, -0.2, 15.0, -0.2)
+  halve_first_slab(second)
+  first.pointer_up()
+  expect second.texts(css(".layouts button")) == ["17.09", "20.79"]
+}

@@ -9,6 +9,7 @@ import ./picture/scene { Scene }
 import ./rules/gesture { Hold }
 import ./rules/shaping { Handle }
 import ./shop
+import ./stamp { Stamp }
 import ./tags { Tags }
 import ./toppings { topping_of }
 
@@ -102,5 +103,6 @@ pub view Board() {
       on.pointerleave={@hover = none}
     ></canvas>
     <Tags/>
+    <Stamp/>
   </div>
 }

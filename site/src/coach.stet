@@ -1,4 +1,6 @@
 // The line above the board, which says what to do next.
+import ./rules/film
+import ./rules/menu { Rank }
 import ./shop
 
 live advice = shop.refusal else next_step()
@@ -17,12 +19,37 @@ fn next_step() -> Text {
     return "Every weight is right. Now the cuts relax like soap film…"
   }
 
-  if shop.current.relaxed is not none { return "That's as short as these cuts will go." }
+  if shop.verdict is some(rank) { return comment_on(rank) }
+  if shop.current.relaxed is not none {
+    return "The dashes are your own cuts, from before they relaxed."
+  }
+
   if shop.current.is_filled() {
     return "Every weight is right. Let go, and the cuts will relax."
   }
 
   "Now get the weights right. Drag a dark dot to move a junction, or drag a cut to bow it."
+}
+
+fn comment_on(rank: Rank) -> Text {
+  (length, record, best) = (shop.shown.centimeters(), shop.job.record, shop.job.best_known)
+  match rank {
+    :master if length < best => "That's {best - length} cm shorter than any layout we knew of!"
+    :master => "A master's cut! Nobody has found a shorter one for this ticket."
+    :record => "You beat the shop's record by {record - length} cm! {suggestion()}"
+    :filled if length == record => "That ties the shop's record. {suggestion()}"
+    :filled => "That's {length - record} cm over the shop's record. {suggestion()}"
+  }
+}
+
+fn suggestion() -> Str {
+  if not film.pinched_cuts(shop.shown).is_empty() {
+    "The cut in the red spot wants to vanish, so click it and flip it."
+  } else if shop.weights.size == 2 {
+    "Try crossing the slab somewhere else."
+  } else {
+    "For shorter, change the neighbors: flip a cut, or drag a name onto another portion."
+  }
 }
 
 pub view Coach() {

@@ -38,7 +38,7 @@ header :global([role="tab"]) {
   width: 4.2rem;
   height: 4.1rem;
   margin: 0;
-  padding: 0 0 0.6rem;
+  padding: 0 0 0.45rem;
   border: 0;
   border-radius: 0 0 6px 6px;
   background: var(--indigo);
@@ -50,6 +50,8 @@ header :global([role="tab"]) {
 header :global([role="tab"]:hover) { height: 4.4rem; }
 header :global([role="tab"][aria-selected="true"]) { height: 4.75rem; background: var(--vermilion); }
 .numeral { font: 600 1.5rem/1.1 var(--font-heading); }
+.stars { font-size: 0.8rem; line-height: 1.2; color: rgb(255 255 255 / 0.55); }
+.stars b { color: #ffd977; font-weight: 400; }
 
 @media (max-width: 66rem) {
   header { flex-direction: column; align-items: stretch; gap: 0; height: 7.6rem; }

@@ -1,5 +1,6 @@
 // The shop's curtain, which has its name, and a flap for each job.
 import widgets/tabs
+import ./progress
 import ./rules/menu
 import ./shop
 
@@ -21,6 +22,10 @@ pub view Curtain() {
       view label(number) {
         <span class="numeral">"{number + 1}"</span>
         <span class="sr-only">{menu.jobs[number].title}</span>
+        stars = progress.rank(number)?.stars else 0
+        <span class="stars" role="img" aria-label={stars.with_noun("star", "stars")}>
+          <b>{"★".repeat(stars)}</b>{"☆".repeat(3 - stars)}
+        </span>
       }
     </tabs.Tabs>
   </header>

@@ -1,9 +1,10 @@
 // The state of the game, and everything that the player can do to it.
 import extra/undo { History }
 import ./geometry/point { Point }
+import ./progress
 import ./rules/bench { Bench }
 import ./rules/gesture { Gesture }
-import ./rules/menu { Job }
+import ./rules/menu { Job, Rank }
 import ./rules/network { Network }
 import ./rules/shaping { Handle }
 
@@ -44,6 +45,13 @@ pub live shown = if @playhead is some(at) and @drag?.draft is none {
 
 pub live weights = @shown.weights(@job.ticket.total())
 
+// This waits until the relaxed cuts are the ones that are showing.
+pub live verdict: Rank? = if @current.relaxed is not none and @playhead is none {
+  @job.rank(@shown.centimeters())
+} else {
+  none
+}
+
 fn fresh_bench(uncut: Job) -> Bench { Bench(uncut.ticket, Network { slab: uncut.slab }) }
 
 // Drops any drag or animation, and shows the bench as it stands.
@@ -60,6 +68,7 @@ fn commit(changed: Bench) {
   come_to_rest()
   @histories[@job_number].record(@benches[@job_number])
   @benches[@job_number] = changed.settled()
+  if @current.relaxed is not none { progress.keep(@job, @current.network) }
   if not Window.matches_media("(prefers-reduced-motion: reduce)") { play() }
 }
 
@@ -135,6 +144,8 @@ fn commit_or_refuse(changed: Bench?, reason: Str) {
 }
 
 pub fn start_over() { commit(fresh_bench(@job)) }
+
+pub fn put_back(layout: Network) { commit(Bench(@job.ticket, layout)) }
 
 pub fn step_back() {
   come_to_rest()

@@ -1,5 +1,6 @@
 // Everything on the board that moves: the portions, the cuts, their handles and the knife.
 import ../geometry/point { Point }
+import ../rules/film
 import ../rules/knife { Stroke }
 import ../rules/network { Network }
 import ../rules/shaping { Handle }
@@ -23,6 +24,7 @@ pub fn Scene.paint(self, pen: Pen) {
   for portion, color in @colors { mochi.paint_portion(pen, @network.outline(portion), color) }
   mochi.paint_dusting(pen, @network.slab)
   if @before is some(before) { paint_ghost(pen, before) }
+  @paint_pinches(pen)
   @paint_cuts(pen)
   @paint_handles(pen)
   if @stroke is some(stroke) { paint_knife(pen, stroke) }
@@ -34,6 +36,14 @@ fn Scene.paint_cuts(self, pen: Pen) {
     pen.stroke(trace, "rgb(95 55 25 / 0.16)", 0.32)
     if @before is none { pen.stroke(trace, "#74492a", 0.12) } else { paint_film(pen, trace) }
     if @highlighted.has(:cut(index)) { pen.stroke(trace, vermilion, 4.0 * pen.pixel) }
+  }
+}
+
+fn Scene.paint_pinches(self, pen: Pen) {
+  for cut in film.pinched_cuts(@network) {
+    for radius in [1.3, 1.0] {
+      pen.dot(@network.arc(cut).middle(), radius, "rgb(220 55 30 / 0.35)")
+    }
   }
 }
 

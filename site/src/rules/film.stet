@@ -3,7 +3,7 @@
 import math
 import ./limits { Limit }
 import ./matching { Matching }
-import ./network { Network }
+import ./network { Cut, Network }
 import ./relaxation { Relaxation }
 import ./slopes { Dial }
 import ./soundness { is_sound, min_spacing }
@@ -27,7 +27,12 @@ const max_speed = 0.04
 const resting_speed = 2e-4
 
 // Real film would pinch off and change neighbors. This stops with its junctions this far apart.
-pub const pinched_spacing = min_spacing + 0.02
+const pinched_spacing = min_spacing + 0.02
+
+// The cuts that the film would have shrunk to nothing.
+pub fn pinched_cuts(network: Network) -> List<Cut> {
+  network.cuts.filter(cut => network.arc(cut).chord().length() < pinched_spacing + 0.01)
+}
 
 // The areas that a portion may have.
 data Allowance { low: F64, high: F64 }

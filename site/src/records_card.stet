@@ -1,0 +1,58 @@
+// The lengths to beat, and the player's shortest layouts, any of which can be put back on the
+// board.
+import ./progress
+import ./rules/bench { Bench }
+import ./rules/menu { Rank }
+import ./rules/network { Network }
+import ./shop
+import ./toppings { topping_of }
+
+pub view RecordsCard() {
+  layouts = progress.layouts[shop.job_number]
+
+  <section class="paper">
+    <h2 class="eyebrow">"Stars"</h2>
+    <ul class="goals">
+      <Goal rank={:filled}><span>"Fill the ticket"</span></Goal>
+      <Goal rank={:record}><span>"Beat the shop's record "</span><b>"{shop.job.record}"</b></Goal>
+      <Goal rank={:master}><span>"Reach the best known "</span><b>"{shop.job.best_known}"</b></Goal>
+    </ul>
+    <h2 class="eyebrow">"Your shortest layouts"</h2>
+    if layouts.is_empty() {
+      <p class="none-yet">"None yet. Your best six are kept here."</p>
+    }
+    <div class="layouts">
+      for place, layout in layouts key place {
+        <button
+          class="plain"
+          aria-label="Put back the {layout.centimeters()} cm layout"
+          on.click={shop.put_back(layout)}
+        >
+          <Thumbnail layout={layout}/>
+          "{layout.centimeters()}"
+        </button>
+      }
+    </div>
+  </section>
+}
+
+view Goal(rank: Rank, children: view()) {
+  is_met = (progress.rank(shop.job_number)?.stars else 0) >= rank.stars
+
+  <li class.met={is_met}>
+    <span class="star" role="img" aria-label={if is_met { "Earned" } else { "Not earned" }}>
+      if is_met { "★ " } else { "☆ " }
+    </span>
+    children()
+  </li>
+}
+
+view Thumbnail(layout: Network) {
+  <svg viewBox="-15 -12 30 24" aria-hidden="true">
+    for portion, order in Bench(shop.job.ticket, layout).matching.order_of key portion {
+      corners =
+        layout.outline(portion).map(point => "{point.x.to_fixed(2)},{(-point.y).to_fixed(2)}")
+      <polygon points={corners.join(" ")} fill={topping_of(order).color}/>
+    }
+  </svg>
+}
