@@ -184,3 +184,19 @@ test "two tabs add to the same notebook" {
   first.pointer_up()
   expect second.texts(css(".layouts button")) == ["17.09", "20.79"]
 }
+
+test "the apprentice evens out the weights, but only of a ticket that's been filled by hand" {
+  tab = open_job("Tea for two")
+  expect tab.is_disabled("Even out")
+  swipe(tab, -4.0, -12.0, -4.0, 12.0)
+  tab.click("Even out")
+  expect coaching(tab).starts_with("Fill this ticket once by hand.")
+  swipe(tab, -4.0, 3.0, 0.95, 3.0)
+  tab.click("Undo")
+  tab.click("Even out")
+  expect coaching(tab).starts_with("The apprentice is evening out")
+  wait(6s)
+  expect length_shown(tab) == "17.09 cm"
+  tab.click("Undo")
+  expect tab.texts(css(".weight")) == ["124.0 g", "276.0 g"]
+}

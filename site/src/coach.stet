@@ -15,6 +15,7 @@ fn next_step() -> Text {
     return "That's {cut} of {ordered} portions. Drag across one to divide it."
   }
 
+  if shop.evening is not none { return "The apprentice is evening out the weights…" }
   if shop.play.running {
     return "Every weight is right. Now the cuts relax like soap film…"
   }

@@ -7,7 +7,7 @@ pub view LengthCard() {
   <section class="paper">
     <h2 class="eyebrow">"Total cut"</h2>
     <p class="length">"{shop.shown.centimeters()} " <small>"cm"</small></p>
-    if shop.current.relaxed is some(relaxed) {
+    if shop.current.relaxed is some(relaxed) and shop.evening is none {
       <Saving before={relaxed.first().centimeters()} after={relaxed.last().centimeters()}/>
       <Replay/>
     } else {
@@ -37,7 +37,7 @@ view Replay() {
   at = shop.playhead else last
 
   <div class="replay">
-    <button class="icon ghost small" aria-label="Watch again" on.click={shop.play()}>
+    <button class="icon ghost small" aria-label="Watch again" on.click={shop.play([])}>
       <Icon name={icons.play}/>
     </button>
     <input

@@ -3,6 +3,7 @@ import extra/undo { History }
 import ./geometry/point { Point }
 import ./progress
 import ./rules/bench { Bench }
+import ./rules/film
 import ./rules/gesture { Gesture }
 import ./rules/menu { Job, Rank }
 import ./rules/network { Network }
@@ -37,8 +38,11 @@ pub live reel = @current.relaxed?.visible_steps() else []
 // Which of them is showing, or none for the last.
 pub var playhead: Int? = none
 
+// A layout on the way to the right weights, which shows while the apprentice evens them out.
+pub var evening: Network? = none
+
 pub live shown = if @playhead is some(at) and @drag?.draft is none {
-  @reel[at]
+  @evening else @reel[at]
 } else {
   @current.network
 }
@@ -60,30 +64,34 @@ pub fn come_to_rest() {
   @chosen = none
   @refusal = none
   play.stop()
+  @evening = none
   @playhead = none
 }
 
 // The cuts relax at once, and the animation only replays that, so it's safe to interrupt.
-fn commit(changed: Bench) {
+fn commit(changed: Bench, lead_in: List<Network> = []) {
   come_to_rest()
   @histories[@job_number].record(@benches[@job_number])
   @benches[@job_number] = changed.settled()
   if @current.relaxed is not none { progress.keep(@job, @current.network) }
-  if not Window.matches_media("(prefers-reduced-motion: reduce)") { play() }
+  if not Window.matches_media("(prefers-reduced-motion: reduce)") { play(lead_in) }
 }
 
-pub action play() {
+pub action play(lead_in: List<Network>) {
   restart if running
 
   if @reel.is_empty() { return }
   @playhead = 0
+  @evening = lead_in.first()
   started = await Window.next_frame()
   loop {
     at = ((await Window.next_frame() - started) / 1000.0 * layouts_per_second).to_int_clamped(0)
-    if at >= @reel.size { break }
-    @playhead = at
+    if at >= lead_in.size + @reel.size { break }
+    @evening = lead_in.get(at)
+    @playhead = max(at - lead_in.size, 0)
   }
 
+  @evening = none
   @playhead = none
 }
 
@@ -141,6 +149,24 @@ pub fn remove() {
 
 fn commit_or_refuse(changed: Bench?, reason: Str) {
   if changed is some(possible) { commit(possible) } else { @refusal = reason }
+}
+
+// The apprentice saves the player from weighing out each new arrangement, once they've done one.
+pub fn even_out() {
+  if progress.best(@job_number) is none {
+    @refusal =
+      "Fill this ticket once by hand. After that, the apprentice will even out the weights for you."
+  } else if film.even_out(@current.network, @job.ticket, @current.matching) is some(layouts) {
+    commit(@current.reshaped(layouts[layouts.size - 1]), lead_in: hurried(layouts))
+  } else {
+    @refusal = "The cuts get in each other's way. Bring the weights closer by hand, and ask again."
+  }
+}
+
+// Skips enough layouts that the rest play in a second or so.
+fn hurried(layouts: [Network]) -> List<Network> {
+  stride = layouts.size / 50 + 1
+  List.filled_by(layouts.size / stride, at => layouts[at * stride])
 }
 
 pub fn start_over() { commit(fresh_bench(@job)) }

@@ -7,6 +7,7 @@ pub view Toolbar() {
     <div>
       <Tool command={:flip}><Icon name={icons.shuffle}/></Tool>
       <Tool command={:remove}><Icon name={icons.eraser}/></Tool>
+      <Tool command={:even_out}><Icon name={icons.scale}/></Tool>
     </div>
     <div>
       <Tool command={:undo} is_compact><Icon name={icons.undo_2}/></Tool>
