@@ -200,3 +200,31 @@ test "the apprentice evens out the weights, but only of a ticket that's been fil
   tab.click("Undo")
   expect tab.texts(css(".weight")) == ["124.0 g", "276.0 g"]
 }
+
+test "a ticket can be filled with the keyboard alone" {
+  tab = open_job("Tea for two")
+  for key in [".", "h", "h", "."] { tab.press(key) }
+  expect tag_texts(tab).size == 2 and tab.has_text(css(".board"), "The cut between")
+  tab.press("x")
+  expect tag_texts(tab) == ["400.0 g"]
+  for key in ["h", "."] { tab.press(key) }
+  for _ in 0..20 {
+    if tab.count(css("li.right")) < 2 { tab.press("left") }
+  }
+
+  wait(6s)
+  expect length_shown(tab) == "17.09 cm"
+}
+
+test "a held arrow key is a drag, which is dropped if the board loses the focus" {
+  tab = open_job("Tea for two")
+  swipe(tab, -4.0, -12.0, -4.0, 12.0)
+  tab.press(".")
+  tab.key_down("left")
+
+  // A bow of 0.2 cm on a cut of 19.2 cm moves two thirds of their product, which weighs 2.9 g.
+  expect tab.texts(css(".weight")) == ["121.1 g", "278.9 g"]
+  tab.focus("Fresh slab")
+  tab.key_up("left")
+  expect tab.texts(css(".weight")) == ["124.0 g", "276.0 g"]
+}

@@ -16,6 +16,7 @@ canvas {
   height: 100%;
 }
 
-#mochi { cursor: crosshair; touch-action: none; }
+#mochi { cursor: crosshair; touch-action: none; outline: none; }
 #mochi.can-grab { cursor: grab; }
 #mochi.can-grab:active { cursor: grabbing; }
+.board:has(:focus-visible) { outline: 3px solid var(--indigo); outline-offset: 2px; }

@@ -1,5 +1,6 @@
 // The cutting board. It's two canvases, so that the still one isn't painted for every move.
 import browser
+import ./arrows
 import ./geometry/point { Point }
 import ./picture/backdrop
 import ./picture/frame
@@ -16,9 +17,6 @@ import ./toppings { topping_of }
 // The board's width, in the page's pixels.
 var width = 0.0
 
-// Only the pointer that began a drag can go on with it.
-var dragging_pointer = 0
-
 var hover: Point? = none
 
 live hold: Hold? = if shop.drag is some(drag) {
@@ -27,13 +25,11 @@ live hold: Hold? = if shop.drag is some(drag) {
   @hover.map(at => gesture.hold_at(shop.current, at, reach(false)))
 }
 
-live held_handle: Handle? = if @hold is some(:handle(handle)) { handle } else { none }
-
 live picture = Scene {
   network: shop.shown,
   colors: List.filled_by(shop.shown.portion_count(), color_of),
   before: shop.current.relaxed?.first(),
-  highlighted: [shop.chosen, @held_handle].filter_map(handle => handle),
+  highlighted: [shop.chosen, @hold].filter_map(handle_of),
   stroke: if shop.drag is some(drag) and drag.hold == :knife and drag.is_drag {
     drag.stroke
   } else {
@@ -41,9 +37,13 @@ live picture = Scene {
   },
 }
 
+fn handle_of(held: Hold?) -> Handle? {
+  if held is some(:handle(handle)) { handle } else { none }
+}
+
 fn color_of(portion: Size) -> Text {
-  if not shop.current.has_every_portion() { return mochi.plain }
-  "{topping_of(shop.current.matching.order_of[portion]).color}"
+  order = shop.current.order_of(portion) else return mochi.plain
+  "{topping_of(order).color}"
 }
 
 // How far a press may miss by, in centimeters.
@@ -54,18 +54,14 @@ fn reach(is_finger: Bool) -> F64 {
 fn point_of(event: PointerEvent) -> Point { frame.point_at(event.x, event.y, event.width) }
 
 fn press(event: PointerEvent) {
-  if event.button != 0 or (shop.drag is not none and event.id != @dragging_pointer) { return }
-  @dragging_pointer = event.id
-  @hover = none
-  shop.press(point_of(event), reach(event.touch))
+  if event.button == 0 {
+    shop.press(:pointer(event.id), point_of(event), reach(event.touch))
+  }
 }
 
 fn move(event: PointerEvent) {
-  if shop.drag is none {
-    if not event.touch { @hover = point_of(event) }
-  } else if event.id == @dragging_pointer {
-    shop.move(point_of(event))
-  }
+  @hover = if event.touch { none } else { point_of(event) }
+  shop.move(:pointer(event.id), point_of(event))
 }
 
 fn watch_width(element: HTMLElement) {
@@ -93,15 +89,22 @@ pub view Board() {
     <canvas id="backdrop" aria-hidden="true"></canvas>
     <canvas
       id="mochi"
-      role="img"
-      aria-label="The slab of mochi"
+      role="application"
+      tabindex="0"
+      aria-label="The slab of mochi. Press H to halve a portion, period to choose a handle, and the arrows to move it."
       class.can-grab={@hold is some(:handle(_) | :tag(_))}
       on.pointerdown={press(event)}
       on.pointermove={move(event)}
-      on.pointerup={if event.id == @dragging_pointer { shop.release() }}
-      on.pointercancel={if event.id == @dragging_pointer { shop.come_to_rest() }}
+      on.pointerup={shop.release(:pointer(event.id))}
+      on.pointercancel={shop.cancel(:pointer(event.id))}
       on.pointerleave={@hover = none}
+      on.keydown={arrows.press(event)}
+      on.keyup={arrows.release(event)}
+      on.blur={shop.cancel(:keyboard)}
     ></canvas>
+    <p class="sr-only" aria-live="polite">
+      if shop.chosen is some(chosen) { {arrows.describe(chosen)} }
+    </p>
     <Tags/>
     <Stamp/>
   </div>

@@ -2,22 +2,26 @@
 import widgets/shortcuts
 import ./shop
 
-pub table Command | label: Str   | keys: Str     | tip: Str {
-  flip            | "Flip"       | "f"           | "Turn the chosen cut crosswise, so that other portions are neighbors"
-  remove          | "Remove"     | "x"           | "Press the chosen cut closed"
-  even_out        | "Even out"   | "e"           | "Have the apprentice get the weights right"
-  undo            | "Undo"       | "mod+z"       | "Undo"
-  redo            | "Redo"       | "mod+shift+z" | "Redo"
-  fresh_slab      | "Fresh slab" | "n"           | "Start again with an uncut slab"
+pub table Command | label: Str                   | keys: Str {
+  halve           | "Halve the largest portion"  | "h"
+  next            | "Choose the next handle"     | "."
+  previous        | "Choose the previous handle" | ","
+  flip            | "Flip"                       | "f"
+  remove          | "Remove"                     | "x"
+  even_out        | "Even out"                   | "e"
+  undo            | "Undo"                       | "mod+z"
+  redo            | "Redo"                       | "mod+shift+z"
+  fresh_slab      | "Fresh slab"                 | "n"
 }
 
 pub fn is_available(command: Command) -> Bool {
   match command {
-    :flip | :remove => shop.chosen is some(:cut(_))
+    :halve => not shop.current.has_every_portion()
+    :flip | :remove => shop.chosen is some(:handle(:cut(_)))
     :even_out => shop.current.has_every_portion() and not shop.current.is_filled()
     :undo => shop.can_undo
     :redo => shop.can_redo
-    :fresh_slab => not shop.shown.cuts.is_empty()
+    :next | :previous | :fresh_slab => not shop.shown.cuts.is_empty()
   }
 }
 
@@ -25,6 +29,9 @@ pub fn is_available(command: Command) -> Bool {
 pub fn run(command: Command) {
   if shop.drag is not none or not is_available(command) { return }
   match command {
+    :halve => shop.halve()
+    :next => choose(1)
+    :previous => choose(-1)
     :flip => shop.flip()
     :remove => shop.remove()
     :even_out => shop.even_out()
@@ -32,6 +39,12 @@ pub fn run(command: Command) {
     :redo => shop.step_forward()
     :fresh_slab => shop.start_over()
   }
+}
+
+// The board takes the focus, so that the arrow keys go to it.
+fn choose(step: Int) {
+  Window.focus("mochi")
+  shop.choose_next(step)
 }
 
 pub const keyed =

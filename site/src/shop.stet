@@ -4,10 +4,9 @@ import ./geometry/point { Point }
 import ./progress
 import ./rules/bench { Bench }
 import ./rules/film
-import ./rules/gesture { Gesture }
+import ./rules/gesture { Gesture, Hold }
 import ./rules/menu { Job, Rank }
 import ./rules/network { Network }
-import ./rules/shaping { Handle }
 
 const layouts_per_second = 45.0
 
@@ -22,9 +21,13 @@ pub live can_undo = @histories[@job_number].can_undo()
 pub live can_redo = @histories[@job_number].can_redo()
 
 // What the tools and the keys act on.
-pub var chosen: Handle? = none
+pub var chosen: Hold? = none
+
+// Only the hand that began a drag can go on with it.
+pub type Hand = pointer(id: Int) | keyboard
 
 pub var drag: Gesture? = none
+var dragged_by = Hand.keyboard
 
 // Why the last thing that the player tried didn't work.
 pub var refusal: Text? = none
@@ -105,23 +108,54 @@ pub fn choose_job(number: Int) {
   @job_number = number
 }
 
-pub fn press(at: Point, reach: F64) {
-  @refusal = none
-  play.stop()
-  @drag = Gesture(if @playhead is none { @current } else { @current.reshaped(@shown) }, at, reach)
+pub fn press(by: Hand, at: Point, reach: F64) { begin(by, Gesture(bench_showing(), at, reach)) }
+
+// A drag that catches the cuts in the middle of a replay starts from where they are.
+fn bench_showing() -> Bench {
+  if @playhead is none { @current } else { @current.reshaped(@shown) }
 }
 
-pub fn move(to: Point) {
+fn begin(by: Hand, begun: Gesture) {
+  if @drag is not none and by != @dragged_by { return }
+  play.stop()
+  @refusal = none
+  @dragged_by = by
+  @drag = begun
+}
+
+pub fn move(by: Hand, to: Point) {
+  if by != @dragged_by { return }
   if edit @drag is some(drag) { drag.move_to(to) }
 }
 
-pub fn release() {
+pub fn nudge(step: Point) {
+  hold = @chosen else return
+  if @drag is none and Gesture.holding(bench_showing(), hold) is some(begun) {
+    begin(:keyboard, begun)
+  }
+
+  if @drag is some(drag) { move(:keyboard, drag.stroke.to + step) }
+}
+
+pub fn choose_next(step: Int) {
+  holds = gesture.holds(@current).map(it => it.0)
+  if holds.is_empty() { return }
+  at = holds.find_where(hold => @chosen == hold).map(it => it + step) else 0
+  @chosen = holds[at.floor_mod(holds.size)]
+}
+
+pub fn cancel(by: Hand) {
+  if @drag is not none and by == @dragged_by { come_to_rest() }
+}
+
+pub fn release(by: Hand) {
+  if by != @dragged_by { return }
   ended = @drag.take() else return
   come_to_rest()
   if ended.draft is some(draft) {
     commit(draft)
   } else if not ended.is_drag {
-    @chosen = ended.cut_clicked().map(cut => Handle.cut(cut))
+    @chosen = ended.cut_clicked().map(cut => Hold.handle(:cut(cut)))
   } else if ended.hold == :knife {
     @refusal = if @current.has_every_portion() {
       "Every portion is cut already. To cut another way, click a cut and remove it."
@@ -129,10 +163,16 @@ pub fn release() {
       "That stroke didn't divide anything. Drag right across a portion."
     }
   }
+
+  if by == :keyboard { @chosen = ended.hold }
+}
+
+pub fn halve() {
+  commit_or_refuse(@current.halved(), "There's no room for another cut there.")
 }
 
 pub fn flip() {
-  some(:cut(cut)) = @chosen else return
+  some(:handle(:cut(cut))) = @chosen else return
   commit_or_refuse(
     @current.flipped(cut),
     "That cut can't be flipped. It needs a junction inside the slab, and room to turn.",
@@ -140,7 +180,7 @@ pub fn flip() {
 }
 
 pub fn remove() {
-  some(:cut(cut)) = @chosen else return
+  some(:handle(:cut(cut))) = @chosen else return
   commit_or_refuse(
     @current.without(cut),
     "The other cuts would tangle without that one. Remove one of them first.",

@@ -16,6 +16,8 @@ b { padding: 0.2em 0.6em; border-radius: 1em; background: rgb(120 85 40 / 0.1); 
 .right { background: var(--leaf); color: white; }
 .wrong { background: rgb(255 255 255 / 0.8); color: #a3301d; }
 
+.chosen { outline: 2px solid var(--vermilion); outline-offset: 4px; border-radius: 4px; }
+
 .carried {
   z-index: 1;
   padding: 0.5em;

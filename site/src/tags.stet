@@ -16,11 +16,12 @@ pub view Tags() {
     <div
       class="tag"
       class.carried={carried_to is not none}
+      class.chosen={shop.chosen == :tag(portion)}
       style.left="{frame.percent_across(place)}%"
       style.top="{frame.percent_down(place)}%"
     >
-      if shop.current.has_every_portion() {
-        <Reading order={shop.current.matching.order_of[portion]} weight={weight}/>
+      if shop.current.order_of(portion) is some(order) {
+        <Reading order={order} weight={weight}/>
       } else {
         <b>"{weight} g"</b>
       }

@@ -2,6 +2,16 @@
 import icons { Icon }
 import ./commands { Command }
 
+fn tip(command: Command) -> Text {
+  match command {
+    :flip => "Turn the chosen cut crosswise, so that other portions are neighbors"
+    :remove => "Press the chosen cut closed"
+    :even_out => "Have the apprentice get the weights right"
+    :fresh_slab => "Start again with an uncut slab"
+    else => command.label
+  }
+}
+
 pub view Toolbar() {
   <div class="tools">
     <div>
@@ -20,7 +30,7 @@ pub view Toolbar() {
 view Tool(command: Command, is_compact: Bool = false, children: view()) {
   <button
     class.icon={is_compact}
-    data-tip={command.tip}
+    data-tip={tip(command)}
     disabled={not commands.is_available(command)}
     on.click={commands.run(command)}
   >

@@ -41,6 +41,10 @@ pub fn Bench.new(take ticket: Ticket, take network: Network) -> Bench {
 // Portions are given their orders only once there are enough of them.
 pub fn Bench.has_every_portion(self) -> Bool { @network.portion_count() == @ticket.orders.size }
 
+pub fn Bench.order_of(self, portion: Int) -> Int? {
+  if @has_every_portion() { @matching.order_of[portion] } else { none }
+}
+
 pub fn Bench.weights(self) -> List<Grams> { @network.weights(@ticket.total()) }
 pub fn Bench.is_filled(self) -> Bool { @ticket.is_filled_by(@weights(), @matching) }
 
@@ -62,10 +66,14 @@ pub fn Bench.traded(self, first: Int, second: Int) -> Bench {
   Bench { ..self, matching, relaxed: none }
 }
 
-// These three are none if they'd change nothing.
+// These four are none if they'd change nothing.
 pub fn Bench.sliced(self, stroke: Stroke) -> Bench? {
   sliced = knife.slice(@network, stroke, @ticket.orders.size)
   if sliced == @network { none } else { Bench(@ticket, sliced) }
+}
+
+pub fn Bench.halved(self) -> Bench? {
+  if @has_every_portion() { none } else { Bench(@ticket, try knife.halve_largest(@network)) }
 }
 
 pub fn Bench.without(self, cut: Int) -> Bench? {

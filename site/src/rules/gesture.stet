@@ -61,6 +61,19 @@ pub fn Gesture.new(take start: Bench, point: Point, reach: F64) -> Gesture {
   }
 }
 
+// Everything that the keyboard can take hold of, and where it is.
+pub fn holds(bench: Bench) -> List<(Hold, Point)> {
+  network = bench.network
+  tag_count: Size = if bench.has_every_portion() { network.portion_count() } else { 0 }
+  shaping.handles(network).map(handle => (Hold.handle(handle), handle.position(network)))
+    + List.filled_by(tag_count, portion => (Hold.tag(portion), tag_position(network, portion)))
+}
+
+pub fn Gesture.holding(take start: Bench, hold: Hold) -> Gesture? {
+  (_, point) = try holds(start).first_where(it => it.0 == hold)
+  Gesture { hold, stroke: Stroke { from: point, to: point }, start, reach: 0.0 }
+}
+
 pub fn Gesture.move_to(edit self, point: Point) {
   @stroke.to = point
 
