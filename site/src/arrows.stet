@@ -1,5 +1,6 @@
 // Playing without a pointer. Holding an arrow key is a drag, and letting it go is the release.
 import ./geometry/point { Point }
+import ./hands
 import ./rules/gesture { Hold }
 import ./rules/network { Cut }
 import ./shop
@@ -18,15 +19,15 @@ fn direction(key: Str) -> Point? {
 pub fn press(event: KeyEvent) {
   toward = direction(event.key) else return
   event.prevent_default()
-  if shop.chosen is none {
-    shop.choose_next(1)
+  if hands.chosen is none {
+    hands.choose_next(1)
   } else {
-    shop.nudge(toward * (if event.shift { 1.0 } else { 0.2 }))
+    hands.nudge(toward * (if event.shift { 1.0 } else { 0.2 }))
   }
 }
 
 pub fn release(event: KeyEvent) {
-  if direction(event.key) is not none { shop.release(:keyboard) }
+  if direction(event.key) is not none { hands.release(:keyboard) }
 }
 
 // What a screen reader says for the thing that's chosen.

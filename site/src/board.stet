@@ -2,6 +2,7 @@
 import browser
 import ./arrows
 import ./geometry/point { Point }
+import ./hands
 import ./picture/backdrop
 import ./picture/frame
 import ./picture/mochi
@@ -19,7 +20,7 @@ var width = 0.0
 
 var hover: Point? = none
 
-live hold: Hold? = if shop.drag is some(drag) {
+live hold: Hold? = if hands.drag is some(drag) {
   drag.hold
 } else {
   @hover.map(at => gesture.hold_at(shop.current, at, reach(false)))
@@ -29,8 +30,8 @@ live picture = Scene {
   network: shop.shown,
   colors: List.filled_by(shop.shown.portion_count(), color_of),
   before: shop.current.relaxed?.first(),
-  highlighted: [shop.chosen, @hold].filter_map(handle_of),
-  stroke: if shop.drag is some(drag) and drag.hold == :knife and drag.is_drag {
+  highlighted: [hands.chosen, @hold].filter_map(handle_of),
+  stroke: if hands.drag is some(drag) and drag.hold == :knife and drag.is_drag {
     drag.stroke
   } else {
     none
@@ -55,13 +56,13 @@ fn point_of(event: PointerEvent) -> Point { frame.point_at(event.x, event.y, eve
 
 fn press(event: PointerEvent) {
   if event.button == 0 {
-    shop.press(:pointer(event.id), point_of(event), reach(event.touch))
+    hands.press(:pointer(event.id), point_of(event), reach(event.touch))
   }
 }
 
 fn move(event: PointerEvent) {
   @hover = if event.touch { none } else { point_of(event) }
-  shop.move(:pointer(event.id), point_of(event))
+  hands.move(:pointer(event.id), point_of(event))
 }
 
 fn watch_width(element: HTMLElement) {
@@ -95,15 +96,15 @@ pub view Board() {
       class.can-grab={@hold is some(:handle(_) | :tag(_))}
       on.pointerdown={press(event)}
       on.pointermove={move(event)}
-      on.pointerup={shop.release(:pointer(event.id))}
-      on.pointercancel={shop.cancel(:pointer(event.id))}
+      on.pointerup={hands.release(:pointer(event.id))}
+      on.pointercancel={hands.cancel(:pointer(event.id))}
       on.pointerleave={@hover = none}
       on.keydown={arrows.press(event)}
       on.keyup={arrows.release(event)}
-      on.blur={shop.cancel(:keyboard)}
+      on.blur={hands.cancel(:keyboard)}
     ></canvas>
     <p class="sr-only" aria-live="polite">
-      if shop.chosen is some(chosen) { {arrows.describe(chosen)} }
+      if hands.chosen is some(chosen) { {arrows.describe(chosen)} }
     </p>
     <Tags/>
     <Stamp/>

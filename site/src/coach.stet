@@ -1,4 +1,5 @@
 // The line above the board, which says what to do next.
+import ./replay
 import ./rules/film
 import ./rules/menu { Rank }
 import ./shop
@@ -15,8 +16,8 @@ fn next_step() -> Text {
     return "That's {cut} of {ordered} portions. Drag across one to divide it."
   }
 
-  if shop.evening is not none { return "The apprentice is evening out the weights…" }
-  if shop.play.running {
+  if replay.evening is not none { return "The apprentice is evening out the weights…" }
+  if replay.play.running {
     return "Every weight is right. Now the cuts relax like soap film…"
   }
 

@@ -1,6 +1,8 @@
 // What the buttons under the board do, and the keys that do the same.
 import widgets/shortcuts
+import ./hands
 import ./shop
+import ./tools
 
 pub table Command | label: Str                   | keys: Str {
   halve           | "Halve the largest portion"  | "h"
@@ -17,7 +19,7 @@ pub table Command | label: Str                   | keys: Str {
 pub fn is_available(command: Command) -> Bool {
   match command {
     :halve => not shop.current.has_every_portion()
-    :flip | :remove => shop.chosen is some(:handle(:cut(_)))
+    :flip | :remove => hands.chosen is some(:handle(:cut(_)))
     :even_out => shop.current.has_every_portion() and not shop.current.is_filled()
     :undo => shop.can_undo
     :redo => shop.can_redo
@@ -27,14 +29,14 @@ pub fn is_available(command: Command) -> Bool {
 
 // A key may be pressed in the middle of a drag, which has to end first.
 pub fn run(command: Command) {
-  if shop.drag is not none or not is_available(command) { return }
+  if hands.drag is not none or not is_available(command) { return }
   match command {
-    :halve => shop.halve()
+    :halve => tools.halve()
     :next => choose(1)
     :previous => choose(-1)
-    :flip => shop.flip()
-    :remove => shop.remove()
-    :even_out => shop.even_out()
+    :flip => tools.flip()
+    :remove => tools.remove()
+    :even_out => tools.even_out()
     :undo => shop.step_back()
     :redo => shop.step_forward()
     :fresh_slab => shop.start_over()
@@ -44,7 +46,7 @@ pub fn run(command: Command) {
 // The board takes the focus, so that the arrow keys go to it.
 fn choose(step: Int) {
   Window.focus("mochi")
-  shop.choose_next(step)
+  hands.choose_next(step)
 }
 
 pub const keyed =

@@ -1,5 +1,6 @@
 // How long the cuts are, and how much relaxing took off them.
 import icons { Icon }
+import ./replay
 import ./rules/network { Centimeters }
 import ./shop
 
@@ -7,7 +8,7 @@ pub view LengthCard() {
   <section class="paper">
     <h2 class="eyebrow">"Total cut"</h2>
     <p class="length">"{shop.shown.centimeters()} " <small>"cm"</small></p>
-    if shop.current.relaxed is some(relaxed) and shop.evening is none {
+    if shop.current.relaxed is some(relaxed) and replay.evening is none {
       <Saving before={relaxed.first().centimeters()} after={relaxed.last().centimeters()}/>
       <Replay/>
     } else {
@@ -33,11 +34,11 @@ view Saving(before: Centimeters, after: Centimeters) {
 }
 
 view Replay() {
-  last = shop.reel.size - 1
-  at = shop.playhead else last
+  last = replay.reel.size - 1
+  at = replay.playhead else last
 
   <div class="replay">
-    <button class="icon ghost small" aria-label="Watch again" on.click={shop.play([])}>
+    <button class="icon ghost small" aria-label="Watch again" on.click={replay.play([])}>
       <Icon name={icons.play}/>
     </button>
     <input
@@ -46,8 +47,8 @@ view Replay() {
       min="0"
       max={last}
       value={at}
-      on.focus={shop.scrub(at)}
-      on.input={shop.scrub(value)}
+      on.focus={replay.scrub(at)}
+      on.input={replay.scrub(value)}
     />
   </div>
 }

@@ -1,4 +1,5 @@
 // The label on each portion. They lie over the canvas, which hears the pointer through them.
+import ./hands
 import ./picture/frame
 import ./rules/gesture { tag_position }
 import ./rules/ticket { Grams }
@@ -7,7 +8,7 @@ import ./toppings { topping_of }
 
 pub view Tags() {
   for portion, weight in shop.weights key portion {
-    carried_to = if shop.drag is some(drag) and drag.is_drag and drag.hold == :tag(portion) {
+    carried_to = if hands.drag is some(drag) and drag.is_drag and drag.hold == :tag(portion) {
       some(drag.stroke.to)
     } else {
       none
@@ -16,7 +17,7 @@ pub view Tags() {
     <div
       class="tag"
       class.carried={carried_to is not none}
-      class.chosen={shop.chosen == :tag(portion)}
+      class.chosen={hands.chosen == :tag(portion)}
       style.left="{frame.percent_across(place)}%"
       style.top="{frame.percent_down(place)}%"
     >
