@@ -29,6 +29,8 @@ h2 { font-family: var(--font-heading); }
 
 .score { grid-area: score; display: grid; gap: 0.9rem; }
 
+.extras { display: flex; justify-content: center; }
+
 .paper {
   padding: 1rem 1.1rem;
   border-radius: 4px;
@@ -51,5 +53,9 @@ h2 { font-family: var(--font-heading); }
 }
 
 @media (max-width: 50rem) {
-  .counter { grid-template: "bench" "ticket" "score" / minmax(0, 1fr); gap: 0.9rem; padding: 0 0.5rem 1rem; }
+  .counter { grid-template: "bench" "length" "ticket" / minmax(0, 1fr); gap: 0.9rem; padding: 0 0.5rem 1rem; }
+
+  /* On a phone the length comes right under the board, and the records come after the ticket. */
+  .score { display: contents; }
+  .score > :first-child { grid-area: length; }
 }

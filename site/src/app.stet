@@ -7,6 +7,7 @@ import ./board { Board }
 import ./coach { Coach }
 import ./commands
 import ./curtain { Curtain }
+import ./help { Help }
 import ./length_card { LengthCard }
 import ./records_card { RecordsCard }
 import ./shop
@@ -27,7 +28,11 @@ view Page() {
       <tabs.Panel id="jobs" class="counter">
         <TicketCard/>
         <div class="bench"><Coach/><Board/><Toolbar/></div>
-        <div class="score"><LengthCard/><RecordsCard/></div>
+        <div class="score">
+          <LengthCard/>
+          <RecordsCard/>
+          <div class="extras"><Help/></div>
+        </div>
       </tabs.Panel>
     </main>
     <tooltips.Tooltips/>

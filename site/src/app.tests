@@ -122,7 +122,8 @@ test "a chosen cut can be removed, and that can be undone and redone" {
   expect tab.is_disabled("Undo") and tab.is_disabled("Fresh slab")
   halve_first_slab(tab)
   wait(6s)
-  expect tab.is_disabled("Remove")
+  tab.click("Remove")
+  expect coaching(tab) == "First click a cut on the board to choose it."
   click_at(tab, -0.8, 1.2)
   tab.click("Flip")
   expect coaching(tab).starts_with("That cut can't be flipped.")
@@ -227,4 +228,16 @@ test "a held arrow key is a drag, which is dropped if the board loses the focus"
   tab.focus("Fresh slab")
   tab.key_up("left")
   expect tab.texts(css(".weight")) == ["124.0 g", "276.0 g"]
+}
+
+test "beating the record leads on to the next ticket, and the help leaves the board alone" {
+  tab = open_job("Tea for two")
+  expect not tab.is_visible("Next ticket")
+  halve_first_slab(tab)
+  wait(4s)
+  tab.click("How to play")
+  tab.press("n")
+  tab.click("Back to the board")
+  tab.click("Next ticket")
+  expect tag_texts(tab) == ["450.0 g"]
 }

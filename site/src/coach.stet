@@ -1,4 +1,5 @@
 // The line above the board, which says what to do next.
+import ./hands
 import ./replay
 import ./rules/film
 import ./rules/menu { Rank }
@@ -8,6 +9,10 @@ live advice = shop.refusal else next_step()
 
 fn next_step() -> Text {
   (cut, ordered) = (shop.weights.size, shop.job.ticket.orders.size)
+  if hands.chosen is some(:handle(:cut(_))) and hands.drag is none and not replay.play.running {
+    return "You've chosen the red cut. Flip it to change the neighbors, or remove it."
+  }
+
   if cut == 1 {
     return "Drag across the slab to cut it. This ticket needs {ordered} portions."
   }

@@ -19,11 +19,10 @@ pub table Command | label: Str                   | keys: Str {
 pub fn is_available(command: Command) -> Bool {
   match command {
     :halve => not shop.current.has_every_portion()
-    :flip | :remove => hands.chosen is some(:handle(:cut(_)))
     :even_out => shop.current.has_every_portion() and not shop.current.is_filled()
     :undo => shop.can_undo
     :redo => shop.can_redo
-    :next | :previous | :fresh_slab => not shop.shown.cuts.is_empty()
+    :next | :previous | :flip | :remove | :fresh_slab => not shop.shown.cuts.is_empty()
   }
 }
 

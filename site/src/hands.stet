@@ -72,7 +72,8 @@ pub fn release(by: Hand) {
     )
   }
 
-  if by == :keyboard { @chosen = ended.hold }
+  // The arrows keep their handle until there's a result to look at.
+  if by == :keyboard and shop.committed.relaxed is none { @chosen = ended.hold }
 }
 
 pub fn let_go() {

@@ -1,6 +1,7 @@
 // How long the cuts are, and how much relaxing took off them.
 import icons { Icon }
 import ./replay
+import ./rules/menu
 import ./rules/network { Centimeters }
 import ./shop
 
@@ -15,6 +16,11 @@ pub view LengthCard() {
       <p class="note">
         "When every weight is right, your cuts relax to show how much shorter they could be."
       </p>
+    }
+    if shop.verdict is some(:record | :master) and shop.job_number + 1 < menu.jobs.size {
+      <button class="primary" on.click={shop.choose_job(shop.job_number + 1)}>
+        "Next ticket"<Icon name={icons.arrow_right}/>
+      </button>
     }
   </section>
 }

@@ -11,7 +11,7 @@ pub fn halve() {
 }
 
 pub fn flip() {
-  some(:handle(:cut(cut))) = hands.chosen else return
+  cut = chosen_cut() else return
   commit_or_refuse(
     shop.current.flipped(cut),
     "That cut can't be flipped. It needs a junction inside the slab, and room to turn.",
@@ -19,11 +19,17 @@ pub fn flip() {
 }
 
 pub fn remove() {
-  some(:handle(:cut(cut))) = hands.chosen else return
+  cut = chosen_cut() else return
   commit_or_refuse(
     shop.current.without(cut),
     "The other cuts would tangle without that one. Remove one of them first.",
   )
+}
+
+fn chosen_cut() -> Int? {
+  if hands.chosen is some(:handle(:cut(cut))) { return cut }
+  shop.refuse("First click a cut on the board to choose it.")
+  none
 }
 
 fn commit_or_refuse(changed: Bench?, reason: Str) {

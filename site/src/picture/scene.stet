@@ -18,6 +18,7 @@ pub data Scene {
   before: Network?,
   highlighted: List<Handle>,
   stroke: Stroke?,
+  has_guide: Bool,
 }
 
 pub fn Scene.paint(self, pen: Pen) {
@@ -27,6 +28,7 @@ pub fn Scene.paint(self, pen: Pen) {
   @paint_pinches(pen)
   @paint_cuts(pen)
   @paint_handles(pen)
+  if @has_guide { paint_guide(pen) }
   if @stroke is some(stroke) { paint_knife(pen, stroke) }
 }
 
@@ -76,6 +78,19 @@ fn Scene.paint_handles(self, pen: Pen) {
       pen.dot(center, 3.7 * size, "white")
     }
   }
+}
+
+// An arrow that shows a new player how to make a first stroke.
+fn paint_guide(pen: Pen) {
+  (from, to) = (Point(-13.2, 4.6), Point(13.2, 2.4))
+  (back, width) = ((from - to).unit() * 0.7, 2.5 * pen.pixel)
+  pen.dash([from, to], indigo, width)
+  pen.dot(from, 0.35, indigo)
+  pen.stroke(
+    [to + back + back.turned_left() * 0.7, to, to + back - back.turned_left() * 0.7],
+    indigo,
+    width * 1.4,
+  )
 }
 
 // The blade is seen from above, as a sliver of steel whose handle is at the pointer.
