@@ -49,7 +49,10 @@ h2 { font-family: var(--font-heading); }
 }
 
 @media (max-width: 72rem) {
-  .counter { grid-template: "bench ticket" auto "bench score" 1fr / minmax(0, var(--board-width)) 17.5rem; }
+  .counter {
+    --board-width: max(30rem, (100dvh - 16.5rem) * 31 / 26);
+    grid-template: "bench ticket" auto "bench score" 1fr / minmax(0, var(--board-width)) 17.5rem;
+  }
 }
 
 @media (max-width: 50rem) {

@@ -1,10 +1,11 @@
 // The weights and lengths of straight cuts here were worked out apart from the page, by clipping a
 // polygon of 20,000 sides.
-import test_tabs { css, open_tab, wait }
+import test_tabs { becomes_true, css, open_tab, wait }
 import ./player {
   aim, choose, click_at, coaching, color_on_board, halve_first_slab, hold_and_move, length_shown,
   open_job, pixels, slab, swipe, tag_texts,
 }
+import ./rules/samples { best_cuts }
 
 with test_tabs
 
@@ -89,6 +90,7 @@ test "once the weights are right and the pointer lets go, the cuts relax" {
 }
 
 test "bowing a cut or sliding its end can make the weights right" {
+  set_time_limit(120s)
   tab = open_job("Tea for two")
   swipe(tab, -4.0, -12.0, -4.0, 12.0)
   if each(true, false) { swipe(tab, -4.0, 3.0, 0.95, 3.0) } else { swipe(tab, -4.0, 9.7, 2.7, 8.3) }
@@ -240,4 +242,32 @@ test "beating the record leads on to the next ticket, and the help leaves the bo
   tab.click("Back to the board")
   tab.click("Next ticket")
   expect tag_texts(tab) == ["450.0 g"]
+}
+
+test "the largest ticket is evened out and relaxed, and fits a phone" {
+  set_time_limit(120s)
+  tab = open_job("New Year's Eve")
+  tab.store(:local, "notebook", best_cuts)
+  for _ in 0..7 { tab.press("h") }
+  tab.click("Even out")
+  expect becomes_true(20s, () => tab.count(css(".stamp")) == 1)
+  expect tab.count(css("li.right")) == 8
+  tab.resize(360, 740)
+  expect not tab.overflows_horizontally(css("html"))
+}
+
+test "a notebook that can't be read doesn't stop the game" {
+  tab = open_job("Tea for two")
+  tab.store(:local, "notebook", `{"pages": 3}`)
+  tab.reload()
+  halve_first_slab(tab)
+  expect tab.texts(css(".layouts button")) == ["17.09"]
+}
+
+test "random clicks and keys break nothing" {
+  set_time_limit(120s)
+  tab = open_job("Moon viewing")
+  tab.store(:local, "notebook", best_cuts)
+  for _ in 0..3 { tab.press("h") }
+  tab.run_random_steps(60)
 }

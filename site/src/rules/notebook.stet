@@ -24,7 +24,7 @@ pub fn Notebook.layouts(self, job: Job) -> List<Network> {
   sketches = @pages.get(job.id) else return []
   sketches
     .map(sketch => Network { slab: job.slab, junctions: sketch.junctions, cuts: sketch.cuts })
-    .filter(layout => is_sound(layout) and Bench(job.ticket, layout).is_filled())
+    .filter(layout => is_sound(layout) and Bench(copy job.ticket, layout).is_filled())
     .sorted_by(layout => layout.length())
 }
 
