@@ -11,6 +11,7 @@ import ./help { Help }
 import ./length_card { LengthCard }
 import ./records_card { RecordsCard }
 import ./shop
+import ./sound { SoundSwitch }
 import ./ticket_card { TicketCard }
 import ./toolbar { Toolbar }
 
@@ -31,7 +32,7 @@ view Page() {
         <div class="score">
           <LengthCard/>
           <RecordsCard/>
-          <div class="extras"><Help/></div>
+          <div class="extras"><Help/><SoundSwitch/></div>
         </div>
       </tabs.Panel>
     </main>

@@ -271,3 +271,10 @@ test "random clicks and keys break nothing" {
   for _ in 0..3 { tab.press("h") }
   tab.run_random_steps(60)
 }
+
+test "the sound stays off after a reload" {
+  tab = open_tab("/")
+  tab.click("Mute")
+  tab.reload()
+  expect tab.is_visible("Unmute")
+}

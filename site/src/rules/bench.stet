@@ -48,6 +48,15 @@ pub fn Bench.order_of(self, portion: Int) -> Int? {
 pub fn Bench.weights(self) -> List<Grams> { @network.weights(@ticket.total()) }
 pub fn Bench.is_filled(self) -> Bool { @ticket.is_filled_by(@weights(), @matching) }
 
+pub fn Bench.count_right(self) -> Int {
+  var count = 0
+  for portion, weight in @weights() {
+    if @order_of(portion) is some(order) and @ticket.accepts(order, weight) { count += 1 }
+  }
+
+  count
+}
+
 // The same portions in another shape. They keep their orders, unless it takes only a trade of
 // orders to fill the ticket.
 pub fn Bench.reshaped(self, take network: Network) -> Bench {

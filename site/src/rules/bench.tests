@@ -5,6 +5,8 @@ const wanted = Ticket { orders: [200.0, 110.0, 90.0], margin: 4.0 }
 // Each centimeter that the upright cut's end moves to the left gives the right quarter 6.4 g.
 fn leaning(bench: Bench, x: F64) -> Bench { bench.pulled(:junction(2), Point(x, 10.0)) }
 
+expect Bench(wanted, halves).count_right() == 0 and Bench(wanted, tee).count_right() == 1
+
 test "the stroke that makes the last portion deals out the orders by size" {
   bench = Bench(wanted, halves)
   sliced = bench.sliced(stroke(3.0, 12.0, 3.0, 0.0)) else panic("the stroke crosses the top half")
