@@ -40,7 +40,12 @@ pub data Network { slab: Slab, junctions: List<Junction> = [], cuts: List<Cut> =
 pub fn Network.portion_count(self) -> Size { @junctions.size / 2 + 1 }
 
 // The two portions that each cut separates.
-pub fn Network.neighbors(self) -> List<(Int, Int)> { @cuts.map(cut => (cut.left, cut.right)) }
+pub fn Network.neighbors(self) -> List<(Int, Int)> {
+  claim result.size == @cuts.size
+  claim every index, cut in @cuts { result[index] == (cut.left, cut.right) }
+
+  @cuts.map(cut => (cut.left, cut.right))
+}
 
 pub fn Network.position(self, junction: Int) -> Point {
   match @junctions[junction] {

@@ -6,7 +6,15 @@ import ./soundness { is_sound }
 import ./ticket { Ticket }
 
 pub fn fills(network: Network, ticket: Ticket, matching: Matching) -> Bool {
-  claim if result { network.portion_count() == ticket.orders.size }
+  claim if result {
+    is_sound(network) and network.portion_count() == ticket.orders.size
+  }
+
+  claim if result {
+    every portion, weight in network.weights(ticket.total()) {
+      (weight.units - ticket.orders[matching.order_of[portion]].units).abs() <= ticket.margin.units
+    }
+  }
 
   is_sound(network) and ticket.is_filled_by(network.weights(ticket.total()), matching)
 }
