@@ -40,6 +40,11 @@ fn Slab.unstretched(self, point: Point) -> Point {
 // The place on the rim that's in line with the middle and this point.
 pub fn Slab.angle_toward(self, point: Point) -> F64 { @unstretched(point).angle() }
 
+// How far inside the rim a point is, along the line from the middle.
+pub fn Slab.depth(self, point: Point) -> F64 {
+  @rim_point(@angle_toward(point)).length() - point.length()
+}
+
 pub fn Slab.contains(self, point: Point) -> Bool {
   round = @unstretched(point)
   round.dot(round) < @radius_squared(round.angle())

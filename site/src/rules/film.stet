@@ -1,12 +1,13 @@
 // Moves a network as soap film would: every cut pulls itself shorter, and each portion pushes back
 // when its area reaches the edge of its margin.
 import math
+import ./contacts { Contact, pinched_spacing }
 import ./limits { Limit }
 import ./matching { Matching }
 import ./network { Cut, Network }
 import ./relaxation { Relaxation }
 import ./slopes { Dial }
-import ./soundness { is_sound, min_spacing }
+import ./soundness { is_sound }
 import ./ticket { Ticket, in_grams }
 
 // Each round ends in a layout that the page may show, so short rounds make a smooth animation.
@@ -26,9 +27,6 @@ const inertia = 0.97
 const max_speed = 0.04
 const resting_speed = 2e-4
 
-// Real film would pinch off and change neighbors. This stops with its junctions this far apart.
-const pinched_spacing = min_spacing + 0.02
-
 // The cuts that the film would have shrunk to nothing.
 pub fn pinched_cuts(network: Network) -> List<Cut> {
   network.cuts.filter(cut => network.arc(cut).chord().length() < pinched_spacing + 0.01)
@@ -37,12 +35,14 @@ pub fn pinched_cuts(network: Network) -> List<Cut> {
 // The areas that a portion may have.
 data Allowance { low: F64, high: F64 }
 
-type Film { network: Network, dials: List<Dial>, velocity: List<F64> }
+type Film { network: Network, dials: List<Dial>, velocity: List<F64>, nearby: List<Contact> = [] }
 
 fn Film.new(take network: Network) -> Film {
   dials = slopes.dials(network)
   Film { network, velocity: List.filled(dials.size, 0.0), dials }
 }
+
+fn Film.look_around(edit self) { @nearby = contacts.find(@network) }
 
 fn Film.speed(self) -> F64 { math.dot(@velocity, @velocity).sqrt() }
 
@@ -50,7 +50,7 @@ fn Film.step(edit self, tension: F64, allowances: [Allowance]) {
   measured = slopes.measure(@network, @dials)
   for dial, pull in measured.length { @velocity[dial] = @velocity[dial] * inertia - pull * tension }
 
-  var bounds = @spacing_limits()
+  var bounds = @nearby.map(contact => contact.limit(@network, @dials))
   for portion, area in @network.areas() {
     allowed = allowances[portion]
     bounds.push(Limit {
@@ -64,21 +64,6 @@ fn Film.step(edit self, tension: F64, allowances: [Allowance]) {
   brake = max_speed / max(@speed(), max_speed)
   for edit speed in @velocity { speed *= brake }
   for at, dial in @dials { slopes.turn(edit @network, dial, @velocity[at]) }
-}
-
-fn Film.spacing_limits(self) -> List<Limit> {
-  points = @network.positions()
-  var found = List<Limit>()
-  for second, point in points {
-    for first in 0..second {
-      room = point.distance_to(points[first]) - pinched_spacing
-      if room > 0.3 { continue }
-      slope = slopes.of_spacing(@network, @dials, first, second)
-      found.push(Limit { slope, low: -room, high: F64.infinity() })
-    }
-  }
-
-  found
 }
 
 // The areas that are within `leeway` grams of each portion's order.
@@ -110,6 +95,7 @@ pub fn relax(network: Network, ticket: Ticket, matching: Matching) -> Relaxation
   allowed = allowances(network, ticket, matching, in_grams(ticket.margin) - 0.01)
   var film = Film(network), tension = first_tension
   for _ in 0..max_rounds {
+    film.look_around()
     for _ in 0..steps_per_round { film.step(tension, allowed) }
     is_shorter = judge.offer(film.network)
     if is_shorter or is_sound(film.network) {
@@ -141,6 +127,7 @@ pub fn even_out(network: Network, ticket: Ticket, matching: Matching) -> List<Ne
   var film = Film(network), layouts: List<Network> = [network]
   for _ in 0..max_rounds {
     var has_arrived = false
+    film.look_around()
     for _ in 0..steps_per_round { has_arrived = film.step_toward(goals) }
     if not is_sound(film.network) { return none }
     layouts.push(film.network)

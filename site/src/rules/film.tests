@@ -1,5 +1,8 @@
+import random
 import ../geometry/point { Point }
+import ./menu
 import ./samples { hacked, halves, lumpy, tee }
+import ./shaping
 import ./survey { surveyed_areas }
 
 fn relaxed(network: Network, wanted: Ticket) -> Relaxation {
@@ -38,6 +41,25 @@ test "the film runs until it's at rest, even when it has far to slide" {
   start = hacked(lumpy, each(4, 6), 6)
   settled = relaxed(start, ticket_for(start)).last()
   expect relaxed(settled, ticket_for(start)).last().length().is_near(settled.length(), 0.001)
+}
+
+// Random pulls found these two. In the first a cut runs into the rim, and in the second, another
+// cut.
+test "a cut that meets an obstacle doesn't stop the film" {
+  seed = each(89, 221)
+  var start = hacked(menu.jobs[1].slab, 5, seed), rng = random.new(seed)
+  for _ in 0..6 {
+    handle = rng.choice(shaping.handles(start)) else panic("there's a cut")
+    start =
+      shaping.pull(start, handle, handle.position(start) + Point(rng.normal(), rng.normal()) * 2.0)
+  }
+
+  last = relaxed(start, ticket_for(start)).last()
+  for junction in 0..last.junctions.size {
+    [a, b, c] =
+      last.spokes(junction).map(cut => Point.toward(last.arc(cut).heading())) else continue
+    expect (a + b + c).length() < 0.01 or pinched_cuts(last).any(cut => cut.touches(junction))
+  }
 }
 
 test "a cut that would vanish stops short, so its portions stay neighbors" {

@@ -66,13 +66,13 @@ pub fn measure(network: Network, dials: [Dial]) -> Slopes {
   slopes
 }
 
-// The slope of the distance between two junctions.
-pub fn of_spacing(network: Network, dials: [Dial], first: Int, second: Int) -> List<F64> {
-  spacing = network.position(first).distance_to(network.position(second))
+// The slope of any other measurement.
+pub fn of(network: Network, dials: [Dial], measurement: fn(Network) -> F64) -> List<F64> {
+  now = measurement(network)
   var slope = List<F64>(), turned = copy network
   for dial in dials {
     turn(edit turned, dial, hair)
-    slope.push((turned.position(first).distance_to(turned.position(second)) - spacing) / hair)
+    slope.push((measurement(turned) - now) / hair)
     turn(edit turned, dial, -hair)
   }
 
