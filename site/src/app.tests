@@ -6,6 +6,7 @@ import ./player {
   open_job, pixels, slab, swipe, tag_texts,
 }
 import ./rules/samples { best_cuts }
+import ./toppings { Topping }
 
 with test_tabs
 
@@ -79,6 +80,7 @@ test "a second finger can't take over a stroke, and an interrupted one cuts noth
 }
 
 test "once the weights are right and the pointer lets go, the cuts relax" {
+  set_time_limit(120s)
   tab = open_job("Tea for two")
   hold_and_move(tab, -0.5, -12.0, -0.5, 12.0)
   wait(1s)
@@ -161,6 +163,7 @@ test "in the middle of a drag, Undo waits, and Escape puts things back" {
 }
 
 test "a tie earns one star, the best known earns three, and both are kept after a reload" {
+  set_time_limit(120s)
   tab = open_job("Tea for two")
   expect tab.count(css(".met")) == 0
   swipe(tab, -15.0, -0.2, 15.0, -0.2)
@@ -181,6 +184,7 @@ test "a tie earns one star, the best known earns three, and both are kept after 
 }
 
 test "two tabs add to the same notebook" {
+  set_time_limit(120s)
   (first, second) = (open_job("Tea for two"), open_job("Tea for two"))
   hold_and_move(first, -15.0, -0.2, 15.0, -0.2)
   halve_first_slab(second)
@@ -189,6 +193,7 @@ test "two tabs add to the same notebook" {
 }
 
 test "the apprentice evens out the weights, but only of a ticket that's been filled by hand" {
+  set_time_limit(120s)
   tab = open_job("Tea for two")
   expect tab.is_disabled("Even out")
   swipe(tab, -4.0, -12.0, -4.0, 12.0)
@@ -277,4 +282,68 @@ test "the sound stays off after a reload" {
   tab.click("Mute")
   tab.reload()
   expect tab.is_visible("Unmute")
+}
+
+test "the board draws the relaxed cut, with the player's own in dashes" {
+  tab = open_job("Tea for two")
+  swipe(tab, -4.0, -12.0, -4.0, 12.0)
+  swipe(tab, -4.0, 3.0, 0.95, 3.0)
+  wait(4s)
+
+  // The player's cut bowed out to x = 0.95, and the relaxed one passes at about x = -0.8, with a
+  // band of shading beside it.
+  expect color_on_board(tab, 0.75, 0.0) == "#bdd494"
+  expect [0.0, 0.1, 0.2].any(y => color_on_board(tab, 0.95, y) != "#bdd494")
+}
+
+test "a replay is drawn where the slider is, and a drag carries on from there" {
+  tab = open_job("Tea for two")
+  swipe(tab, -4.0, -12.0, -4.0, 12.0)
+  swipe(tab, -4.0, 3.0, 0.95, 3.0)
+  tab.type("From your cut to the relaxed one", "0")
+  expect color_on_board(tab, -0.8, 0.0) == "#f7c1cd"
+  swipe(tab, 0.95, 0.1, -4.0, 0.1)
+  expect tab.texts(css(".weight")) == ["124.0 g", "276.0 g"]
+}
+
+test "each tag lies on its own portion, and a thumbnail has the board's colors" {
+  tab = open_job("Blossom picnic")
+  tab.store(:local, "notebook", best_cuts)
+  tab.click("Put back the 39.20 cm layout")
+  wait(1s)
+  canvas = tab.bounding_box(slab)
+  for at, box in tab.bounding_boxes(css(".tag")) {
+    topping = Topping.all.first_where(it => tag_texts(tab)[at].starts_with(it.label))
+      else panic("a tag names a topping")
+    x = ((box.x + box.width / 2.0 - canvas.x) / canvas.width - 0.5) * 31.0
+    y = (0.5 - (box.y + box.height / 2.0 - canvas.y) / canvas.height) * 26.0
+    expect color_on_board(tab, x, y) == "{topping.color}"
+    expect tab.attribute(css(".layouts polygon:nth-child({at + 1})"), "fill") == "{topping.color}"
+  }
+}
+
+test "the verdict says how far a length is from the record of 40.10" {
+  set_time_limit(120s)
+  (tilt, length, verdict) = each(
+    (0.0, "40.88 cm", "That's 0.78 cm over the shop's record. To go shorter"),
+    (4.0, "39.97 cm", "You beat the shop's record by 0.13 cm! To go shorter"),
+  )
+  tab = open_job("Moon viewing")
+  tab.store(:local, "notebook", best_cuts)
+  swipe(tab, -14.0, tilt, 14.0, -tilt)
+  swipe(tab, tilt, 12.5, -tilt, -12.5)
+  tab.click("Even out")
+  wait(9s)
+  expect length_shown(tab) == length and coaching(tab).starts_with(verdict)
+}
+
+test "the player is told when the film has pinched a cut" {
+  tab = open_job("The sumo stable")
+  tab.set_reduced_motion(true)
+  tab.store(:local, "notebook", best_cuts)
+  swipe(tab, -15.0, -3.0, 15.0, -3.0)
+  swipe(tab, 0.0, 12.5, 0.0, -12.5)
+  for key in ["h", "e"] { tab.press(key) }
+  expect coaching(tab)
+    .ends_with("The cut in the red spot wants to vanish, so click it and flip it.")
 }

@@ -54,8 +54,10 @@ fn suggestion() -> Str {
     "The cut in the red spot wants to vanish, so click it and flip it."
   } else if shop.weights.size == 2 {
     "Try crossing the slab somewhere else."
+  } else if shop.job.ticket.orders.all(order => order == shop.job.ticket.orders[0]) {
+    "To go shorter, change the neighbors: flip a cut, or slice another way."
   } else {
-    "For shorter, change the neighbors: flip a cut, or drag a name onto another portion."
+    "To go shorter, change the neighbors: flip a cut, or drag a name onto another portion."
   }
 }
 
