@@ -326,12 +326,16 @@ test "the verdict says how far a length is from the record of 40.10" {
   set_time_limit(120s)
   (tilt, length, verdict) = each(
     (0.0, "40.88 cm", "That's 0.78 cm over the shop's record. To go shorter"),
-    (4.0, "39.97 cm", "You beat the shop's record by 0.13 cm! To go shorter"),
+    (6.0, "39.97 cm", "You beat the shop's record by 0.13 cm! To go shorter"),
   )
   tab = open_job("Moon viewing")
   tab.store(:local, "notebook", best_cuts)
   swipe(tab, -14.0, tilt, 14.0, -tilt)
   swipe(tab, tilt, 12.5, -tilt, -12.5)
+
+  // A click on the junction in the middle chooses the short cut there.
+  click_at(tab, 0.0, 0.0)
+  tab.click("Flip")
   tab.click("Even out")
   wait(9s)
   expect length_shown(tab) == length and coaching(tab).starts_with(verdict)

@@ -31,8 +31,12 @@ pub fn slice(network: Network, stroke: Stroke, limit: Int) -> Network {
   claim result.portion_count() <= max(limit, network.portion_count())
 
   var sliced = network
-  for portion in portions_reached(network, stroke) {
-    divided = divide(sliced, portion, stroke) else continue
+  for turn, portion in portions_reached(network, stroke) {
+    // The stroke enters this portion just where it left the last. It's moved a hair to its left, or
+    // rounding would decide which way the two junctions are staggered.
+    aside = (stroke.to - stroke.from).unit().turned_left() * 0.03 * F64(turn)
+    moved = Stroke { from: stroke.from + aside, to: stroke.to + aside }
+    divided = divide(sliced, portion, moved) else continue
     if divided.portion_count() <= limit and is_sound(divided) { sliced = divided }
   }
 

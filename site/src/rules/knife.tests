@@ -22,9 +22,11 @@ test "a stroke that stops at a cut divides only its own side" {
   expect sliced.weights(400.0) == [100.0, 200.0, 100.0]
 }
 
-test "a stroke across a cut divides both sides, and staggers the junctions" {
-  sliced = slice(halves, stroke(0.0, 12.0, 0.0, -12.0), 4)
+test "a stroke across a cut divides both sides, and always staggers the junctions the same way" {
+  x = F64(each(0..20)) * 0.137
+  sliced = slice(halves, stroke(x, 12.0, x, -12.0), 4)
   expect sliced.portion_count() == 4 and sliced.cuts.size == 5
+  expect sliced.position(4).distance_to(Point(x + 1.0, 0.0)) < 1e-9
 }
 
 test "the knife stops once there are enough portions" {
