@@ -1,6 +1,8 @@
 // The weights and lengths of straight cuts here were worked out apart from the page, by clipping a
 // polygon of 20,000 sides.
-import test_tabs { becomes_true, css, open_tab, wait }
+import test_tabs { BrowserTab, becomes_true, css, open_tab, wait }
+import ./geometry/path
+import ./geometry/point { Point }
 import ./player {
   aim, choose, click_at, coaching, color_on_board, halve_first_slab, hold_and_move, length_shown,
   open_job, pixels, slab, swipe, tag_texts,
@@ -306,6 +308,14 @@ test "a replay is drawn where the slider is, and a drag carries on from there" {
   expect tab.texts(css(".weight")) == ["124.0 g", "276.0 g"]
 }
 
+fn thumbnail_outline(tab: BrowserTab, color: Str) -> List<Point> {
+  corners = tab.attribute(css("polygon[fill='{color}']"), "points") else panic("it has corners")
+  corners.words().list().filter_map(corner => {
+    (x, y) = corner.cut(',')
+    some(Point(try x.to_float(), -(try y?.to_float())))
+  })
+}
+
 test "each tag lies on its own portion, and a thumbnail has the board's colors" {
   tab = open_job("Blossom picnic")
   tab.store(:local, "notebook", best_cuts)
@@ -318,7 +328,7 @@ test "each tag lies on its own portion, and a thumbnail has the board's colors" 
     x = ((box.x + box.width / 2.0 - canvas.x) / canvas.width - 0.5) * 31.0
     y = (0.5 - (box.y + box.height / 2.0 - canvas.y) / canvas.height) * 26.0
     expect color_on_board(tab, x, y) == "{topping.color}"
-    expect tab.attribute(css(".layouts polygon:nth-child({at + 1})"), "fill") == "{topping.color}"
+    expect path.encloses(thumbnail_outline(tab, "{topping.color}"), Point(x, y))
   }
 }
 

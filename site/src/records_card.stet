@@ -49,7 +49,7 @@ view Goal(rank: Rank, children: view()) {
 
 view Thumbnail(layout: Network) {
   <svg viewBox="-15 -12 30 24" aria-hidden="true">
-    for portion, order in Bench(shop.job.ticket, layout).matching.order_of key portion {
+    for portion, order in Bench.restored(shop.job.ticket, layout).matching.order_of key portion {
       corners =
         layout.outline(portion).map(point => "{point.x.to_fixed(2)},{(-point.y).to_fixed(2)}")
       <polygon points={corners.join(" ")} fill={topping_of(order).color}/>

@@ -51,7 +51,7 @@ pub fn commit(changed: Bench, lead_in: List<Network> = []) {
   come_to_rest()
   @histories[@job_number].record(@benches[@job_number])
   @benches[@job_number] = changed.settled()
-  if @current.relaxed is not none { progress.keep(@job, @current.network) }
+  if @current.relaxed is not none { progress.keep(@job, @current.numbered_by_order()) }
   if not Window.matches_media("(prefers-reduced-motion: reduce)") { replay.play(lead_in) }
 }
 
@@ -62,7 +62,7 @@ pub fn choose_job(number: Int) {
 
 pub fn start_over() { commit(fresh_bench(@job)) }
 
-pub fn put_back(layout: Network) { commit(Bench(@job.ticket, layout)) }
+pub fn put_back(layout: Network) { commit(Bench.restored(@job.ticket, layout)) }
 
 pub fn step_back() {
   come_to_rest()

@@ -3,7 +3,7 @@ import ../geometry/point { Point }
 import ./film
 import ./knife { Stroke }
 import ./matching { Matching }
-import ./network { Network }
+import ./network { Cut, Network }
 import ./rearranging
 import ./relaxation { Relaxation, fills }
 import ./shaping { Handle }
@@ -63,6 +63,17 @@ pub fn Bench.reshaped(self, take network: Network) -> Bench {
   by_size = Bench(@ticket, network)
   kept = Bench { ..by_size, matching: @matching }
   if by_size.is_filled() and not kept.is_filled() { by_size } else { kept }
+}
+
+// The network with each portion numbered as its order is, so that it can be saved by itself.
+pub fn Bench.numbered_by_order(self) -> Network {
+  orders = @matching.order_of
+  cuts = @network.cuts.map(cut => Cut { ..cut, left: orders[cut.left], right: orders[cut.right] })
+  Network { ..@network, cuts }
+}
+
+pub fn Bench.restored(take ticket: Ticket, take saved: Network) -> Bench {
+  Bench(ticket, Network { slab: saved.slab }).reshaped(saved)
 }
 
 pub fn Bench.pulled(self, handle: Handle, target: Point) -> Bench {

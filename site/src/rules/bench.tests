@@ -28,3 +28,11 @@ test "cuts relax once they fill the ticket, and any change drops the result" {
   expect settled.relaxed is not none and settled.network.length() < 29.5
   expect each(leaning(settled, 5.0), settled.traded(0, 1)).relaxed is none
 }
+
+test "a saved layout remembers which of two equal orders went where" {
+  equal = Ticket { orders: [200.0, 100.0, 100.0], margin: 4.0 }
+  bench = leaning(Bench(equal, tee), 0.4).traded(0, each(0, 1))
+  restored = Bench.restored(equal, bench.numbered_by_order())
+  expect restored.weights()[restored.matching.portion_for(1)]
+    == bench.weights()[bench.matching.portion_for(1)]
+}
