@@ -11,7 +11,25 @@ pub fn Wave.new(count: Int, depth: F64, phase: F64) -> Wave { Wave { count, dept
 
 fn Wave.turn_at(self, angle: F64) -> F64 { F64(@count) * angle + @phase }
 
+fn Wave.is_same_as(self, other: Wave) -> Bool {
+  claim result == identical(self, other)
+
+  @count == other.count and @depth.bits() == other.depth.bits() and @phase.bits() == other.phase.bits()
+}
+
 pub data Slab { half_width: F64, half_height: F64, waves: List<Wave> = [] }
+
+// Floats are compared by their bits, since `==` isn't sameness: it can't tell 0.0 from -0.0.
+pub fn Slab.is_same_as(self, other: Slab) -> Bool {
+  claim result == identical(self, other)
+
+  if @waves.size != other.waves.size { return false }
+  for at, wave in @waves {
+    if not wave.is_same_as(other.waves[at]) { return false }
+  }
+
+  @half_width.bits() == other.half_width.bits() and @half_height.bits() == other.half_height.bits()
+}
 
 // The waves are added to the square of the radius, which gives areas an exact formula.
 fn Slab.radius_squared(self, angle: F64) -> F64 {

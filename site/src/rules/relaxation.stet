@@ -28,6 +28,8 @@ pub type Relaxation {
   claim @steps.size >= 1
   // Every portion is within the margin of its own order, all the way through.
   claim every step in @steps { fills(step, @ticket, @matching) }
+  // Weights are shares of the slab, so they only stand for the same areas if it stays the same.
+  claim every step in @steps { identical(step.slab, @steps[0].slab) }
   claim every step in @steps { step.neighbors() == @steps[0].neighbors() }
   claim every at in 1..@steps.size { @steps[at].length() < @steps[at - 1].length() }
   // The player is never shown a layout that's worse than their own.
@@ -54,6 +56,7 @@ pub fn Relaxation.visible_steps(self) -> List<Network> {
 pub fn Relaxation.offer(edit self, layout: Network) -> Bool {
   claim result
     == (layout.length() < old @last().length()
+      and identical(layout.slab, old @first().slab)
       and layout.neighbors() == old @first().neighbors()
       and fills(layout, @ticket, @matching))
   claim if result { identical(@last(), layout) } else { identical(self, old self) }
@@ -61,6 +64,7 @@ pub fn Relaxation.offer(edit self, layout: Network) -> Bool {
   claim identical(@ticket, old @ticket) and identical(@matching, old @matching)
 
   is_acceptable = layout.length() < @last().length()
+    and layout.slab.is_same_as(@last().slab)
     and layout.neighbors() == @last().neighbors()
     and fills(layout, @ticket, @matching)
   if is_acceptable { @steps.push(layout) }

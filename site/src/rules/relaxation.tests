@@ -1,6 +1,7 @@
 import ../geometry/point { Point }
+import ../geometry/slab { Slab, Wave }
 import ./network { Cut }
-import ./samples { halves, tee }
+import ./samples { disc, halves, tee }
 import ./shaping { pull }
 
 const wanted = Ticket { orders: [100.0, 100.0, 200.0], margin: 4.0 }
@@ -36,4 +37,18 @@ test "a shorter layout is refused if its portions have changed places" {
 
   var relaxation = begun()
   expect fills(traded, wanted, Matching(3)) and not relaxation.offer(traded)
+}
+
+// Weights are shares of the slab, so on a smaller one they're all still right.
+test "the same cuts on a smaller slab are refused" {
+  slab = each(
+    Slab { half_width: 5.0, half_height: 5.0 },
+    Slab { ..disc, half_width: 9.9 },
+    Slab { ..disc, half_height: 9.9 },
+    Slab { ..disc, waves: [Wave(4, -0.1, 0.0)] },
+  )
+  shrunk = Network { ..tee, slab }
+  var relaxation = begun()
+  expect shrunk.length() < tee.length() and fills(shrunk, wanted, Matching(3))
+  expect not relaxation.offer(shrunk)
 }
