@@ -14,7 +14,9 @@ fn Wave.turn_at(self, angle: F64) -> F64 { F64(@count) * angle + @phase }
 fn Wave.is_same_as(self, other: Wave) -> Bool {
   claim result == identical(self, other)
 
-  @count == other.count and @depth.bits() == other.depth.bits() and @phase.bits() == other.phase.bits()
+  @count == other.count
+    and @depth.bits() == other.depth.bits()
+    and @phase.bits() == other.phase.bits()
 }
 
 pub data Slab { half_width: F64, half_height: F64, waves: List<Wave> = [] }

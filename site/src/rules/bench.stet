@@ -3,7 +3,7 @@ import ../geometry/point { Point }
 import ./film
 import ./knife { Stroke }
 import ./matching { Matching }
-import ./network { Cut, Network }
+import ./network { Cut, Network, rounding_keeps_order }
 import ./rearranging
 import ./relaxation { Relaxation, fills }
 import ./shaping { Handle }
@@ -46,7 +46,12 @@ pub fn Bench.order_of(self, portion: Int) -> Int? {
 }
 
 pub fn Bench.weights(self) -> List<Grams> { @network.weights(@ticket.total()) }
-pub fn Bench.is_filled(self) -> Bool { @ticket.is_filled_by(@weights(), @matching) }
+
+pub fn Bench.is_filled(self) -> Bool {
+  claim result == fills(@network, @ticket, @matching)
+
+  @ticket.is_filled_by(@weights(), @matching)
+}
 
 pub fn Bench.count_right(self) -> Int {
   var count = 0
@@ -105,8 +110,24 @@ pub fn Bench.flipped(self, cut: Int) -> Bench? { @reshaped(try rearranging.flip(
 // Relaxes the cuts if they fill the ticket.
 pub fn Bench.settled(self) -> Bench {
   claim (result.relaxed is not none) == fills(@network, @ticket, @matching)
+  claim identical(result.ticket, @ticket) and identical(result.matching, @matching)
+  claim identical(result.network.slab, @network.slab)
   claim result.network.neighbors() == @network.neighbors()
+  claim if result.relaxed is some(relaxed) {
+    identical(relaxed.steps[0], @network)
+      and identical(relaxed.steps[relaxed.steps.size - 1], result.network)
+      and fills(result.network, @ticket, @matching)
+  } else {
+    identical(result, self)
+  }
+
+  // Letting go never costs the player anything.
+  claim identical(result.network, @network) or result.network.length() < @network.length()
+  claim if result.network.centimeters() returns score and @network.centimeters() returns own {
+    score <= own
+  }
 
   relaxed = film.relax(@network, @ticket, @matching) else return self
+  proof rounding_keeps_order(relaxed.last().length(), @network.length())
   Bench { ..self, network: relaxed.last(), relaxed: Frozen.of(relaxed) }
 }

@@ -68,8 +68,22 @@ pub fn Network.arc(self, cut: Cut) -> Arc {
 
 pub fn Network.length(self) -> F64 { @cuts.sum(cut => @arc(cut).length()) }
 
-pub fn Network.centimeters(self) -> Centimeters {
-  Centimeters.units((@length() * 100.0).round().to_int_clamped())
+pub fn Network.centimeters(self) -> Centimeters { rounded(@length()) }
+
+fn rounded(length: F64) -> Centimeters {
+  Centimeters.units((length * 100.0).round().to_int_clamped())
+}
+
+// Rounding never gives a shorter length a worse score.
+pub proof fn rounding_keeps_order(shorter: F64, longer: F64) {
+  claim if shorter <= longer { rounded(shorter) <= rounded(longer) }
+
+  // The prover only follows `round` within a range, and anything outside this one is clamped.
+  (low, high) = (shorter * 100.0, longer * 100.0)
+  prove if shorter <= longer { low <= high }
+  prove if -1e30 <= low <= high <= 1e30 { low.round() <= high.round() }
+  prove if low < -1e30 { low.round() <= -1e30 }
+  prove if high > 1e30 { high.round() >= 1e30 }
 }
 
 // What a cut adds to the area on its left, and takes from the area on its right. This is Green's

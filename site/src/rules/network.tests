@@ -35,3 +35,10 @@ test "each outline encloses the area that the formula gives" {
     expect path.area(network.outline(portion)).is_near(area, 0.2)
   }
 }
+
+test "a length is rounded to the nearest hundredth, and a weight to the nearest tenth" {
+  expect rounded(20.784) == 20.78 and rounded(20.786) == 20.79
+
+  // A quarter of 400.3 is 100.075, and a quarter of 400.1 is 100.025.
+  expect tee.weights(400.3)[0] == 100.1 and tee.weights(400.1)[0] == 100.0
+}

@@ -6,15 +6,14 @@ import ./soundness { is_sound }
 import ./ticket { Ticket }
 
 pub fn fills(network: Network, ticket: Ticket, matching: Matching) -> Bool {
-  claim if result {
-    is_sound(network) and network.portion_count() == ticket.orders.size
-  }
-
-  claim if result {
-    every portion, weight in network.weights(ticket.total()) {
-      (weight.units - ticket.orders[matching.order_of[portion]].units).abs() <= ticket.margin.units
-    }
-  }
+  claim result
+    == (is_sound(network)
+      and network.portion_count() == ticket.orders.size
+      and matching.order_of.size == ticket.orders.size
+      and every portion, weight in network.weights(ticket.total()) {
+        (weight.units - ticket.orders[matching.order_of[portion]].units).abs()
+          <= ticket.margin.units
+      })
 
   is_sound(network) and ticket.is_filled_by(network.weights(ticket.total()), matching)
 }
@@ -48,6 +47,13 @@ pub fn Relaxation.last(self) -> read Network { @steps[@steps.size - 1] }
 
 // The film creeps on for a while after there's anything to see, and this leaves that out.
 pub fn Relaxation.visible_steps(self) -> List<Network> {
+  claim every shown in result {
+    any step in @steps { identical(shown, step) }
+  }
+
+  claim result.size >= 1 and identical(result[result.size - 1], @last())
+  claim if @first().length() > @last().length() + 0.001 { identical(result[0], @first()) }
+
   shortest = @last().length()
   @steps.filter(step => step.length() > shortest + 0.001) + [@last()]
 }
