@@ -11,6 +11,7 @@ pub type Matching { pub readonly order_of: List<Int> }
 
 pub fn Matching.new(size: Size) -> Matching {
   claim result.order_of.size == size
+  claim every portion, order in result.order_of { order == portion }
 
   Matching { order_of: List.filled_by(size, portion => portion) }
 }
@@ -20,6 +21,9 @@ pub fn Matching.trade(edit self, a: Int, b: Int) {
   require 0 <= a < @order_of.size, 0 <= b < @order_of.size
   claim @order_of.size == old @order_of.size
   claim @order_of[a] == old @order_of[b] and @order_of[b] == old @order_of[a]
+  claim every other, order in old @order_of {
+    other == a or other == b or @order_of[other] == order
+  }
 
   @order_of.swap(a, b)
 }
