@@ -25,8 +25,15 @@ pub type Bench {
       and identical(relaxed.matching, @matching)
   }
 
+// If any way of dealing out the orders would fill the ticket, the bench's own does.
+pub spec fn Bench.is_well_matched(self) -> Bool {
+  @ticket.is_met(@weights(), @matching) == @ticket.can_be_met(@weights())
+}
+
 pub fn Bench.new(take ticket: Ticket, take network: Network) -> Bench {
   require is_sound(network)
+  claim identical(result.ticket, old ticket) and identical(result.network, old network)
+  claim result.is_well_matched() and result.relaxed is none
 
   weights = network.weights(ticket.total())
   matching = if weights.size == ticket.orders.size {
@@ -65,6 +72,11 @@ pub fn Bench.count_right(self) -> Int {
 // The same portions in another shape. They keep their orders, unless it takes only a trade of
 // orders to fill the ticket.
 pub fn Bench.reshaped(self, take network: Network) -> Bench {
+  claim identical(result.ticket, @ticket) and identical(result.network, old network)
+  claim result.is_well_matched() and result.relaxed is none
+  claim identical(result.matching, @matching)
+    or (result.is_filled() and not @ticket.is_met(result.weights(), @matching))
+
   by_size = Bench(@ticket, network)
   kept = Bench { ..by_size, matching: @matching }
   if by_size.is_filled() and not kept.is_filled() { by_size } else { kept }
@@ -82,6 +94,8 @@ pub fn Bench.restored(take ticket: Ticket, take saved: Network) -> Bench {
 }
 
 pub fn Bench.pulled(self, handle: Handle, target: Point) -> Bench {
+  claim result.is_well_matched()
+
   @reshaped(shaping.pull(@network, handle, target))
 }
 
@@ -93,19 +107,29 @@ pub fn Bench.traded(self, first: Int, second: Int) -> Bench {
 
 // These four are none if they'd change nothing.
 pub fn Bench.sliced(self, stroke: Stroke) -> Bench? {
+  claim if result is some(changed) { changed.is_well_matched() }
+
   sliced = knife.slice(@network, stroke, @ticket.orders.size)
   if sliced == @network { none } else { Bench(@ticket, sliced) }
 }
 
 pub fn Bench.halved(self) -> Bench? {
+  claim if result is some(changed) { changed.is_well_matched() }
+
   if @has_every_portion() { none } else { Bench(@ticket, try knife.halve_largest(@network)) }
 }
 
 pub fn Bench.without(self, cut: Int) -> Bench? {
+  claim if result is some(changed) { changed.is_well_matched() }
+
   Bench(@ticket, try rearranging.remove(@network, cut))
 }
 
-pub fn Bench.flipped(self, cut: Int) -> Bench? { @reshaped(try rearranging.flip(@network, cut)) }
+pub fn Bench.flipped(self, cut: Int) -> Bench? {
+  claim if result is some(changed) { changed.is_well_matched() }
+
+  @reshaped(try rearranging.flip(@network, cut))
+}
 
 // Relaxes the cuts if they fill the ticket.
 pub fn Bench.settled(self) -> Bench {

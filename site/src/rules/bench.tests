@@ -36,3 +36,8 @@ test "a saved layout remembers which of two equal orders went where" {
   expect restored.weights()[restored.matching.portion_for(1)]
     == bench.weights()[bench.matching.portion_for(1)]
 }
+
+test "a trade that the player makes stands, even if it leaves the ticket unfilled" {
+  traded = leaning(Bench(wanted, tee), 1.6).traded(0, 1)
+  expect traded.matching.order_of == [1, 2, 0] and traded.settled().relaxed is none
+}
