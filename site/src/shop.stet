@@ -34,7 +34,7 @@ pub live verdict: Rank? = if @current.relaxed is not none and replay.playhead is
   none
 }
 
-fn fresh_bench(uncut: Job) -> Bench { Bench(uncut.ticket, Network { slab: uncut.slab }) }
+fn fresh_bench(fresh: Job) -> Bench { Bench.uncut(fresh.ticket, fresh.slab) }
 
 pub fn refuse(reason: Str) { @refusal = reason }
 pub fn forget_refusal() { @refusal = none }

@@ -1,5 +1,6 @@
 // The work on one job: the cuts so far, which portion is for which order, and how they relaxed.
 import ../geometry/point { Point }
+import ../geometry/slab { Slab }
 import ./film
 import ./knife { Stroke }
 import ./matching { Matching }
@@ -17,6 +18,8 @@ pub type Bench {
   pub readonly relaxed: Frozen<Relaxation>? = none,
 }
   claim is_sound(@network)
+  // There are never more portions than were ordered.
+  claim @network.portion_count() <= @ticket.orders.size
   claim @matching.order_of.size == @ticket.orders.size
   // A result is never left over from before the cuts were changed.
   claim if @relaxed is some(relaxed) {
@@ -30,8 +33,14 @@ pub spec fn Bench.is_well_matched(self) -> Bool {
   @ticket.is_met(@weights(), @matching) == @ticket.can_be_met(@weights())
 }
 
+// It's the same ticket, to be cut from the same slab.
+pub spec fn Bench.has_job_of(self, other: Bench) -> Bool {
+  identical(@ticket, other.ticket) and identical(@network.slab, other.network.slab)
+}
+
 pub fn Bench.new(take ticket: Ticket, take network: Network) -> Bench {
   require is_sound(network)
+  proved require network.portion_count() <= ticket.orders.size
   claim identical(result.ticket, old ticket) and identical(result.network, old network)
   claim result.is_well_matched() and result.relaxed is none
 
@@ -43,6 +52,12 @@ pub fn Bench.new(take ticket: Ticket, take network: Network) -> Bench {
   }
 
   Bench { ticket, network, matching }
+}
+
+pub fn Bench.uncut(take ticket: Ticket, take slab: Slab) -> Bench {
+  require not ticket.orders.is_empty()
+
+  Bench(ticket, Network { slab })
 }
 
 // Portions are given their orders only once there are enough of them.
@@ -72,6 +87,7 @@ pub fn Bench.count_right(self) -> Int {
 // The same portions in another shape. They keep their orders, unless it takes only a trade of
 // orders to fill the ticket.
 pub fn Bench.reshaped(self, take network: Network) -> Bench {
+  require network.slab.is_same_as(@network.slab), network.portion_count() <= @ticket.orders.size
   claim identical(result.ticket, @ticket) and identical(result.network, old network)
   claim result.is_well_matched() and result.relaxed is none
   claim identical(result.matching, @matching)
@@ -90,16 +106,22 @@ pub fn Bench.numbered_by_order(self) -> Network {
 }
 
 pub fn Bench.restored(take ticket: Ticket, take saved: Network) -> Bench {
-  Bench(ticket, Network { slab: saved.slab }).reshaped(saved)
+  Bench.uncut(ticket, saved.slab).reshaped(saved)
 }
 
 pub fn Bench.pulled(self, handle: Handle, target: Point) -> Bench {
-  claim result.is_well_matched()
+  claim result.has_job_of(self) and result.is_well_matched()
+  claim result.network.portion_count() == @network.portion_count()
+  claim result.network.neighbors() == @network.neighbors()
 
   @reshaped(shaping.pull(@network, handle, target))
 }
 
 pub fn Bench.traded(self, first: Int, second: Int) -> Bench {
+  claim identical(result.ticket, @ticket) and identical(result.network, @network)
+  claim result.matching.order_of[first] == @matching.order_of[second]
+    and result.matching.order_of[second] == @matching.order_of[first]
+
   var matching = @matching
   matching.trade(first, second)
   Bench { ..self, matching, relaxed: none }
@@ -107,26 +129,38 @@ pub fn Bench.traded(self, first: Int, second: Int) -> Bench {
 
 // These four are none if they'd change nothing.
 pub fn Bench.sliced(self, stroke: Stroke) -> Bench? {
-  claim if result is some(changed) { changed.is_well_matched() }
+  claim if result is some(changed) { changed.has_job_of(self) and changed.is_well_matched() }
 
   sliced = knife.slice(@network, stroke, @ticket.orders.size)
   if sliced == @network { none } else { Bench(@ticket, sliced) }
 }
 
 pub fn Bench.halved(self) -> Bench? {
-  claim if result is some(changed) { changed.is_well_matched() }
+  claim if result is some(changed) {
+    changed.has_job_of(self)
+      and changed.is_well_matched()
+      and changed.network.portion_count() == @network.portion_count() + 1
+  }
 
   if @has_every_portion() { none } else { Bench(@ticket, try knife.halve_largest(@network)) }
 }
 
 pub fn Bench.without(self, cut: Int) -> Bench? {
-  claim if result is some(changed) { changed.is_well_matched() }
+  claim if result is some(changed) {
+    changed.has_job_of(self)
+      and changed.is_well_matched()
+      and changed.network.portion_count() == @network.portion_count() - 1
+  }
 
   Bench(@ticket, try rearranging.remove(@network, cut))
 }
 
 pub fn Bench.flipped(self, cut: Int) -> Bench? {
-  claim if result is some(changed) { changed.is_well_matched() }
+  claim if result is some(changed) {
+    changed.has_job_of(self)
+      and changed.is_well_matched()
+      and changed.network.portion_count() == @network.portion_count()
+  }
 
   @reshaped(try rearranging.flip(@network, cut))
 }

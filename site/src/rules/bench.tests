@@ -41,3 +41,10 @@ test "a trade that the player makes stands, even if it leaves the ticket unfille
   traded = leaning(Bench(wanted, tee), 1.6).traded(0, 1)
   expect traded.matching.order_of == [1, 2, 0] and traded.settled().relaxed is none
 }
+
+test "halving adds a portion at a time, and stops when there are enough" {
+  two = Bench.uncut(wanted, tee.slab).halved() else panic("a whole slab can be halved")
+  three = two.halved() else panic("a half can be halved")
+  expect (two.weights().size, three.weights().size) == (2, 3)
+  expect three.halved() is none
+}

@@ -28,7 +28,8 @@ fn Chord.covered(self) -> F64 { min(@exit.along, 1.0) - max(@entry.along, 0.0) }
 // Divides the portions in the order that the stroke reaches them, until there are `limit`.
 pub fn slice(network: Network, stroke: Stroke, limit: Int) -> Network {
   claim if is_sound(network) { is_sound(result) }
-  claim result.portion_count() <= max(limit, network.portion_count())
+  claim identical(result.slab, network.slab)
+  claim network.portion_count() <= result.portion_count() <= max(limit, network.portion_count())
 
   var sliced = network
   for turn, portion in portions_reached(network, stroke) {
@@ -45,7 +46,11 @@ pub fn slice(network: Network, stroke: Stroke, limit: Int) -> Network {
 
 // Slices the largest portion by the shortest of several strokes through its middle.
 pub fn halve_largest(network: Network) -> Network? {
-  claim if result is some(halved) { is_sound(halved) }
+  claim if result is some(halved) {
+    is_sound(halved)
+      and identical(halved.slab, network.slab)
+      and halved.portion_count() == network.portion_count() + 1
+  }
 
   areas = network.areas()
   portion = try areas.find(try areas.max())
@@ -73,6 +78,10 @@ fn portions_reached(network: Network, stroke: Stroke) -> List<Int> {
 }
 
 fn divide(network: Network, portion: Int, stroke: Stroke) -> Network? {
+  claim if result is some(divided) {
+    identical(divided.slab, network.slab) and divided.portion_count() == network.portion_count() + 1
+  }
+
   chord = try chord_across(network, portion, stroke)
 
   // A sliver off the side of one cut isn't a portion that anyone means to make.

@@ -24,7 +24,11 @@ pub fn Notebook.layouts(self, job: Job) -> List<Network> {
   sketches = @pages.get(job.id) else return []
   sketches
     .map(sketch => Network { slab: job.slab, junctions: sketch.junctions, cuts: sketch.cuts })
-    .filter(layout => is_sound(layout) and Bench(copy job.ticket, layout).is_filled())
+    .filter(
+      layout => layout.portion_count() == job.ticket.orders.size
+        and is_sound(layout)
+        and Bench(copy job.ticket, layout).is_filled()
+    )
     .sorted_by(layout => layout.length())
 }
 

@@ -6,7 +6,11 @@ import ./soundness { is_sound }
 
 // Joins the portions on either side of a cut. It's none if what's left would be tangled.
 pub fn remove(network: Network, index: Int) -> Network? {
-  claim if result is some(joined) { is_sound(joined) }
+  claim if result is some(joined) {
+    is_sound(joined)
+      and identical(joined.slab, network.slab)
+      and joined.portion_count() == network.portion_count() - 1
+  }
 
   // Where two cuts become one, it follows their corner as closely as it can.
   for bend in [1.0, 0.7, 0.35, 0.0] {
@@ -58,7 +62,11 @@ fn dissolve(edit network: Network, junction: Int, bend: F64) {
 // is on the rim, the portion at the other end comes through to the rim. It's none if the cut goes
 // from rim to rim, or there isn't room.
 pub fn flip(network: Network, index: Int) -> Network? {
-  claim if result is some(flipped) { is_sound(flipped) }
+  claim if result is some(flipped) {
+    is_sound(flipped)
+      and identical(flipped.slab, network.slab)
+      and flipped.portion_count() == network.portion_count()
+  }
 
   for bend in [1.0, 0.5, 1.4, 0.0] {
     for reach in [1.2, 0.6, 0.3] {

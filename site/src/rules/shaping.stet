@@ -21,6 +21,8 @@ pub fn Handle.position(self, network: Network) -> Point {
 // Pulls a handle as far toward `target` as it can go without tangling anything.
 pub fn pull(network: Network, handle: Handle, target: Point) -> Network {
   claim if is_sound(network) { is_sound(result) }
+  claim identical(result.slab, network.slab) and result.portion_count() == network.portion_count()
+  claim result.neighbors() == network.neighbors()
 
   start = handle.position(network)
   var best = network, reached = 0.0, step = 1.0
