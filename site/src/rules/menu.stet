@@ -13,7 +13,7 @@ pub data Job {
   ticket: Ticket,
   record: Centimeters,
   best_known: Centimeters,
-}
+} where best_known < record
 
 pub table Rank | stars: Int {
   filled       | 1
@@ -24,8 +24,14 @@ pub table Rank | stars: Int {
 pub fn Job.rank(self, length: Centimeters) -> Rank {
   // A tie doesn't beat the record.
   claim (result != :filled) == (length < @record)
+  claim (result == :master) == (length <= @best_known)
+  claim result.stars == 1 + Int(length < @record) + Int(length <= @best_known)
 
   if length >= @record { :filled } else if length > @best_known { :record } else { :master }
+}
+
+pub proof fn a_shorter_cut_never_earns_less(job: Job, shorter: Centimeters, longer: Centimeters) {
+  claim if shorter <= longer { job.rank(shorter).stars >= job.rank(longer).stars }
 }
 
 fn slab_of(half_width: F64, half_height: F64, waves: List<Wave>) -> Slab {
