@@ -22,3 +22,13 @@ test "a saved layout is ignored if it doesn't fill the ticket" {
   book.pages[even_halves.id] = [Sketch { junctions: broken.junctions, cuts: broken.cuts }]
   expect book.layouts(even_halves) == []
 }
+
+// Its halves really weigh 192.4 g and 207.6 g, but rounding makes the scale read within the margin.
+test "a saved layout is ignored if an angle is too large to measure by" {
+  job = menu.jobs[0]
+  var book = Notebook()
+  book.pages[job.id] = [
+    Sketch { junctions: [:on_rim(1000000000000276.0), :on_rim(4.8)], cuts: halves.cuts },
+  ]
+  expect book.layouts(job) == []
+}

@@ -4,7 +4,7 @@
 import math { tau }
 import ../geometry/path
 import ../geometry/point { Point }
-import ./network { Cut, Network }
+import ./network { Cut, Junction, Network }
 
 // These are the least room for the knife, in centimeters and radians.
 pub const min_spacing = 0.5
@@ -15,9 +15,13 @@ const min_area = 3.0
 // Cuts are compared by their traces, and this is more than an arc can stray from its trace.
 const min_gap = 0.05
 
+// A junction may go around the rim, but at angles far past this one, rounding spoils the areas.
+const max_angle = 1e6
+
 // Each test relies on the ones before it.
 pub fn is_sound(network: Network) -> Bool {
   is_well_formed(network)
+    and network.junctions.all(is_measurable)
     and are_junctions_apart(network)
     and do_sides_agree(network)
     and are_portions_whole(network)
@@ -35,6 +39,10 @@ fn is_well_formed(network: Network) -> Bool {
       and cut.left != cut.right
       and cut.bow.abs() <= max_bow
   )
+}
+
+fn is_measurable(junction: Junction) -> Bool {
+  if junction is :on_rim(angle) { angle.abs() <= max_angle } else { true }
 }
 
 fn are_junctions_apart(network: Network) -> Bool {

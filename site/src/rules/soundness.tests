@@ -1,4 +1,3 @@
-import ./network { Cut, Junction }
 import ./samples { disc, halves, lumpy, tee }
 import ./survey { agrees_with_survey }
 
