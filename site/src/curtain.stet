@@ -22,7 +22,7 @@ pub view Curtain() {
       view label(number) {
         <span class="numeral">"{number + 1}"</span>
         <span class="sr-only">{menu.jobs[number].title}</span>
-        stars = progress.rank(number)?.stars else 0
+        stars = progress.stars[number]
         <span class="stars" role="img" aria-label={stars.with_noun("star", "stars")}>
           <b>{"★".repeat(stars)}</b>{"☆".repeat(3 - stars)}
         </span>

@@ -37,7 +37,7 @@ pub view RecordsCard() {
 }
 
 view Goal(rank: Rank, children: view()) {
-  is_met = (progress.rank(shop.job_number)?.stars else 0) >= rank.stars
+  is_met = progress.stars[shop.job_number] >= rank.stars
 
   <li class.met={is_met}>
     <span class="star" role="img" aria-label={if is_met { "Earned" } else { "Not earned" }}>

@@ -38,7 +38,7 @@ fn commit_or_refuse(changed: Bench?, reason: Str) {
 
 // The apprentice saves the player from weighing out each new arrangement, once they've done one.
 pub fn even_out() {
-  if progress.best(shop.job_number) is none {
+  if progress.stars[shop.job_number] == 0 {
     shop.refuse(
       "Fill this ticket once by hand. After that, the apprentice will even out the weights for you."
     )

@@ -1,9 +1,8 @@
 // The player's shortest layouts for each job. It saves the cuts and not their lengths, and checks
 // them again as they're read, so a damaged or outdated entry can't hold a record.
 import json { Json }
-import ./bench { Bench }
 import ./menu { Job }
-import ./network { Cut, Junction, Network }
+import ./network { Cut, Junction, Network, rounding_keeps_order }
 import ./soundness { is_sound }
 
 const layouts_per_job = 6
@@ -14,30 +13,124 @@ const sameness = 0.005
 data Sketch { junctions: List<Junction>, cuts: List<Cut> }
 Sketch is Json
 
+fn Sketch.of(layout: Network) -> Sketch {
+  Sketch { junctions: layout.junctions, cuts: layout.cuts }
+}
+
+fn Sketch.drawn_for(self, job: Job) -> Network {
+  Network { slab: job.slab, junctions: @junctions, cuts: @cuts }
+}
+
 pub type Notebook { pages: Map<Text, List<Sketch>> = Map() }
 pub Notebook is Json
 
 pub fn Notebook.new() -> Notebook { Notebook {} }
 
-// The shortest comes first.
-pub fn Notebook.layouts(self, job: Job) -> List<Network> {
+// Whether a layout fills the job's ticket, on the job's own slab.
+pub fn counts(layout: Network, job: Job) -> Bool {
+  claim result
+    == (identical(layout.slab, job.slab)
+      and is_sound(layout)
+      and layout.length() >= 0.0
+      and job.ticket.can_be_met(layout.weights(job.ticket.total())))
+
+  // A length that isn't a number would be rounded to the best score there is.
+  if not (layout.slab.is_same_as(job.slab) and is_sound(layout) and layout.length() >= 0.0) {
+    return false
+  }
+
+  weights = layout.weights(job.ticket.total())
+  weights.size == job.ticket.orders.size
+    and job.ticket.is_filled_by(weights, job.ticket.match_by_size(weights))
+}
+
+// All that's written on a job's page, whether it counts or not.
+fn Notebook.page(self, job: Job) -> List<Network> {
   sketches = @pages.get(job.id) else return []
-  sketches
-    .map(sketch => Network { slab: job.slab, junctions: sketch.junctions, cuts: sketch.cuts })
-    .filter(
-      layout => layout.portion_count() == job.ticket.orders.size
-        and is_sound(layout)
-        and Bench(copy job.ticket, layout).is_filled()
-    )
-    .sorted_by(layout => layout.length())
+  sketches.map(sketch => sketch.drawn_for(job))
+}
+
+spec fn is_among(layout: Network, layouts: [Network]) -> Bool {
+  any other in layouts { identical(other, layout) }
+}
+
+spec fn is_shortest_first(layouts: [Network]) -> Bool {
+  every later in 0..layouts.size {
+    every earlier in 0..later { layouts[earlier].length() <= layouts[later].length() }
+  }
+}
+
+pub fn Notebook.layouts(self, job: Job) -> List<Network> {
+  claim every layout in result { is_among(layout, @page(job)) and counts(layout, job) }
+  claim every layout in @page(job) {
+    if counts(layout, job) { is_among(layout, result) }
+  }
+
+  claim is_shortest_first(result)
+
+  @page(job).filter(layout => counts(layout, job)).sorted_by(layout => layout.length())
+}
+
+pub fn Notebook.stars(self, job: Job) -> Int {
+  claim every layout in @page(job) {
+    if counts(layout, job) { result >= job.rank(layout.centimeters()).stars }
+  }
+
+  claim result == 0 or any layout in @page(job) {
+    counts(layout, job) and result == job.rank(layout.centimeters()).stars
+  }
+
+  layouts = @layouts(job)
+  shortest = layouts.first() else return 0
+  prove every layout in layouts { shortest.centimeters() <= layout.centimeters() } by {
+    rounding_keeps_order(shortest.length(), layout.length())
+  }
+
+  job.rank(shortest.centimeters()).stars
 }
 
 pub fn Notebook.keep(edit self, job: Job, layout: Network) {
+  claim if not counts(layout, job) { identical(self, old self) }
+  claim every id: Text {
+    id == job.id or identical(@pages.get(id), (old @pages).get(id))
+  }
+
+  claim every kept in @page(job) {
+    identical(kept, layout) or is_among(kept, (old self).page(job))
+  }
+
+  claim if counts(layout, job) {
+    1 <= @page(job).size <= 6
+      and counts(@page(job)[0], job)
+      and @page(job)[0].length() <= layout.length()
+      and every earlier in (old self).page(job) {
+        if counts(earlier, job) { @page(job)[0].length() <= earlier.length() }
+      }
+  }
+
+  // Saving a layout never costs the player a star, and brings all that it has earned.
+  claim if @stars(job) returns now and (old self).stars(job) returns before { now >= before }
+  claim if counts(layout, job) and @stars(job) returns now and layout.centimeters() returns score {
+    now >= job.rank(score).stars
+  }
+
+  if not counts(layout, job) { return }
+  kept = thinned((@layouts(job) + [layout]).sorted_by(it => it.length()))
+  @pages[job.id] = kept.map(Sketch.of)
+  proof rounding_keeps_order(kept[0].length(), layout.length())
+}
+
+// The first few layouts that aren't repeats.
+fn thinned(layouts: [Network]) -> List<Network> {
+  claim result.size <= layouts_per_job
+  claim every layout in result { is_among(layout, layouts) }
+  claim if layouts.size > 0 { result.size > 0 and identical(result[0], layouts[0]) }
+
   var kept = List<Network>()
-  for candidate in (@layouts(job) + [layout]).sorted_by(it => it.length()) {
+  for candidate in layouts {
     is_repeat = kept.any(other => other.length().is_near(candidate.length(), sameness))
     if not is_repeat and kept.size < layouts_per_job { kept.push(candidate) }
   }
 
-  @pages[job.id] = kept.map(it => Sketch { junctions: it.junctions, cuts: it.cuts })
+  kept
 }
