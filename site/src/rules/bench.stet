@@ -100,12 +100,31 @@ pub fn Bench.reshaped(self, take network: Network) -> Bench {
 
 // The network with each portion numbered as its order is, so that it can be saved by itself.
 pub fn Bench.numbered_by_order(self) -> Network {
+  require @has_every_portion()
+  claim identical(result.slab, @network.slab) and identical(result.junctions, @network.junctions)
+  claim result.cuts.size == @network.cuts.size
+  claim every index, cut in @network.cuts {
+    identical(result.cuts[index], Cut {
+      ..cut,
+      left: @matching.order_of[cut.left],
+      right: @matching.order_of[cut.right],
+    })
+  }
+
   orders = @matching.order_of
   cuts = @network.cuts.map(cut => Cut { ..cut, left: orders[cut.left], right: orders[cut.right] })
   Network { ..@network, cuts }
 }
 
+// Each portion gets the order that it's numbered as, unless only other orders would fill the
+// ticket.
 pub fn Bench.restored(take ticket: Ticket, take saved: Network) -> Bench {
+  claim identical(result.ticket, old ticket) and identical(result.network, old saved)
+  claim result.is_well_matched()
+  claim if result.ticket.is_met(result.weights(), Matching(result.ticket.orders.size)) {
+    every portion, order in result.matching.order_of { order == portion }
+  }
+
   Bench.uncut(ticket, saved.slab).reshaped(saved)
 }
 

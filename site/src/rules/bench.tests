@@ -1,4 +1,6 @@
-import ./samples { halves, stroke, tee }
+import random
+import ./menu
+import ./samples { hacked, halves, stroke, tee }
 
 const wanted = Ticket { orders: [200.0, 110.0, 90.0], margin: 4.0 }
 
@@ -47,4 +49,15 @@ test "halving adds a portion at a time, and stops when there are enough" {
   three = two.halved() else panic("a half can be halved")
   expect (two.weights().size, three.weights().size) == (2, 3)
   expect three.halved() is none
+}
+
+test "numbering the portions by order changes no measurement" (seed: u16) {
+  job = each(menu.jobs)
+  count = job.ticket.orders.size
+  var rng = random.new(seed)
+  bench =
+    Bench(job.ticket, hacked(job.slab, count, seed)).traded(rng.below(count), rng.below(count))
+  numbered = bench.numbered_by_order()
+  expect is_sound(numbered) and numbered.length() == bench.network.length()
+  expect bench.matching.order_of.map(order => numbered.areas()[order]) == bench.network.areas()
 }

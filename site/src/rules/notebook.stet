@@ -115,7 +115,15 @@ pub fn Notebook.keep(edit self, job: Job, layout: Network) {
   }
 
   if not counts(layout, job) { return }
-  kept = thinned((@layouts(job) + [layout]).sorted_by(it => it.length()))
+  candidates = (@layouts(job) + [layout]).sorted_by(it => it.length())
+
+  // The claims about the best layout all follow from this, since thinning keeps the first.
+  prove is_shortest_first(candidates)
+  prove every earlier in @page(job) {
+    if counts(earlier, job) { is_among(earlier, candidates) }
+  }
+
+  kept = thinned(candidates)
   @pages[job.id] = kept.map(Sketch.of)
   proof rounding_keeps_order(kept[0].length(), layout.length())
 }
