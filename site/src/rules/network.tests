@@ -1,5 +1,6 @@
 import ../geometry/path
 import ./samples { disc, halves, lumpy, tee }
+import ./survey { surveyed_areas, surveyed_length }
 
 test "an uncut slab is one portion" {
   whole = Network { slab: disc }
@@ -41,4 +42,14 @@ test "a length is rounded to the nearest hundredth, and a weight to the nearest 
 
   // A quarter of 400.3 is 100.075, and a quarter of 400.1 is 100.025.
   expect tee.weights(400.3)[0] == 100.1 and tee.weights(400.1)[0] == 100.0
+}
+
+test "the survey measures a bowed cut as it's worked out by hand" {
+  var bowed = halves
+  bowed.cuts[0].bow = tau / 12.0
+  some([top, bottom]) = surveyed_areas(bowed) else panic("there are two portions")
+
+  // Half of the disc is 157.0796, and the segment is 36.2344.
+  expect top.is_near(193.3140, 0.003) and bottom.is_near(120.8452, 0.003)
+  expect surveyed_length(bowed).is_near(20.94395, 0.0001)
 }
