@@ -3,7 +3,7 @@ import ../geometry/point { Point }
 import ./menu
 import ./samples { hacked, halves, lumpy, tee }
 import ./shaping
-import ./survey { surveyed_areas }
+import ./survey { surveyed_areas, surveyed_length }
 
 fn relaxed(network: Network, wanted: Ticket) -> Relaxation {
   relax(network, wanted, Matching(wanted.orders.size)) else panic("the network fills the ticket")
@@ -71,17 +71,45 @@ test "a cut that would vanish stops short, so its portions stay neighbors" {
   expect pinches > 0
 }
 
+// The scale rounds by up to 0.05 g, and the survey can be out by 0.01.
+const unreadable = 0.06
+
+fn survey_every_step(start: Network, wanted: Ticket, matching: Matching) {
+  relaxing = relax(start, wanted, matching) else panic("the network fills the ticket")
+  grams_per_area = in_grams(wanted.total()) / (surveyed_areas(start) else panic("it's sound")).sum()
+  expect surveyed_length(relaxing.last()) < surveyed_length(start)
+  for step in relaxing.steps {
+    expect step.neighbors() == start.neighbors()
+    expect step.length().is_near(surveyed_length(step), 0.001)
+    areas = surveyed_areas(step) else panic("the portions that touch aren't the ones named")
+    expect areas.size == wanted.orders.size
+    for portion, area in areas {
+      ordered = in_grams(wanted.orders[matching.order_of[portion]])
+      expect (area * grams_per_area).is_near(ordered, in_grams(wanted.margin) + unreadable)
+    }
+  }
+}
+
 test "by the survey, a relaxed network keeps its neighbors and its margins" (seed: u16) {
   set_time_limit(120s)
-  start = hacked(lumpy, 2 + Int(seed) % 5, seed)
-  wanted = ticket_for(start)
-  last = relaxed(start, wanted).last()
-  expect last.length() < start.length()
-  areas = surveyed_areas(last) else panic("the portions that touch aren't the ones named")
-  for portion, area in areas {
-    // The survey itself can be out by half a gram.
-    expect (area / lumpy.area() * 600.0).is_near(in_grams(wanted.orders[portion]), 4.5)
+  start = hacked(lumpy, 2 + Int(seed) % 7, seed)
+  survey_every_step(start, ticket_for(start), Matching(start.portion_count()))
+}
+
+test "by the survey, each of the shop's tickets stays filled all through a relaxation" {
+  set_time_limit(120s)
+  (job, first_seed) = (each(menu.jobs), each(0..6) * 20)
+
+  // Some random slices can't be evened out.
+  for seed in first_seed..first_seed + 20 {
+    sliced = hacked(job.slab, job.ticket.orders.size, seed)
+    matching = job.ticket.match_by_size(sliced.weights(job.ticket.total()))
+    evened = even_out(sliced, job.ticket, matching)?.last() else continue
+    survey_every_step(evened, job.ticket, matching)
+    return
   }
+
+  panic("none of these slices could be evened out")
 }
 
 test "evening out brings each portion to its order, and keeps its neighbors" {
