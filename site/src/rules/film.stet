@@ -122,6 +122,13 @@ const evening_tension = 0.001
 // cuts get in each other's way.
 pub fn even_out(network: Network, ticket: Ticket, matching: Matching) -> List<Network>? {
   require matching.order_of.size == network.portion_count()
+  claim if result is some(evened) {
+    every layout in evened {
+      identical(layout.slab, network.slab)
+        and layout.portion_count() == network.portion_count()
+        and layout.neighbors() == network.neighbors()
+    }
+  }
 
   goals = allowances(network, ticket, matching, 0.0)
   var film = Film(network), layouts: List<Network> = [network]
