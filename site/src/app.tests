@@ -361,3 +361,13 @@ test "the player is told when the film has pinched a cut" {
   expect coaching(tab)
     .ends_with("The cut in the red spot wants to vanish, so click it and flip it.")
 }
+
+test "a saved layout that doesn't fill its ticket earns no stars, however short it is" {
+  tab = open_job("Tea for two")
+  ends = `"junctions": [{"on_rim": 0.0}, {"on_rim": 1.2}]`
+  cuts = `"cuts": [{"from": 0, "to": 1, "left": 0, "right": 1}]`
+  tab.store(:local, "notebook", `{"pages": {"tea": [{` + "{ends}, {cuts}" + `}]}}`)
+  expect tab.texts(css(".stars"))[0] == "☆☆☆" and tab.count(css(".layouts button")) == 0
+  tab.store(:local, "notebook", best_cuts)
+  expect tab.texts(css(".stars")).count(stars => stars == "★★★") == 8
+}

@@ -6,6 +6,7 @@ import ./replay
 import ./rules/bench { Bench }
 import ./rules/menu { Job, Rank }
 import ./rules/network { Network }
+import ./rules/relaxation { fills }
 
 pub var job_number = 0
 pub live job = menu.jobs[@job_number]
@@ -32,6 +33,18 @@ pub live verdict: Rank? = if @current.relaxed is not none and replay.playhead is
   @job.rank(@shown.centimeters())
 } else {
   none
+}
+
+// The rules are proved of a bench and a notebook. These say that the page hands them the right
+// things.
+tested claim every number, bench in @benches {
+  bench.ticket == menu.jobs[number].ticket and bench.network.slab == menu.jobs[number].slab
+}
+
+tested claim (@committed.relaxed is not none) == @committed.is_filled()
+
+tested claim if @verdict is some(rank) {
+  fills(@shown, @job.ticket, @current.matching) and progress.stars[@job_number] >= rank.stars
 }
 
 fn fresh_bench(fresh: Job) -> Bench { Bench.uncut(fresh.ticket, fresh.slab) }
