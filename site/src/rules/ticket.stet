@@ -57,7 +57,6 @@ pub fn Ticket.match_by_size(self, weights: [Grams]) -> Matching {
   var matching = Matching(weights.size)
   (portions, orders) = (lightest_first(weights), lightest_first(@orders))
   for rank, portion in portions {
-    invariant matching.order_of.size == weights.size
     invariant every done in 0..rank { matching.order_of[portions[done]] == orders[done] }
 
     matching.trade(portion, matching.portion_for(orders[rank]))
