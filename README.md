@@ -25,31 +25,59 @@ don't yet fill a ticket last only until the page is reloaded.
 
 ## The rules that it keeps
 
-The slab is evenly thick, so areas are stated as weights, which are read to a tenth of a gram. The
-film only proposes layouts, and `Relaxation`, in site/src/rules/relaxation.stet, checks each one and
-turns away any that breaks a rule. The player's own layout is checked for tangles on every change.
+The slab is evenly thick, so areas are stated as weights. The margin applies to the scale's reading,
+which is rounded to a tenth of a gram. The film only proposes layouts, and `Relaxation`, in
+site/src/rules/relaxation.stet, checks each one and turns away any that breaks a rule.
 
-**These are proved,** for calls that return:
+**These are proved** of the code in site/src/rules, for calls that return:
 
-- Cuts relax exactly when they fill the ticket. That takes as many portions as orders, each within
-  the margin of a different order, with no order left out.
-- A proposed layout is accepted exactly when it's shorter, has the same two portions named beside
-  each cut, and still fills the ticket, which a tangled one doesn't. So relaxing never changes those
-  neighbors, never takes a weight past the margin, and never ends longer than the player's layout.
+- Cuts relax exactly when they fill the ticket, with the portions named as they are. That takes as
+  many portions as orders, each within the margin of a different order, with no order left out.
+- Slicing, halving, dragging, flipping, removing a cut and putting a layout back all name the
+  portions so as to fill the ticket, if any naming would. Trading two names by hand is the
+  exception, since the trade stands even if it leaves the ticket unfilled.
+- There are never more portions than were ordered. Halving adds one, removing a cut takes one away,
+  and dragging, flipping and evening out keep the count. None of them changes the slab or the ticket.
+- A proposed layout is accepted exactly when it's shorter, is on the same slab, has the same two
+  portions named beside each cut, and still fills the ticket, which a tangled one doesn't.
+- Relaxing starts from the player's cuts. It keeps the slab, the ticket, each portion's order and
+  those neighbors, and never takes a weight past the margin. It never ends longer, even after
+  rounding, and the layouts for its replay are just the player's own and those that were accepted.
 - A relaxed result is never left over from before the cuts were changed.
-- A length beats the record exactly when it's less.
+- A length earns two stars or more exactly when it's less than the record, and three exactly when
+  it's no more than the best known.
+- A saved layout counts exactly when it isn't tangled, has a length, and can fill its ticket on that
+  ticket's slab. A ticket has the stars of the best one that counts, and none if there isn't one.
+- Saving a layout never loses a star or touches another ticket's layouts. One that counts brings the
+  stars that it earned, and one that doesn't changes nothing.
+
+**These are checked on every call,** and would stop the event with a panic:
+
+- That a layout which goes on the bench isn't tangled.
+- That one which the page hands back, from a replay, *Even out* or the saved layouts, has no more
+  portions than were ordered. For those, the limit on portions rests on this check.
+- That one from a replay or *Even out* is on the bench's own slab.
 
 **These are only tested:**
 
-- That the measurements are right, and that the check for tangles is enough for the portions that a
-  cut names to be the ones that really lie beside it. The proofs rest on both. Randomly sliced,
-  dragged, flipped and relaxed layouts are compared with a slow survey of the board, row by row.
+- That the measurements are right, and that the check for tangles passes ordinary cuts, and is
+  enough for the portions that a cut names to be the ones that really lie beside it. The proofs rest
+  on these. Randomly sliced, dragged, flipped and damaged layouts are compared with a slow survey of
+  the board, to 0.01 cm² and 0.001 cm. Every step of six relaxations of each ticket is surveyed too,
+  and may be only 0.06 g past the margin, of which 0.05 is the scale's rounding.
+- That the knife, the tools and the film do anything, since one that always gave up would keep the
+  rules too.
 - That the film finds a short layout, with cuts that meet at 120 degrees and meet the rim squarely.
   It finds a nearby resting place, so the same neighbors may do better elsewhere on the slab. A
   layout that's jammed right against the rim can, rarely, fail to move at all.
 - That every ticket can be filled, every record beaten, and every best known length reached. The
   lengths come from the search in site/src/rules/search.tests, and a shorter layout may exist.
-- That a saved layout counts only if it still fills its ticket.
+- That a layout measures the same, and still counts, once its portions are renumbered for saving.
+  It's proved only that nothing changes but their numbers.
+- That the layouts which are kept after the shortest are the next five, and that they last a reload.
+- That the page gives the rules the right things. After each event in a page test, claims in
+  shop.stet check that every bench has its own ticket and slab, that filled cuts have relaxed, and
+  that a stamp is on a layout that fills the ticket, whose stars have been saved.
 - What the page draws and says, and how it answers the pointer and the keys. No test listens to the
   sounds.
 
