@@ -164,6 +164,14 @@ test "in the middle of a drag, Undo waits, and Escape puts things back" {
   expect tab.texts(css(".weight")) == ["124.0 g", "276.0 g"]
 }
 
+test "an arrow key in the middle of a stroke doesn't choose a cut that's then taken back" {
+  tab = open_job("Tea for two")
+  hold_and_move(tab, -4.0, -12.0, -4.0, 12.0)
+  tab.press("left")
+  aim(tab, -4.0, -11.0)
+  expect tag_texts(tab) == ["400.0 g"]
+}
+
 test "a tie earns one star, the best known earns three, and both are kept after a reload" {
   set_time_limit(120s)
   tab = open_job("Tea for two")
