@@ -1,6 +1,7 @@
 // The weights and lengths of straight cuts here were worked out apart from the page, by clipping a
 // polygon of 20,000 sides.
 import test_tabs { BrowserTab, becomes_true, css, open_tab, wait }
+import ./commands { Command }
 import ./geometry/path
 import ./geometry/point { Point }
 import ./player {
@@ -170,6 +171,19 @@ test "an arrow key in the middle of a stroke doesn't choose a cut that's then ta
   tab.press("left")
   aim(tab, -4.0, -11.0)
   expect tag_texts(tab) == ["400.0 g"]
+}
+
+test "no key but Escape does anything in the middle of a stroke" {
+  set_time_limit(120s)
+  tab = open_job("Three generations")
+  swipe(tab, -15.0, 0.0, 15.0, 0.0)
+  hold_and_move(tab, -2.0, 12.0, -2.0, 1.0)
+  before = tab.screen()
+  for key in Command.all.map(it => it.keys.replace("mod", "ctrl"))
+      + ["left", "right", "up", "down"] {
+    tab.press(key)
+    expect tab.screen() == before
+  }
 }
 
 test "a tie earns one star, the best known earns three, and both are kept after a reload" {

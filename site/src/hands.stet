@@ -8,6 +8,12 @@ import ./shop
 // What the tools and the keys act on.
 pub var chosen: Hold? = none
 
+// It's on the board, and will still be there if a drag is dropped.
+tested claim if @chosen is some(hold) {
+  gesture.holds(shop.current).any(it => it.0 == hold)
+    and gesture.holds(shop.committed).any(it => it.0 == hold)
+}
+
 // Only the hand that began a drag can go on with it.
 pub type Hand = pointer(id: Int) | keyboard
 
