@@ -248,6 +248,14 @@ test "a ticket can be filled with the keyboard alone" {
   expect length_shown(tab) == "17.09 cm"
 }
 
+test "choosing a cut by its key answers the request to choose one" {
+  tab = open_job("Tea for two")
+  for key in ["h", "x"] { tab.press(key) }
+  expect coaching(tab).starts_with("First click a cut")
+  tab.press(".")
+  expect coaching(tab).starts_with("You've chosen the red cut.")
+}
+
 test "a held arrow key is a drag, which is dropped if the board loses the focus" {
   tab = open_job("Tea for two")
   swipe(tab, -4.0, -12.0, -4.0, 12.0)
