@@ -256,6 +256,18 @@ test "choosing a cut by its key answers the request to choose one" {
   expect coaching(tab).starts_with("You've chosen the red cut.")
 }
 
+test "each key that works takes a refusal away" {
+  set_time_limit(120s)
+  tab = open_job("Moon viewing")
+  tab.press("h")
+  for key in ["h", "ctrl+z", "ctrl+shift+z", "escape", ".", ",", "left", "n"] {
+    for first in ["escape", "f"] { tab.press(first) }
+    expect tab.count(css(".refusal")) == 1
+    tab.press(key)
+    expect tab.count(css(".refusal")) == 0
+  }
+}
+
 test "a held arrow key is a drag, which is dropped if the board loses the focus" {
   tab = open_job("Tea for two")
   swipe(tab, -4.0, -12.0, -4.0, 12.0)
