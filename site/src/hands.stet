@@ -52,6 +52,7 @@ pub fn nudge(step: Point) {
 pub fn choose_next(step: Int) {
   holds = gesture.holds(shop.committed).map(it => it.0)
   if holds.is_empty() or @drag is not none { return }
+  shop.forget_refusal()
   at = holds.find_where(hold => @chosen == hold).map(it => it + step) else 0
   @chosen = holds[at.floor_mod(holds.size)]
 }
