@@ -350,6 +350,16 @@ test "a replay is drawn where the slider is, and a drag carries on from there" {
   expect tab.texts(css(".weight")) == ["124.0 g", "276.0 g"]
 }
 
+test "with the slider back, the pointer offers to grab the cut that's showing" {
+  set_time_limit(120s)
+  tab = open_job("Tea for two")
+  swipe(tab, -4.0, -12.0, -4.0, 12.0)
+  swipe(tab, -4.0, 3.0, 0.95, 3.0)
+  tab.type("From your cut to the relaxed one", "0")
+  aim(tab, 0.95, 0.1)
+  expect tab.count(css(".can-grab")) == 1
+}
+
 fn thumbnail_outline(tab: BrowserTab, color: Str) -> List<Point> {
   corners = tab.attribute(css("polygon[fill='{color}']"), "points") else panic("it has corners")
   corners.words().list().filter_map(corner => {
