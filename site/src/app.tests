@@ -356,6 +356,8 @@ test "with the slider back, the pointer offers to grab the cut that's showing" {
   swipe(tab, -4.0, -12.0, -4.0, 12.0)
   swipe(tab, -4.0, 3.0, 0.95, 3.0)
   tab.type("From your cut to the relaxed one", "0")
+  aim(tab, -0.8, 1.2)
+  expect tab.count(css(".can-grab")) == 0
   aim(tab, 0.95, 0.1)
   expect tab.count(css(".can-grab")) == 1
 }

@@ -1,6 +1,7 @@
 // The cutting board. It's two canvases, so that the still one isn't painted for every move.
 import browser
 import ./arrows
+import ./geometry/path
 import ./geometry/point { Point }
 import ./hands
 import ./picture/backdrop
@@ -24,6 +25,14 @@ live hold: Hold? = if hands.drag is some(drag) {
   drag.hold
 } else {
   @hover.map(at => gesture.hold_at(shop.current, at, reach(false)))
+}
+
+// A handle that's offered is drawn near the pointer.
+tested claim if hands.drag is none and @hover is some(at) and handle_of(@hold) is some(handle) {
+  match handle {
+    :junction(index) => shop.shown.position(index).distance_to(at) <= 1.5 * reach(false)
+    :cut(index) => path.distance(shop.shown.arc(shop.shown.cuts[index]).trace(), at) <= 1.5 * reach(false)
+  }
 }
 
 live picture = Scene {
