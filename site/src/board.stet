@@ -24,7 +24,7 @@ var hover: Point? = none
 live hold: Hold? = if hands.drag is some(drag) {
   drag.hold
 } else {
-  @hover.map(at => gesture.hold_at(shop.current, at, reach(false)))
+  @hover.map(at => gesture.hold_at(hands.bench_showing(), at, reach(false)))
 }
 
 // A handle that's offered is drawn near the pointer.

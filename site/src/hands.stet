@@ -23,7 +23,7 @@ var dragged_by = Hand.keyboard
 pub fn press(by: Hand, at: Point, reach: F64) { begin(by, Gesture(bench_showing(), at, reach)) }
 
 // A drag that catches the cuts in the middle of a replay starts from where they are.
-fn bench_showing() -> Bench {
+pub fn bench_showing() -> Bench {
   if replay.playhead is none { shop.current } else { shop.current.reshaped(shop.shown) }
 }
 
