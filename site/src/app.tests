@@ -305,6 +305,12 @@ test "the largest ticket is evened out and relaxed, and fits a phone" {
   expect not tab.overflows_horizontally(css("html"))
 }
 
+test "the board fits a phone that's held sideways" {
+  tab = open_tab("/")
+  tab.resize(740, 360)
+  expect tab.bounding_box(slab).height <= 360.0
+}
+
 test "a notebook that can't be read doesn't stop the game" {
   tab = open_job("Tea for two")
   tab.store(:local, "notebook", `{"pages": 3}`)
