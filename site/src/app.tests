@@ -305,10 +305,17 @@ test "the largest ticket is evened out and relaxed, and fits a phone" {
   expect not tab.overflows_horizontally(css("html"))
 }
 
-test "the board fits a phone that's held sideways" {
+test "the whole board fits each screen, whichever way it's held" {
+  set_time_limit(120s)
   tab = open_tab("/")
-  tab.resize(740, 360)
-  expect tab.bounding_box(slab).height <= 360.0
+  for (short, long) in [(360, 740), (320, 568), (390, 844), (600, 800), (768, 1024), (480, 1400)] {
+    for (width, height) in [(short, long), (long, short)] {
+      tab.resize(width, height)
+      box = tab.bounding_box(slab)
+      expect box.height <= F64(height) and not tab.overflows_horizontally(css("html"))
+      expect box.width > F64(short) / 2.0 and (box.width / box.height).is_near(31.0 / 26.0, 0.001)
+    }
+  }
 }
 
 test "a notebook that can't be read doesn't stop the game" {
