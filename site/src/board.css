@@ -1,5 +1,8 @@
 .board {
   position: relative;
+  /* A finger on the board can't scroll the page, so all of the board has to fit the window. */
+  width: min(100%, (100svh - 1rem) * 31 / 26);
+  margin-inline: auto;
   aspect-ratio: 31 / 26;
   container-type: inline-size;
   overflow: hidden;
