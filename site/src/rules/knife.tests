@@ -11,6 +11,11 @@ test "a stroke that goes most of the way cuts from edge to edge" {
   expect sliced.length().is_near(17.32, 0.01)
 }
 
+test "a level stroke through the very middle cuts in either direction" {
+  start = each(-12.0, 12.0)
+  expect slice(whole, stroke(start, 0.0, -start, 0.0), 4).weights(400.0) == [200.0, 200.0]
+}
+
 test "a tap, a nick or a miss cuts nothing" {
   tried =
     each(stroke(1.0, 1.0, 1.0, 1.0), stroke(-12.0, 0.0, -8.0, 0.0), stroke(-12.0, 11.0, 12.0, 11.0))
