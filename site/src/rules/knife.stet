@@ -107,25 +107,38 @@ fn chord_across(network: Network, portion: Int, stroke: Stroke) -> Chord? {
 }
 
 fn hits_on_edge(network: Network, portion: Int, stroke: Stroke) -> List<Hit> {
-  if network.cuts.is_empty() { return hits_on_rim(network, 0.0, tau, stroke, 0.0) }
+  if network.cuts.is_empty() {
+    whole_rim = ending_at(network.slab.trace(), network.slab.rim_point(0.0))
+    return hits_on_rim(whole_rim, 0.0, tau, stroke, 0.0)
+  }
+
   var hits = List<Hit>()
   for index, cut in network.cuts {
     if not cut.borders(portion) { continue }
-    for crossing in clear_crossings(network.arc(cut).trace(), stroke, clearance) {
+    side = ending_at(network.arc(cut).trace(), network.position(cut.to))
+    for crossing in clear_crossings(side, stroke, clearance) {
       hits.push(Hit { landing: :on_cut(index, crossing.along_path), along: crossing.along_line })
     }
 
     if network.stretch_from(cut.with_on_left(portion).to) is some(rim) {
-      hits += hits_on_rim(network, rim.start, rim.turn, stroke, clearance)
+      stretch = network.slab.trace(start: rim.start, turn: rim.turn)
+      rim_side = ending_at(stretch, network.position(rim.to))
+      hits += hits_on_rim(rim_side, rim.start, rim.turn, stroke, clearance)
     }
   }
 
   hits
 }
 
-fn hits_on_rim(network: Network, start: F64, turn: F64, stroke: Stroke, gap: F64) -> List<Hit> {
-  clear_crossings(network.slab.trace(start: start, turn: turn), stroke, gap)
+fn hits_on_rim(side: [Point], start: F64, turn: F64, stroke: Stroke, gap: F64) -> List<Hit> {
+  clear_crossings(side, stroke, gap)
     .map(it => Hit { landing: :on_rim(start + turn * it.along_path), along: it.along_line })
+}
+
+// A trace misses its end by a rounding error, and a stroke could slip between it and the next side.
+fn ending_at(take side: List<Point>, end: Point) -> List<Point> {
+  side[side.size - 1] = end
+  side
 }
 
 // Where the stroke's line crosses a side, moved if need be to `gap` from the side's ends.

@@ -49,15 +49,13 @@ test "any run of strokes leaves a real division" (seed: u16) {
   expect agrees_with_survey(hacked(lumpy, 2 + Int(seed) % 8, seed))
 }
 
-test "a stroke exactly through a corner cuts as one does that's a hair to one side" (seed: u16) {
+test "a stroke exactly through a corner leaves each portion as often as it enters" (seed: u16) {
   network = hacked(lumpy, 1 + Int(seed) % 4, seed)
   reach = each(Point(30.0, 0.0), Point(-30.0, 0.0), Point(0.0, 30.0), Point(0.0, -30.0))
   for corner in network.positions() + [lumpy.rim_point(0.0)] {
-    counts = [0.0, -1e-9, 1e-9].map(hair => {
-      middle = corner + reach.turned_left() * hair
-      slice(network, Stroke { from: middle - reach, to: middle + reach }, 99).portion_count()
-    })
-
-    expect counts[1..].has(counts[0])
+    through = Stroke { from: corner - reach, to: corner + reach }
+    for portion in 0..network.portion_count() {
+      expect hits_on_edge(network, portion, through).size % 2 == 0
+    }
   }
 }
