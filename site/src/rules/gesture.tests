@@ -35,3 +35,11 @@ test "a tag trades with the portion that it's dropped on, and no other that it p
   expect dragged([bottom, right, left])?.matching.order_of == [2, 0, 1]
   expect dragged([bottom, right, each(bottom, Point(14.0, 0.0))]) is none
 }
+
+test "the drag that follows a trade doesn't take the trade back" {
+  filled = Bench(wanted, tee).pulled(:junction(2), Point(1.6, 10.0))
+  traded = filled.traded(0, 2)
+  var gesture = Gesture(traded, Point(0.0, 0.0), 0.6)
+  for y in [-0.2, -1.0, -3.0] { gesture.move_to(Point(0.0, y)) }
+  expect filled.is_filled() and gesture.draft?.matching == traded.matching
+}
