@@ -31,7 +31,8 @@ live hold: Hold? = if hands.drag is some(drag) {
 tested claim if hands.drag is none and @hover is some(at) and handle_of(@hold) is some(handle) {
   match handle {
     :junction(index) => shop.shown.position(index).distance_to(at) <= 1.5 * reach(false)
-    :cut(index) => path.distance(shop.shown.arc(shop.shown.cuts[index]).trace(), at) <= 1.5 * reach(false)
+    :cut(index) =>
+      path.distance(shop.shown.arc(shop.shown.cuts[index]).trace(), at) <= 1.5 * reach(false)
   }
 }
 

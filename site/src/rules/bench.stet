@@ -15,6 +15,8 @@ pub type Bench {
   pub readonly ticket: Ticket,
   pub readonly network: Network,
   pub readonly matching: Matching,
+  // The player has traded orders since a portion was last added or removed.
+  pub readonly is_named_by_hand: Bool = false,
   pub readonly relaxed: Frozen<Relaxation>? = none,
 }
   claim is_sound(@network)
@@ -33,6 +35,13 @@ pub spec fn Bench.is_well_matched(self) -> Bool {
   @ticket.is_met(@weights(), @matching) == @ticket.can_be_met(@weights())
 }
 
+// Names that the player gave stay where they are, however many changes follow. Otherwise the bench
+// finds a naming that fills the ticket, if there is one.
+pub spec fn Bench.is_fairly_named_after(self, before: Bench) -> Bool {
+  @is_named_by_hand == before.is_named_by_hand
+    and if @is_named_by_hand { identical(@matching, before.matching) } else { @is_well_matched() }
+}
+
 // It's the same ticket, to be cut from the same slab.
 pub spec fn Bench.has_job_of(self, other: Bench) -> Bool {
   identical(@ticket, other.ticket) and identical(@network.slab, other.network.slab)
@@ -42,7 +51,7 @@ pub fn Bench.new(take ticket: Ticket, take network: Network) -> Bench {
   require is_sound(network)
   proved require network.portion_count() <= ticket.orders.size
   claim identical(result.ticket, old ticket) and identical(result.network, old network)
-  claim result.is_well_matched() and result.relaxed is none
+  claim result.is_well_matched() and not result.is_named_by_hand and result.relaxed is none
 
   weights = network.weights(ticket.total())
   matching = if weights.size == ticket.orders.size {
@@ -89,7 +98,7 @@ pub fn Bench.count_right(self) -> Int {
 pub fn Bench.reshaped(self, take network: Network) -> Bench {
   require network.slab.is_same_as(@network.slab), network.portion_count() <= @ticket.orders.size
   claim identical(result.ticket, @ticket) and identical(result.network, old network)
-  claim result.is_well_matched() and result.relaxed is none
+  claim result.is_fairly_named_after(self) and result.relaxed is none
   claim identical(result.matching, @matching)
     or (result.is_filled() and not @ticket.is_met(result.weights(), @matching))
 
@@ -129,7 +138,7 @@ pub fn Bench.restored(take ticket: Ticket, take saved: Network) -> Bench {
 }
 
 pub fn Bench.pulled(self, handle: Handle, target: Point) -> Bench {
-  claim result.has_job_of(self) and result.is_well_matched()
+  claim result.has_job_of(self) and result.is_fairly_named_after(self)
   claim result.network.portion_count() == @network.portion_count()
   claim result.network.neighbors() == @network.neighbors()
 
@@ -140,10 +149,15 @@ pub fn Bench.traded(self, first: Int, second: Int) -> Bench {
   claim identical(result.ticket, @ticket) and identical(result.network, @network)
   claim result.matching.order_of[first] == @matching.order_of[second]
     and result.matching.order_of[second] == @matching.order_of[first]
+  claim every other, order in @matching.order_of {
+    other == first or other == second or result.matching.order_of[other] == order
+  }
+
+  claim result.is_named_by_hand
 
   var matching = @matching
   matching.trade(first, second)
-  Bench { ..self, matching, relaxed: none }
+  Bench { ..self, matching, is_named_by_hand: true, relaxed: none }
 }
 
 // These four are none if they'd change nothing.
@@ -177,7 +191,7 @@ pub fn Bench.without(self, cut: Int) -> Bench? {
 pub fn Bench.flipped(self, cut: Int) -> Bench? {
   claim if result is some(changed) {
     changed.has_job_of(self)
-      and changed.is_well_matched()
+      and changed.is_fairly_named_after(self)
       and changed.network.portion_count() == @network.portion_count()
   }
 
@@ -188,6 +202,7 @@ pub fn Bench.flipped(self, cut: Int) -> Bench? {
 pub fn Bench.settled(self) -> Bench {
   claim (result.relaxed is not none) == fills(@network, @ticket, @matching)
   claim identical(result.ticket, @ticket) and identical(result.matching, @matching)
+  claim result.is_named_by_hand == @is_named_by_hand
   claim identical(result.network.slab, @network.slab)
   claim result.network.neighbors() == @network.neighbors()
   claim if result.relaxed is some(relaxed) {
