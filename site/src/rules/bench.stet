@@ -94,7 +94,7 @@ pub fn Bench.count_right(self) -> Int {
 }
 
 // The same portions in another shape. They keep their orders, unless it takes only a trade of
-// orders to fill the ticket.
+// orders to fill the ticket, and the player hasn't named them.
 pub fn Bench.reshaped(self, take network: Network) -> Bench {
   require network.slab.is_same_as(@network.slab), network.portion_count() <= @ticket.orders.size
   claim identical(result.ticket, @ticket) and identical(result.network, old network)
@@ -103,8 +103,12 @@ pub fn Bench.reshaped(self, take network: Network) -> Bench {
     or (result.is_filled() and not @ticket.is_met(result.weights(), @matching))
 
   by_size = Bench(@ticket, network)
-  kept = Bench { ..by_size, matching: @matching }
-  if by_size.is_filled() and not kept.is_filled() { by_size } else { kept }
+  kept = Bench { ..by_size, matching: @matching, is_named_by_hand: @is_named_by_hand }
+  if not @is_named_by_hand and by_size.is_filled() and not kept.is_filled() {
+    by_size
+  } else {
+    kept
+  }
 }
 
 // The network with each portion numbered as its order is, so that it can be saved by itself.
