@@ -62,6 +62,23 @@ test "a cut that meets an obstacle doesn't stop the film" {
   }
 }
 
+// Random slices, with three handles pulled so hard that they often go as far as they can.
+fn yanked(seed: Int) -> Network {
+  var network = hacked(menu.jobs[seed % 8].slab, 2 + seed % 5, seed), rng = random.new(seed)
+  for _ in 0..3 {
+    handle = rng.choice(shaping.handles(network)) else panic("there's a cut")
+    target = handle.position(network) + Point(rng.normal(), rng.normal()) * 5.0
+    network = shaping.pull(network, handle, target)
+  }
+
+  network
+}
+
+test "cuts that were dragged as far as they would go still relax" {
+  start = yanked(each(277, 663, 1973, 2050, 4274, 5063))
+  expect relaxed(start, ticket_for(start)).last().length() < start.length() - 5.0
+}
+
 test "a cut that would vanish stops short, so its portions stay neighbors" {
   pinches = List.filled_by(12, seed => hacked(lumpy, 6, seed)).count(start => {
     last = relaxed(start, ticket_for(start)).last()
