@@ -79,6 +79,35 @@ test "cuts that were dragged as far as they would go still relax" {
   expect relaxed(start, ticket_for(start)).last().length() < start.length() - 5.0
 }
 
+// Random slices, with one handle dragged on until it's stuck. It's none if that leaves a portion
+// much smaller than the shop's least order, which is 40 g.
+fn wedged(seed: Int) -> Network? {
+  var network = hacked(menu.jobs[seed % 8].slab, 3 + seed % 2, seed), rng = random.new(seed)
+  handle = rng.choice(shaping.handles(network)) else panic("there's a cut")
+  toward = Point(rng.normal(), rng.normal()).unit()
+  for reach in [20.0, 1.0, 0.05] {
+    network = shaping.pull(network, handle, handle.position(network) + toward * reach)
+  }
+
+  if network.weights(600.0).all(weight => weight >= 30.0) { network } else { none }
+}
+
+test "wherever a drag stopped, the film leaves nothing that a nudge could shorten" (seed: u16) {
+  set_time_limit(120s)
+  start = wedged(seed) else return
+  settled = relaxed(start, ticket_for(start))
+  last = settled.last()
+  for handle in shaping.handles(last) {
+    for nudge in [Point(0.2, 0.0), Point(-0.2, 0.0), Point(0.0, 0.2), Point(0.0, -0.2)] {
+      nudged = shaping.pull(last, handle, handle.position(last) + nudge)
+
+      // A hand may go 0.07 cm closer to an obstacle than the film does, which can shorten two cuts.
+      expect nudged.length() > last.length() - 0.14
+        or not relaxation.fills(nudged, settled.ticket, settled.matching)
+    }
+  }
+}
+
 test "a cut that would vanish stops short, so its portions stay neighbors" {
   pinches = List.filled_by(12, seed => hacked(lumpy, 6, seed)).count(start => {
     last = relaxed(start, ticket_for(start)).last()
