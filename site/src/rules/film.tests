@@ -164,3 +164,11 @@ test "evening out brings each portion to its order, and keeps its neighbors" {
   expect evened.weights(400.0) == [200.0, 120.0, 80.0]
   expect evened.neighbors() == tee.neighbors()
 }
+
+test "evening out doesn't give up at a tangle that comes undone" {
+  job = menu.jobs[3]
+  sliced = hacked(job.slab, 5, 112)
+  matching = job.ticket.match_by_size(sliced.weights(job.ticket.total()))
+  evened = even_out(sliced, job.ticket, matching)?.last() else panic("it gave up")
+  expect relaxation.fills(evened, job.ticket, matching)
+}
