@@ -93,12 +93,13 @@ pub fn relax(network: Network, ticket: Ticket, matching: Matching) -> Relaxation
 
   // The film aims just inside the margin, since each step is a little off.
   allowed = allowances(network, ticket, matching, in_grams(ticket.margin) - 0.01)
-  var film = Film(network), tension = first_tension
+  var film = Film(network), tension = first_tension, is_jammed = false
   for _ in 0..max_rounds {
     film.look_around()
     for _ in 0..steps_per_round { film.step(tension, allowed) }
     is_shorter = judge.offer(film.network)
-    if is_shorter or is_sound(film.network) {
+    if is_shorter { is_jammed = false }
+    if is_shorter or is_jammed or is_sound(film.network) {
       if tension == max_tension and film.speed() < resting_speed { break }
       tension = min(tension * tension_growth, max_tension)
 
@@ -107,7 +108,9 @@ pub fn relax(network: Network, ticket: Ticket, matching: Matching) -> Relaxation
     } else {
       // The film has run into something, so it goes back and tries more gently.
       (film, tension) = (Film(judge.last()), tension / 4.0)
-      if tension < first_tension / 100.0 { break }
+
+      // If even the gentlest step tangles, it presses on unseen until it comes out the other side.
+      is_jammed = tension < first_tension / 100.0
     }
   }
 
@@ -123,8 +126,9 @@ const evening_tension = 0.001
 pub fn even_out(network: Network, ticket: Ticket, matching: Matching) -> List<Network>? {
   require matching.order_of.size == network.portion_count()
   claim if result is some(evened) {
-    every layout in evened {
-      identical(layout.slab, network.slab)
+    evened.size > 0 and every layout in evened {
+      (identical(layout, network) or is_sound(layout))
+        and identical(layout.slab, network.slab)
         and layout.portion_count() == network.portion_count()
         and layout.neighbors() == network.neighbors()
     }
@@ -136,9 +140,13 @@ pub fn even_out(network: Network, ticket: Ticket, matching: Matching) -> List<Ne
     var has_arrived = false
     film.look_around()
     for _ in 0..steps_per_round { has_arrived = film.step_toward(goals) }
-    if not is_sound(film.network) { return none }
-    layouts.push(film.network)
-    if has_arrived { return layouts }
+
+    // A tangle on the way may come undone, so it's only left out.
+    is_clear = is_sound(film.network)
+    if is_clear { layouts.push(film.network) }
+    if has_arrived {
+      return if is_clear { layouts } else { none }
+    }
   }
 
   none
