@@ -117,8 +117,8 @@ test "a cut that would vanish stops short, so its portions stay neighbors" {
   expect pinches > 0
 }
 
-// The scale rounds by up to 0.05 g, and the survey can be out by 0.01.
-const unreadable = 0.06
+// The survey can be out by this many grams.
+const unreadable = 0.01
 
 fn survey_every_step(start: Network, wanted: Ticket, matching: Matching) {
   relaxing = relax(start, wanted, matching) else panic("the network fills the ticket")

@@ -3,7 +3,7 @@
 import ./matching { Matching }
 import ./network { Network }
 import ./soundness { is_sound }
-import ./ticket { Ticket }
+import ./ticket { Ticket, in_grams }
 
 pub fn fills(network: Network, ticket: Ticket, matching: Matching) -> Bool {
   claim result
@@ -18,6 +18,17 @@ pub fn fills(network: Network, ticket: Ticket, matching: Matching) -> Bool {
   is_sound(network) and ticket.is_filled_by(network.weights(ticket.total()), matching)
 }
 
+// The player goes by the scale, which rounds. The film is held to the areas themselves.
+fn is_within_margin(network: Network, ticket: Ticket, matching: Matching) -> Bool {
+  grams_per_area = in_grams(ticket.total()) / network.slab.area()
+  for portion, area in network.areas() {
+    excess = area * grams_per_area - in_grams(ticket.orders[matching.order_of[portion]])
+    if not (excess.abs() <= in_grams(ticket.margin)) { return false }
+  }
+
+  true
+}
+
 // The player's layout, and then each shorter one that was accepted.
 pub type Relaxation {
   pub readonly ticket: Ticket,
@@ -27,6 +38,7 @@ pub type Relaxation {
   claim @steps.size >= 1
   // Every portion is within the margin of its own order, all the way through.
   claim every step in @steps { fills(step, @ticket, @matching) }
+  claim every at in 1..@steps.size { is_within_margin(@steps[at], @ticket, @matching) }
   // Weights are shares of the slab, so they only stand for the same areas if it stays the same.
   claim every step in @steps { identical(step.slab, @steps[0].slab) }
   claim every step in @steps { step.neighbors() == @steps[0].neighbors() }
