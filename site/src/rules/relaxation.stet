@@ -76,7 +76,8 @@ pub fn Relaxation.offer(edit self, layout: Network) -> Bool {
     == (layout.length() < old @last().length()
       and identical(layout.slab, old @first().slab)
       and layout.neighbors() == old @first().neighbors()
-      and fills(layout, @ticket, @matching))
+      and fills(layout, @ticket, @matching)
+      and is_within_margin(layout, @ticket, @matching))
   claim if result { identical(@last(), layout) } else { identical(self, old self) }
   claim identical(@first(), old @first())
   claim identical(@ticket, old @ticket) and identical(@matching, old @matching)
@@ -85,6 +86,7 @@ pub fn Relaxation.offer(edit self, layout: Network) -> Bool {
     and layout.slab.is_same_as(@last().slab)
     and layout.neighbors() == @last().neighbors()
     and fills(layout, @ticket, @matching)
+    and is_within_margin(layout, @ticket, @matching)
   if is_acceptable { @steps.push(layout) }
   is_acceptable
 }

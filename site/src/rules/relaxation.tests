@@ -24,10 +24,11 @@ test "a shorter layout is accepted only while it's within the margin" {
   expect relaxation.steps == [tee, raised(0.3)]
 }
 
-// The bottom half is 4.04 g over, which the scale reads as 4.0.
+// The bottom half is 4.036 g over, and then 3.998 g. The scale reads both as 4.0.
 test "a shorter layout is refused if only rounding brings it within the margin" {
   var relaxation = begun()
   expect not relaxation.offer(raised(0.317))
+  expect relaxation.offer(raised(0.314))
 }
 
 test "a layout that's no shorter is refused" {
