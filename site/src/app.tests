@@ -69,6 +69,13 @@ test "each ticket keeps its cuts while another is open" {
   expect tab.texts(css(".weight")) == ["124.0 g", "276.0 g"]
 }
 
+test "cuts that don't fill the ticket yet are still there after a reload" {
+  tab = open_job("Tea for two")
+  swipe(tab, -4.0, -12.0, -4.0, 12.0)
+  tab.reload()
+  expect tag_texts(tab) == ["Sakura 76.0 g short", "Matcha 76.0 g over"]
+}
+
 test "a second finger can't take over a stroke, and an interrupted one cuts nothing" {
   tab = open_job("Tea for two")
   (start, end) = (pixels(tab, -4.0, -12.0), pixels(tab, -4.0, 12.0))
