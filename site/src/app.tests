@@ -6,7 +6,7 @@ import ./geometry/path
 import ./geometry/point { Point }
 import ./player {
   aim, choose, click_at, coaching, color_on_board, halve_first_slab, hold_and_move, length_shown,
-  open_job, pixels, slab, swipe, tag_texts,
+  open_job, pixels, press_all, slab, swipe, tag_texts,
 }
 import ./rules/samples { best_cuts }
 import ./toppings { Topping }
@@ -74,6 +74,40 @@ test "cuts that don't fill the ticket yet are still there after a reload" {
   swipe(tab, -4.0, -12.0, -4.0, 12.0)
   tab.reload()
   expect tag_texts(tab) == ["Sakura 76.0 g short", "Matcha 76.0 g over"]
+}
+
+type Step = slice | halve | nudge | trade | flip | remove | undo | redo | fresh_slab
+
+fn take_step(tab: BrowserTab, step: Step) {
+  match step {
+    :slice => {
+      tab.press("n")
+      swipe(tab, -4.0, -12.0, -4.0, 12.0)
+    }
+    :halve => press_all(tab, "n h")
+    :nudge => press_all(tab, ". shift+down")
+    :trade => swipe(tab, 0.0, -4.0, 3.0, 4.0)
+    :flip => press_all(tab, ". . . f")
+    :remove => press_all(tab, ". x")
+    :undo => press_all(tab, "ctrl+z")
+    :redo => press_all(tab, ". x ctrl+z ctrl+shift+z")
+    :fresh_slab => press_all(tab, "n")
+  }
+}
+
+test "whatever was done last to unfinished cuts, a reload brings them back as they were" {
+  set_time_limit(120s)
+  tab = open_job("Three generations")
+  swipe(tab, -15.0, 0.0, 15.0, 0.0)
+  swipe(tab, -2.0, 12.0, -2.0, 1.0)
+  before = tag_texts(tab).sorted()
+  take_step(tab, each(Step.all))
+  left = (tag_texts(tab).sorted(), length_shown(tab))
+  expect left.0 != before
+  tab.reload()
+  expect tag_texts(tab) == ["400.0 g"]
+  choose(tab, "Three generations")
+  expect (tag_texts(tab).sorted(), length_shown(tab)) == left
 }
 
 test "a second finger can't take over a stroke, and an interrupted one cuts nothing" {

@@ -35,6 +35,10 @@ pub fn swipe(tab: BrowserTab, x1: F64, y1: F64, x2: F64, y2: F64) {
 
 pub fn click_at(tab: BrowserTab, x: F64, y: F64) { swipe(tab, x, y, x, y) }
 
+pub fn press_all(tab: BrowserTab, keys: Str) {
+  for key in keys.words() { tab.press(key) }
+}
+
 pub fn color_on_board(tab: BrowserTab, x: F64, y: F64) -> Text {
   (across, down) = pixels(tab, x, y)
   color = tab.color_at(slab, across, down)
