@@ -257,6 +257,21 @@ test "two tabs add to the same notebook" {
   expect second.texts(css(".layouts button")) == ["17.09", "20.79"]
 }
 
+test "two tabs keep the unfinished cuts of different tickets, until one is filled" {
+  set_time_limit(120s)
+  (first, second) = (open_job("Tea for two"), open_job("Moon viewing"))
+  hold_and_move(first, -4.0, -12.0, -4.0, 12.0)
+  second.press("h")
+  first.pointer_up()
+  second.reload()
+  expect second.texts(css(".weight")) == ["124.0 g", "276.0 g"]
+  swipe(second, -4.0, 3.0, 0.95, 3.0)
+  first.reload()
+  expect tag_texts(first) == ["400.0 g"] and first.texts(css(".layouts button")) == ["17.09"]
+  choose(first, "Moon viewing")
+  expect tag_texts(first).size == 2
+}
+
 test "the apprentice evens out the weights, but only of a ticket that's been filled by hand" {
   set_time_limit(120s)
   tab = open_job("Tea for two")

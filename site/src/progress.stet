@@ -1,8 +1,10 @@
-// What the player has achieved, which is kept in the browser.
+// What the player has achieved, and what they were working on, which are kept in the browser.
 import storage
+import ./rules/bench { Bench }
 import ./rules/menu { Job }
 import ./rules/network { Network }
 import ./rules/notebook { Notebook }
+import ./rules/unfinished { Unfinished }
 
 live saved = storage.slot("notebook", Notebook())
 
@@ -13,3 +15,14 @@ pub live layouts = menu.jobs.map(job => @saved.value.layouts(job))
 pub live stars = menu.jobs.map(job => @saved.value.stars(job))
 
 pub fn keep(job: Job, layout: Network) { @saved.change(it => it.keep(job, layout)) }
+
+live under_way = storage.slot("unfinished", Map<Text, Unfinished>())
+
+pub fn bench_left(job: Job) -> Bench? { @under_way.value.get(job.id)?.resumed(job) }
+
+pub fn leave_bench(job: Job, bench: Bench) {
+  left = Unfinished.of(bench)
+  @under_way.change(it => {
+    if left is some(cuts) { it[job.id] = cuts } else { _ = it.swap_remove(job.id) }
+  })
+}

@@ -12,7 +12,7 @@ pub var job_number = 0
 pub live job = menu.jobs[@job_number]
 
 // Each job keeps its cuts and its history while the player looks at another.
-var benches = menu.jobs.map(fresh_bench)
+var benches = menu.jobs.map(it => progress.bench_left(it) else fresh_bench(it))
 var histories = menu.jobs.map(_ => History<Bench>.new(max_steps: 100))
 
 pub live can_undo = @histories[@job_number].can_undo()
@@ -65,6 +65,7 @@ pub fn commit(changed: Bench, lead_in: List<Network> = []) {
   @histories[@job_number].record(@benches[@job_number])
   @benches[@job_number] = changed.settled()
   if @current.relaxed is not none { progress.keep(@job, @current.numbered_by_order()) }
+  progress.leave_bench(@job, @committed)
   if not Window.matches_media("(prefers-reduced-motion: reduce)") { replay.play(lead_in) }
 }
 
@@ -80,9 +81,11 @@ pub fn put_back(layout: Network) { commit(Bench.restored(@job.ticket, layout)) }
 pub fn step_back() {
   come_to_rest()
   @histories[@job_number].undo(edit @benches[@job_number])
+  progress.leave_bench(@job, @committed)
 }
 
 pub fn step_forward() {
   come_to_rest()
   @histories[@job_number].redo(edit @benches[@job_number])
+  progress.leave_bench(@job, @committed)
 }

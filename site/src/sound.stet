@@ -12,9 +12,15 @@ live is_muted = storage.slot("muted", false)
 // A browser allows sound only after a click or a key press, so this is made for the first note.
 var audio: AudioContext? = none
 
+// Cuts that come back after a reload ask for their notes before the player has touched anything.
+fn can_start_audio() -> Bool {
+  window.supports("AudioContext")
+    and (not window.supports("UserActivation") or window.navigator.user_activation.has_been_active)
+}
+
 fn pluck(frequency: F64, seconds: F64, delay: F64 = 0.0) {
   if @is_muted.value { return }
-  if @audio is none and window.supports("AudioContext") { @audio = AudioContext() }
+  if @audio is none and can_start_audio() { @audio = AudioContext() }
   context = @audio else return
   start = context.current_time + delay
   tone = OscillatorNode(context, frequency: frequency, type: :triangle)
