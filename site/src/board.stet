@@ -40,7 +40,10 @@ live picture = Scene {
   network: shop.shown,
   colors: List.filled_by(shop.shown.portion_count(), color_of),
   before: shop.current.relaxed?.first(),
-  has_guide: shop.job_number == 0 and shop.shown.cuts.is_empty() and not shop.can_undo and hands.drag is none,
+  has_guide: shop.job_number == 0
+    and shop.shown.cuts.is_empty()
+    and not shop.can_undo
+    and hands.drag is none,
   highlighted: [hands.chosen, @hold].filter_map(handle_of),
   stroke: if hands.drag is some(drag) and drag.hold == :knife and drag.is_drag {
     drag.stroke

@@ -131,11 +131,16 @@ pub fn Bench.numbered_by_order(self) -> Network {
 
 // Each portion gets the order that it's numbered as, unless only other orders would fill the
 // ticket, and the player didn't name them.
-pub fn Bench.restored(take ticket: Ticket, take saved: Network, is_named_by_hand: Bool = false) -> Bench {
+pub fn Bench.restored(
+  take ticket: Ticket,
+  take saved: Network,
+  is_named_by_hand: Bool = false,
+) -> Bench {
   claim identical(result.ticket, old ticket) and identical(result.network, old saved)
   claim result.is_named_by_hand == is_named_by_hand
   claim is_named_by_hand or result.is_well_matched()
-  claim if is_named_by_hand or result.ticket.is_met(result.weights(), Matching(result.ticket.orders.size)) {
+  claim if is_named_by_hand
+      or result.ticket.is_met(result.weights(), Matching(result.ticket.orders.size)) {
     every portion, order in result.matching.order_of { order == portion }
   }
 

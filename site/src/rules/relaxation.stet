@@ -20,6 +20,14 @@ pub fn fills(network: Network, ticket: Ticket, matching: Matching) -> Bool {
 
 // The player goes by the scale, which rounds. The film is held to the areas themselves.
 fn is_within_margin(network: Network, ticket: Ticket, matching: Matching) -> Bool {
+  require network.portion_count() == ticket.orders.size,
+    matching.order_of.size == ticket.orders.size
+  spec density = in_grams(ticket.total()) / network.slab.area()
+  claim result == every portion, area in network.areas() {
+    (area * density - in_grams(ticket.orders[matching.order_of[portion]])).abs()
+      <= in_grams(ticket.margin)
+  }
+
   grams_per_area = in_grams(ticket.total()) / network.slab.area()
   for portion, area in network.areas() {
     excess = area * grams_per_area - in_grams(ticket.orders[matching.order_of[portion]])
