@@ -9,6 +9,16 @@ in Stet. Stet's pages are experimental, and this one has been tried only in Chro
     stet prove          # proves the claims
     stet release        # writes the site to site/dist
 
+## Questions for the owner
+
+- **Should the player's own cuts be judged more finely than the scale reads?** They're judged by the
+  reading, so that "205.0 g" is never refused for an order of 200 ± 5. A true weight can then be
+  0.05 g past the margin, and if the film finds nothing shorter, those cuts are scored and saved.
+- **Should a reload bring back a filled layout that isn't among the best six?** It doesn't. Putting
+  filled cuts back on every board would mean relaxing them again as the page opens.
+- **Should the keyboard have a free knife?** It can only halve the largest portion, so it may take
+  many more moves than a pointer does to reach an arrangement.
+
 ## How to play
 
 1. **Slice.** Drag across the slab until there's one portion for each order.
@@ -18,28 +28,35 @@ in Stet. Stet's pages are experimental, and this one has been tried only in Chro
 4. **Rearrange.** Click a cut to flip or remove it, or drag one portion's name onto another. Once
    you've filled a ticket by hand, *Even out* does the weighing for your next tries at it.
 
+The portions rename themselves whenever that would fill the ticket. Once you've traded two names,
+they all stay where they are until you remove a cut or start from another layout.
+
 A ticket earns one star for being filled, two for beating the shop's record (a tie doesn't), and
 three for reaching the best known length. It works with a mouse, a finger or the keyboard, whose
-keys are under *How to play*. The browser keeps your six shortest layouts of each ticket. Cuts that
-don't yet fill a ticket last only until the page is reloaded.
+keys are under *How to play*. The browser keeps your six shortest layouts of each ticket, and takes
+two that are within 0.005 cm to be the same. It also keeps cuts that don't yet fill a ticket, as
+they were last left in any tab. Undo doesn't go back past a reload.
 
 ## The rules that it keeps
 
-The slab is evenly thick, so areas are stated as weights. The margin applies to the scale's reading,
-which is rounded to a tenth of a gram. The film only proposes layouts, and `Relaxation`, in
-site/src/rules/relaxation.stet, checks each one and turns away any that breaks a rule.
+The slab is evenly thick, so areas are stated as weights. Whether cuts fill a ticket goes by the
+scale's reading, which is rounded to a tenth of a gram. The film only proposes layouts, and
+`Relaxation`, in site/src/rules/relaxation.stet, turns away any that breaks a rule.
 
 **These are proved** of the code in site/src/rules, for calls that return:
 
 - Cuts relax exactly when they fill the ticket, with the portions named as they are. That takes as
   many portions as orders, each within the margin of a different order, with no order left out.
 - Slicing, halving, dragging, flipping, removing a cut and putting a layout back all name the
-  portions so as to fill the ticket, if any naming would. Trading two names by hand is the
-  exception, since the trade stands even if it leaves the ticket unfilled.
+  portions so as to fill the ticket, if any naming would, unless they've been named by hand.
+- A trade changes just the two names, even if that leaves the ticket unfilled, and no dragging,
+  flipping or relaxing changes a name afterward.
 - There are never more portions than were ordered. Halving adds one, removing a cut takes one away,
   and dragging, flipping and evening out keep the count. None of them changes the slab or the ticket.
 - A proposed layout is accepted exactly when it's shorter, is on the same slab, has the same two
-  portions named beside each cut, and still fills the ticket, which a tangled one doesn't.
+  portions named beside each cut, still fills the ticket, which a tangled one doesn't, and has every
+  weight within the margin before it's rounded.
+- Evening out never gives back a tangled layout, even for its replay.
 - Relaxing starts from the player's cuts. It keeps the slab, the ticket, each portion's order and
   those neighbors, and never takes a weight past the margin. It never ends longer, even after
   rounding, and the layouts for its replay are just the player's own and those that were accepted.
@@ -50,6 +67,7 @@ site/src/rules/relaxation.stet, checks each one and turns away any that breaks a
   ticket's slab. A ticket has the stars of the best one that counts, and none if there isn't one.
 - Saving a layout never loses a star or touches another ticket's layouts. One that counts brings the
   stars that it earned, and one that doesn't changes nothing.
+- Saved unfinished cuts come back, if at all, untangled and on their own ticket and slab.
 
 **These are checked on every call,** and would stop the event with a panic:
 
@@ -64,20 +82,23 @@ site/src/rules/relaxation.stet, checks each one and turns away any that breaks a
   enough for the portions that a cut names to be the ones that really lie beside it. The proofs rest
   on these. Randomly sliced, dragged, flipped and damaged layouts are compared with a slow survey of
   the board, to 0.01 cm² and 0.001 cm. Every step of six relaxations of each ticket is surveyed too,
-  and may be only 0.06 g past the margin, of which 0.05 is the scale's rounding.
+  and may be only 0.01 g past the margin, which is the survey's own error.
 - That the knife, the tools and the film do anything, since one that always gave up would keep the
   rules too.
 - That the film finds a short layout, with cuts that meet at 120 degrees and meet the rim squarely.
   It finds a nearby resting place, so the same neighbors may do better elsewhere on the slab. A
-  layout that's jammed right against the rim can, rarely, fail to move at all.
+  cut that leaves a long, thin crescent along the rim can stop before it's at rest, though that has
+  been seen only on made-up tickets.
 - That every ticket can be filled, every record beaten, and every best known length reached. The
   lengths come from the search in site/src/rules/search.tests, and a shorter layout may exist.
 - That a layout measures the same, and still counts, once its portions are renumbered for saving.
   It's proved only that nothing changes but their numbers.
 - That the layouts which are kept after the shortest are the next five, and that they last a reload.
+- That unfinished cuts last a reload, with the same weights and names.
 - That the page gives the rules the right things. After each event in a page test, claims in
   shop.stet check that every bench has its own ticket and slab, that filled cuts have relaxed, and
-  that a stamp is on a layout that fills the ticket, whose stars have been saved.
+  that a stamp is on a layout that fills the ticket, whose stars have been saved. Others, in
+  hands.stet and board.stet, check that a handle that's chosen or offered is really there.
 - What the page draws and says, and how it answers the pointer and the keys. No test listens to the
   sounds.
 
