@@ -9,16 +9,6 @@ in Stet. Stet's pages are experimental, and this one has been tried only in Chro
     stet prove          # proves the claims
     stet release        # writes the site to site/dist
 
-## Questions for the owner
-
-- **Should the player's own cuts be judged more finely than the scale reads?** They're judged by the
-  reading, so that "205.0 g" is never refused for an order of 200 ± 5. A true weight can then be
-  0.05 g past the margin, and if the film finds nothing shorter, those cuts are scored and saved.
-- **Should a reload bring back a filled layout that isn't among the best six?** It doesn't. Putting
-  filled cuts back on every board would mean relaxing them again as the page opens.
-- **Should the keyboard have a free knife?** It can only halve the largest portion, so it may take
-  many more moves than a pointer does to reach an arrangement.
-
 ## How to play
 
 1. **Slice.** Drag across the slab until there's one portion for each order.
@@ -35,9 +25,40 @@ A ticket earns one star for being filled, two for beating the shop's record (a t
 three for reaching the best known length. It works with a mouse, a finger or the keyboard, whose
 keys are under *How to play*. The browser keeps your six shortest layouts of each ticket, and takes
 two that are within 0.005 cm to be the same. It also keeps cuts that don't yet fill a ticket, as
-they were last left in any tab. Undo doesn't go back past a reload.
+they were last left in any tab. A reload keeps each tab on its open ticket, but loses Undo, and a
+filled layout that isn't among the best six. The keyboard has no free knife, and halves instead.
+
+## Tickets of your own
+
+*New ticket* takes a title of 1 to 30 characters, two to eight orders of 30 to 300 whole grams, a
+margin of 2 to 10 whole grams, and one of the eight slabs, which weighs what the orders add up to.
+
+- Tickets with the same slab, margin and orders are the same, whatever their titles or the orders'
+  sequence. Writing or receiving one that's already there, the shop's included, just opens it.
+- The browser keeps twelve besides the shop's, and refuses a thirteenth. Deleting one, after a
+  confirmation, takes its cuts, layouts, stars and friend's cut with it.
+- The apprentice tries a new ticket for a few seconds. His shortest layout sets the best known
+  length, and a good but longer one the shop's record. The same ticket always gets the same two, and
+  is refused if he can't find two.
+
+## Challenges
+
+Once you've filled a ticket, *Challenge a friend* gives a link that carries the ticket and your
+shortest layout. Opening it opens that ticket, adding it if it's new, and lists *Friend's cut*.
+
+- A ticket keeps only the shortest friend's cut that it has received. Each relaxing is compared with
+  it, to the hundredth, and it's pictured only once you've tied or beaten it.
+- It never joins your layouts, earns a star, unlocks *Even out* or changes the ticket's lengths.
+- A link that can't be read, breaks the limits or doesn't fill its ticket is refused with the
+  reason, and changes nothing. A reload doesn't take a link in again.
 
 ## The rules that it keeps
+
+- Every length that you're asked to beat, the apprentice's or a friend's, is the measured length of
+  a real layout that fills that very ticket.
+- Your stars come only from your own cuts on that ticket.
+- Writing, receiving or deleting a ticket never changes another ticket's cuts, layouts or stars,
+  even with two tabs open.
 
 The slab is evenly thick, so areas are stated as weights. Whether cuts fill a ticket goes by the
 scale's reading, which is rounded to a tenth of a gram. The film only proposes layouts, and
