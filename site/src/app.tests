@@ -246,6 +246,8 @@ test "a tie earns one star, the best known earns three, and both are kept after 
   tab.click("Put back the 20.79 cm layout")
   wait(1s)
   expect length_shown(tab) == "20.79 cm" and tab.count(css(".met")) == 3
+  expect tab.texts(css(".stamp b")) == ["Ticket filled"]
+  expect tab.is_visible("These rate your best so far. The stamp rates the layout on the board.")
 }
 
 test "two tabs add to the same notebook" {

@@ -10,7 +10,7 @@ li { display: flex; align-items: baseline; gap: 0.4rem; }
 li b { margin-left: auto; }
 .star { font-size: 1.1rem; color: var(--muted-foreground); }
 .met .star { color: #cf8f0e; }
-.none-yet { font-size: 0.85rem; color: var(--muted-foreground); }
+.note { font-size: 0.85rem; line-height: 1.4; color: var(--muted-foreground); }
 
 .layouts {
   display: grid;

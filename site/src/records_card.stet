@@ -12,6 +12,7 @@ pub view RecordsCard() {
 
   <section class="paper">
     <h2 class="eyebrow">"Stars"</h2>
+    <p class="note">"These rate your best so far. The stamp rates the layout on the board."</p>
     <ul class="goals">
       <Goal rank={:filled}><span>"Fill the ticket"</span></Goal>
       <Goal rank={:record}><span>"Beat the shop's record "</span><b>"{shop.job.record}"</b></Goal>
@@ -19,7 +20,7 @@ pub view RecordsCard() {
     </ul>
     <h2 class="eyebrow">"Your shortest layouts"</h2>
     if layouts.is_empty() {
-      <p class="none-yet">"None yet. Your best six are kept here."</p>
+      <p class="note">"None yet. Your best six are kept here."</p>
     }
     <div class="layouts">
       for place, layout in layouts key place {
