@@ -6,7 +6,7 @@ import ./geometry/path
 import ./geometry/point { Point }
 import ./player {
   aim, choose, click_at, coaching, color_on_board, halve_first_slab, hold_and_move, length_shown,
-  open_job, pixels, press_all, slab, swipe, tag_texts,
+  open_job, pixels, press_all, slab, swipe, tag_texts, title_shown,
 }
 import ./rules/samples { best_cuts }
 import ./toppings { Topping }
@@ -76,6 +76,13 @@ test "cuts that don't fill the ticket yet are still there after a reload" {
   expect tag_texts(tab) == ["Sakura 76.0 g short", "Matcha 76.0 g over"]
 }
 
+test "a reload keeps each tab on its own open ticket" {
+  (first, second) = (open_job("Moon viewing"), open_job("New Year's Eve"))
+  for tab in [first, second] { tab.reload() }
+  expect title_shown(first) == "Moon viewing" and tag_texts(first) == ["480.0 g"]
+  expect title_shown(second) == "New Year's Eve" and tag_texts(second) == ["800.0 g"]
+}
+
 type Step = slice | halve | nudge | trade | flip | remove | undo | redo | fresh_slab
 
 fn take_step(tab: BrowserTab, step: Step) {
@@ -105,8 +112,6 @@ test "whatever was done last to unfinished cuts, a reload brings them back as th
   left = (tag_texts(tab).sorted(), length_shown(tab))
   expect left.0 != before
   tab.reload()
-  expect tag_texts(tab) == ["400.0 g"]
-  choose(tab, "Three generations")
   expect (tag_texts(tab).sorted(), length_shown(tab)) == left
 }
 
@@ -266,6 +271,7 @@ test "two tabs keep the unfinished cuts of different tickets, until one is fille
   second.press("h")
   first.pointer_up()
   second.reload()
+  choose(second, "Tea for two")
   expect second.texts(css(".weight")) == ["124.0 g", "276.0 g"]
   swipe(second, -4.0, 3.0, 0.95, 3.0)
   first.reload()

@@ -17,7 +17,7 @@ pub view Curtain() {
       aria-label="Tickets"
       items={job_numbers}
       selected={shop.job_number}
-      on.select={shop.choose_job(value)}
+      on.select={shop.choose_job(menu.jobs[value])}
     >
       view label(number) {
         <span class="numeral">"{number + 1}"</span>

@@ -17,8 +17,9 @@ pub view LengthCard() {
         "When every weight is right, your cuts relax to show how much shorter they could be."
       </p>
     }
-    if shop.verdict is some(:record | :master) and shop.job_number + 1 < menu.jobs.size {
-      <button class="primary" on.click={shop.choose_job(shop.job_number + 1)}>
+    if shop.verdict is some(:record | :master)
+        and menu.jobs.get(shop.job_number + 1) is some(next) {
+      <button class="primary" on.click={shop.choose_job(next)}>
         "Next ticket"<Icon name={icons.arrow_right}/>
       </button>
     }

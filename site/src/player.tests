@@ -47,6 +47,7 @@ pub fn color_on_board(tab: BrowserTab, x: F64, y: F64) -> Text {
 
 pub fn tag_texts(tab: BrowserTab) -> List<Text> { tab.texts(css(".tag")) }
 pub fn coaching(tab: BrowserTab) -> Text { tab.texts(css(".coach"))[0] }
+pub fn title_shown(tab: BrowserTab) -> Text { tab.texts(css(".ticket h2"))[0] }
 pub fn length_shown(tab: BrowserTab) -> Text { tab.texts(css(".length"))[0] }
 
 // This cut is 17.89 cm long, and leaves 199.3 g on its left.

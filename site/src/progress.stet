@@ -26,3 +26,12 @@ pub fn leave_bench(job: Job, bench: Bench) {
     if left is some(cuts) { it[job.id] = cuts } else { _ = it.swap_remove(job.id) }
   })
 }
+
+// Each tab has its own, so that a reload doesn't jump to another tab's ticket.
+live open_id = storage.slot("open", "", area: :session)
+
+pub fn job_left_open() -> Job {
+  menu.jobs.first_where(it => it.id == @open_id.value) else menu.jobs[0]
+}
+
+pub fn leave_open(job: Job) { @open_id.set(job.id) }

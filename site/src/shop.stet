@@ -8,20 +8,21 @@ import ./rules/menu { Job, Rank }
 import ./rules/network { Network }
 import ./rules/relaxation { fills }
 
-pub var job_number = 0
-pub live job = menu.jobs[@job_number]
+pub var job = progress.job_left_open()
+pub live job_number = menu.jobs.find_where(it => it.id == @job.id) else panic("it's on the menu")
 
-// Each job keeps its cuts and its history while the player looks at another.
-var benches = menu.jobs.map(it => progress.bench_left(it) else fresh_bench(it))
-var histories = menu.jobs.map(_ => History<Bench>.new(max_steps: 100))
+// Each job that's been opened keeps its cuts and its history, under its id, while the player looks
+// at another.
+var benches = Map.of([@job], it => (it.id, first_bench(it)))
+var histories = Map.of([@job], it => (it.id, no_history()))
 
-pub live can_undo = @histories[@job_number].can_undo()
-pub live can_redo = @histories[@job_number].can_redo()
+pub live can_undo = @histories[@job.id].can_undo()
+pub live can_redo = @histories[@job.id].can_redo()
 
 // Why the last thing that the player tried didn't work.
 pub var refusal: Text? = none
 
-pub live committed = @benches[@job_number]
+pub live committed = @benches[@job.id]
 
 // The bench as it looks now, with any drag that's under way.
 pub live current = hands.drag?.draft else @committed
@@ -37,8 +38,10 @@ pub live verdict: Rank? = if @current.relaxed is not none and replay.playhead is
 
 // The rules are proved of a bench and a notebook. These say that the page hands them the right
 // things.
-tested claim every number, bench in @benches {
-  bench.ticket == menu.jobs[number].ticket and bench.network.slab == menu.jobs[number].slab
+tested claim every listed in menu.jobs {
+  if @benches.get(listed.id) is some(bench) {
+    bench.ticket == listed.ticket and bench.network.slab == listed.slab
+  }
 }
 
 tested claim (@committed.relaxed is not none) == @committed.is_filled()
@@ -48,6 +51,8 @@ tested claim if @verdict is some(rank) {
 }
 
 fn fresh_bench(fresh: Job) -> Bench { Bench.uncut(fresh.ticket, fresh.slab) }
+fn first_bench(opened: Job) -> Bench { progress.bench_left(opened) else fresh_bench(opened) }
+fn no_history() -> History<Bench> { History<Bench>.new(max_steps: 100) }
 
 pub fn refuse(reason: Str) { @refusal = reason }
 pub fn forget_refusal() { @refusal = none }
@@ -62,16 +67,22 @@ pub fn come_to_rest() {
 // Makes a change that can be undone, and relaxes the cuts if they now fill the ticket.
 pub fn commit(changed: Bench, lead_in: List<Network> = []) {
   come_to_rest()
-  @histories[@job_number].record(@benches[@job_number])
-  @benches[@job_number] = changed.settled()
+  @histories[@job.id].record(@benches[@job.id])
+  @benches[@job.id] = changed.settled()
   if @current.relaxed is not none { progress.keep(@job, @current.numbered_by_order()) }
   progress.leave_bench(@job, @committed)
   if not Window.matches_media("(prefers-reduced-motion: reduce)") { replay.play(lead_in) }
 }
 
-pub fn choose_job(number: Int) {
+pub fn choose_job(chosen: Job) {
   come_to_rest()
-  @job_number = number
+  if not @benches.has(chosen.id) {
+    @benches[chosen.id] = first_bench(chosen)
+    @histories[chosen.id] = no_history()
+  }
+
+  @job = chosen
+  progress.leave_open(chosen)
 }
 
 pub fn start_over() { commit(fresh_bench(@job)) }
@@ -80,12 +91,12 @@ pub fn put_back(layout: Network) { commit(Bench.restored(@job.ticket, layout)) }
 
 pub fn step_back() {
   come_to_rest()
-  @histories[@job_number].undo(edit @benches[@job_number])
+  @histories[@job.id].undo(edit @benches[@job.id])
   progress.leave_bench(@job, @committed)
 }
 
 pub fn step_forward() {
   come_to_rest()
-  @histories[@job_number].redo(edit @benches[@job_number])
+  @histories[@job.id].redo(edit @benches[@job.id])
   progress.leave_bench(@job, @committed)
 }
