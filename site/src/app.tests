@@ -1,5 +1,6 @@
 // The weights and lengths of straight cuts here were worked out apart from the page, by clipping a
 // polygon of 20,000 sides.
+import json
 import test_tabs { BrowserTab, becomes_true, css, open_tab, wait }
 import ./commands { Command }
 import ./geometry/path
@@ -8,7 +9,10 @@ import ./player {
   aim, choose, click_at, coaching, color_on_board, halve_first_slab, hold_and_move, length_shown,
   open_job, pixels, press_all, slab, swipe, tag_texts, title_shown,
 }
+import ./rules/menu
+import ./rules/notebook { Notebook }
 import ./rules/samples { best_cuts }
+import ./rules/shaping
 import ./toppings { Topping }
 
 with test_tabs
@@ -367,6 +371,22 @@ test "the largest ticket is evened out and relaxed, and fits a phone" {
   expect tab.count(css("li.right")) == 8
   tab.resize(360, 740)
   expect not tab.overflows_horizontally(css("html"))
+}
+
+test "on a phone, every handle of the largest ticket is drawn over the tags" {
+  set_time_limit(120s)
+  tab = open_job("New Year's Eve")
+  tab.resize(390, 844)
+  tab.store(:local, "notebook", best_cuts)
+  tab.click("Put back the 63.92 cm layout")
+  wait(1s)
+  expect tab.count(css(".tag ~ #overlay")) == 1 and tab.count(css("#overlay ~ *")) == 0
+  layout = json.decode<Notebook>(best_cuts).layouts(menu.jobs[7])[0]
+  for handle in shaping.handles(layout) {
+    (across, down) = pixels(tab, handle.position(layout).x, handle.position(layout).y)
+    color = tab.color_at(css("#overlay"), across, down)
+    expect color.a == 255 and color.r == if handle is :junction(_) { 0x24 } else { 0xff }
+  }
 }
 
 test "the whole board fits each screen, whichever way it's held" {

@@ -19,6 +19,7 @@ canvas {
   height: 100%;
 }
 
+#overlay { pointer-events: none; }
 #mochi { cursor: crosshair; touch-action: none; outline: none; }
 #mochi.can-grab { cursor: grab; }
 #mochi.can-grab:active { cursor: grabbing; }

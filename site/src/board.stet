@@ -1,4 +1,5 @@
-// The cutting board. It's two canvases, so that the still one isn't painted for every move.
+// The cutting board. It's three canvases, so that the still one isn't painted for every move, and
+// no tag can cover a handle.
 import browser
 import ./arrows
 import ./geometry/path
@@ -98,6 +99,8 @@ pub view Board() {
 
     canvas = document.element("canvas#mochi")
     if Pen.start(canvas, @width) is some(ready) { @picture.paint(ready) }
+    overlay = document.element("canvas#overlay")
+    if Pen.start(overlay, @width) is some(ready) { @picture.paint_overlay(ready) }
   }
 
   <div class="board" on.mount={watch_width(element)}>
@@ -122,5 +125,6 @@ pub view Board() {
     </p>
     <Tags/>
     <Stamp/>
+    <canvas id="overlay" aria-hidden="true"></canvas>
   </div>
 }

@@ -16,6 +16,10 @@ b { padding: 0.2em 0.6em; border-radius: 1em; background: rgb(120 85 40 / 0.1); 
 .right { background: var(--leaf); color: white; }
 .wrong { background: rgb(255 255 255 / 0.8); color: #a3301d; }
 
+@container (max-width: 30rem) {
+  b { padding: 0.1em 0.3em; letter-spacing: -0.02em; }
+}
+
 .chosen { outline: 2px solid var(--vermilion); outline-offset: 4px; border-radius: 4px; }
 
 .carried {

@@ -27,6 +27,10 @@ pub fn Scene.paint(self, pen: Pen) {
   if @before is some(before) { paint_ghost(pen, before) }
   @paint_pinches(pen)
   @paint_cuts(pen)
+}
+
+// These go over the tags, which can be wider than a small portion.
+pub fn Scene.paint_overlay(self, pen: Pen) {
   @paint_handles(pen)
   if @has_guide { paint_guide(pen) }
   if @stroke is some(stroke) { paint_knife(pen, stroke) }
