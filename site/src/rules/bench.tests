@@ -1,6 +1,7 @@
 import random
 import ./menu
-import ./samples { hacked, halves, stroke, tee }
+import ./samples { halves, stroke, tee }
+import ./search { hacked }
 
 const wanted = Ticket { orders: [200.0, 110.0, 90.0], margin: 4.0 }
 

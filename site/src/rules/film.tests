@@ -1,7 +1,8 @@
 import random
 import ../geometry/point { Point }
 import ./menu
-import ./samples { hacked, halves, lumpy, tee }
+import ./samples { halves, lumpy, tee }
+import ./search { hacked }
 import ./shaping
 import ./survey { surveyed_areas, surveyed_length }
 

@@ -1,4 +1,5 @@
-import ./samples { disc, hacked, halves, lumpy, stroke, tee }
+import ./samples { disc, halves, lumpy, stroke, tee }
+import ./search { hacked }
 import ./survey { agrees_with_survey }
 
 const whole = Network { slab: disc }

@@ -1,6 +1,7 @@
 import random
 import ./knife
-import ./samples { disc, hacked, halves, lumpy, stroke, tee }
+import ./samples { disc, halves, lumpy, stroke, tee }
+import ./search { hacked }
 import ./survey { agrees_with_survey }
 
 fn pairs(network: Network) -> List<(Int, Int)> {

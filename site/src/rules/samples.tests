@@ -1,6 +1,5 @@
 // Networks on a round slab, whose measurements can be worked out by hand.
 import math { pi }
-import random
 import ../geometry/point { Point }
 import ../geometry/slab { Slab, Wave }
 import ./knife { Stroke }
@@ -34,18 +33,6 @@ pub const tee = Network {
 
 pub fn stroke(x1: F64, y1: F64, x2: F64, y2: F64) -> Stroke {
   Stroke { from: Point(x1, y1), to: Point(x2, y2) }
-}
-
-// A slab that has been sliced at random into this many portions.
-pub fn hacked(slab: Slab, portions: Int, seed: Int) -> Network {
-  var rng = random.new(seed), network = Network { slab }
-  while network.portion_count() < portions {
-    middle = Point(rng.float() - 0.5, rng.float() - 0.5) * 16.0
-    reach = Point.toward(rng.float() * pi) * 4.0
-    network = knife.slice(network, Stroke { from: middle - reach, to: middle + reach }, portions)
-  }
-
-  network
 }
 
 // A saved notebook that has the best known layout for every job.

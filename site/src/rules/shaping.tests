@@ -1,5 +1,6 @@
 import random
-import ./samples { hacked, halves, lumpy, tee }
+import ./samples { halves, lumpy, tee }
+import ./search { hacked }
 import ./survey { agrees_with_survey }
 
 test "a junction goes where it's pulled" {

@@ -1,6 +1,7 @@
 import random
 import ./knife
-import ./samples { disc, hacked, halves, lumpy, stroke, tee }
+import ./samples { disc, halves, lumpy, stroke, tee }
+import ./search { hacked }
 import ./survey { agrees_with_survey }
 
 // Two level cuts make three bands, with portion 1 in the middle.

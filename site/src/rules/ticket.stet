@@ -12,7 +12,9 @@ pub data Ticket { orders: List<Grams>, margin: Grams }
 pub fn Ticket.total(self) -> Grams { Grams.units(@orders.sum(order => order.units)) }
 
 // The same ticket, with its orders from the smallest to the largest.
-pub fn Ticket.sorted(self) -> Ticket { Ticket { ..self, orders: @orders.sorted_by(order => order.units) } }
+pub fn Ticket.sorted(self) -> Ticket {
+  Ticket { ..self, orders: @orders.sorted_by(order => order.units) }
+}
 
 pub fn Ticket.accepts(self, order: Int, weight: Grams) -> Bool {
   require 0 <= order < @orders.size

@@ -1,5 +1,6 @@
 import ../geometry/point { Point }
-import ./samples { disc, hacked, tee }
+import ./samples { disc, tee }
+import ./search { hacked }
 import ./ticket { Grams, Ticket }
 
 const quarters = Job {
