@@ -1,24 +1,26 @@
 // The player's shortest layouts for each job. It saves the cuts and not their lengths, and checks
 // them again as they're read, so a damaged or outdated entry can't hold a record.
 import json { Json }
+import ../geometry/slab { Slab }
 import ./menu { Job }
 import ./network { Cut, Junction, Network, rounding_keeps_order }
 import ./soundness { is_sound }
+import ./ticket { Ticket }
 
 const layouts_per_job = 6
 
 // Two layouts whose lengths differ by less than this are taken to be the same one.
 const sameness = 0.005
 
-data Sketch { junctions: List<Junction>, cuts: List<Cut> }
-Sketch is Json
+pub data Sketch { junctions: List<Junction>, cuts: List<Cut> }
+pub Sketch is Json
 
-fn Sketch.of(layout: Network) -> Sketch {
+pub fn Sketch.of(layout: Network) -> Sketch {
   Sketch { junctions: layout.junctions, cuts: layout.cuts }
 }
 
-fn Sketch.drawn_for(self, job: Job) -> Network {
-  Network { slab: job.slab, junctions: @junctions, cuts: @cuts }
+pub fn Sketch.drawn_on(self, slab: Slab) -> Network {
+  Network { slab, junctions: @junctions, cuts: @cuts }
 }
 
 pub type Notebook { pages: Map<Text, List<Sketch>> = Map() }
@@ -34,20 +36,27 @@ pub fn counts(layout: Network, job: Job) -> Bool {
       and layout.length() >= 0.0
       and job.ticket.can_be_met(layout.weights(job.ticket.total())))
 
+  can_fill(layout, job.slab, job.ticket)
+}
+
+// The same, of a ticket that has no lengths yet.
+pub fn can_fill(layout: Network, slab: Slab, ticket: Ticket) -> Bool {
+  // The count comes first, since a link can hold a layout that's too large to check for tangles.
+  if layout.portion_count() != ticket.orders.size { return false }
+
   // A length that isn't a number would be rounded to the best score there is.
-  if not (layout.slab.is_same_as(job.slab) and is_sound(layout) and layout.length() >= 0.0) {
+  if not (layout.slab.is_same_as(slab) and is_sound(layout) and layout.length() >= 0.0) {
     return false
   }
 
-  weights = layout.weights(job.ticket.total())
-  weights.size == job.ticket.orders.size
-    and job.ticket.is_filled_by(weights, job.ticket.match_by_size(weights))
+  weights = layout.weights(ticket.total())
+  ticket.is_filled_by(weights, ticket.match_by_size(weights))
 }
 
 // All that's written on a job's page, whether it counts or not.
 fn Notebook.page(self, job: Job) -> List<Network> {
   sketches = @pages.get(job.id) else return []
-  sketches.map(sketch => sketch.drawn_for(job))
+  sketches.map(sketch => sketch.drawn_on(job.slab))
 }
 
 spec fn is_among(layout: Network, layouts: [Network]) -> Bool {

@@ -8,6 +8,7 @@ import ./knife { Stroke }
 import ./matching { Matching }
 import ./network { Network }
 import ./rearranging
+import ./relaxation { Relaxation }
 import ./ticket { Ticket }
 
 // A slab that has been sliced at random into this many portions.
@@ -48,7 +49,7 @@ pub fn changed(ticket: Ticket, network: Network, edit rng: Rng) -> Attempt? {
   attempt
 }
 
-pub fn Attempt.settled(self, ticket: Ticket) -> Network? {
+pub fn Attempt.settled(self, ticket: Ticket) -> Relaxation? {
   evened = try film.even_out(@network, ticket, @matching)?.last()
-  (try film.relax(evened, ticket, @matching)).last()
+  film.relax(evened, ticket, @matching)
 }

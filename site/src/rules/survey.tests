@@ -98,3 +98,15 @@ pub fn agrees_with_survey(network: Network) -> Bool {
 
   network.length().is_near(surveyed_length(network), 0.001)
 }
+
+// Whether a layout really fills a ticket. The scale rounds by 0.05 g, and the survey by 0.01 g.
+pub fn fills_by_survey(network: Network, orders: [Int], margin: Int) -> Bool {
+  areas = surveyed_areas(network)?.sorted() else return false
+  if areas.size != orders.size { return false }
+  for at, order in orders.sorted() {
+    weight = areas[at] / areas.sum() * F64(orders.sum())
+    if not weight.is_near(F64(order), F64(margin) + 0.06) { return false }
+  }
+
+  true
+}
