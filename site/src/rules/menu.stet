@@ -34,6 +34,8 @@ pub proof fn a_shorter_cut_never_earns_less(job: Job, shorter: Centimeters, long
   claim if shorter <= longer { job.rank(shorter).stars >= job.rank(longer).stars }
 }
 
+pub fn has(id: Str) -> Bool { jobs.any(job => job.id == id) }
+
 fn slab_of(half_width: F64, half_height: F64, waves: List<Wave>) -> Slab {
   Slab { half_width, half_height, waves }
 }

@@ -2,8 +2,13 @@
 import math { pi }
 import ../geometry/point { Point }
 import ../geometry/slab { Slab, Wave }
+import ./apprentice { Marks }
 import ./knife { Stroke }
+import ./menu
 import ./network { Cut, Network }
+import ./notebook { Sketch }
+import ./rail { Rail }
+import ./slip { Slip }
 
 pub const disc = Slab { half_width: 10.0, half_height: 10.0 }
 
@@ -37,3 +42,28 @@ pub fn stroke(x1: F64, y1: F64, x2: F64, y2: F64) -> Stroke {
 
 // A saved notebook that has the best known layout for every job.
 pub const best_cuts: Str = embed "best_cuts.json"
+
+pub const big_tea = Slip { title: "Big tea", slab_number: 1, orders: [240, 240], margin: 6 }
+
+// Two straight cuts that halve the first slab. The upright one is 17.89 cm long, and is the shorter.
+pub fn upright_cut() -> Network { first_slab_cut_by(stroke(-0.5, -12.0, -0.5, 12.0)) }
+pub fn level_cut() -> Network { first_slab_cut_by(stroke(-15.0, -0.2, 15.0, -0.2)) }
+
+fn first_slab_cut_by(made: Stroke) -> Network {
+  knife.slice(Network { slab: menu.jobs[0].slab }, made, 2)
+}
+
+pub fn straight_marks() -> Marks {
+  Marks { best_known: Sketch.of(upright_cut()), record: Sketch.of(level_cut()) }
+}
+
+// "Pair 3" is for two portions of 203 g, from the first slab.
+pub fn pair(number: Int) -> Slip {
+  Slip { title: "Pair {number}", slab_number: 1, orders: List.filled(2, 200 + number), margin: 5 }
+}
+
+pub fn rail_of_pairs(count: Int) -> Rail {
+  var pairs = Rail()
+  for number in 1..=count { _ = pairs.hang("pair-{number}", pair(number), straight_marks()) }
+  pairs
+}

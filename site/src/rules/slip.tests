@@ -1,4 +1,4 @@
-const big_tea = Slip { title: "Big tea", slab_number: 1, orders: [240, 240], margin: 6 }
+import ./samples { big_tea }
 
 test is_title {
   ""                                      => false

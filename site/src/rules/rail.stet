@@ -1,0 +1,115 @@
+// The rail where written and received tickets hang. It saves the apprentice's layouts and not their
+// lengths, and checks them again as they're read, so a length to beat is always a measured one.
+import json { Json }
+import ./apprentice { Marks }
+import ./menu { Job }
+import ./network { Centimeters, Network }
+import ./notebook { can_fill, counts }
+import ./slip { Slip }
+
+const capacity = 12
+
+pub table Refusal | reason: Str {
+  full            | "This browser keeps twelve tickets besides the shop's. Delete one to make room."
+  no_lengths      | "The apprentice couldn't find two layouts for this ticket, so it would have no lengths to beat."
+}
+
+data Entry { slip: Slip, marks: Marks }
+Entry is Json
+
+spec fn is_real_length(length: Centimeters, job: Job) -> Bool {
+  any layout: Network { counts(layout, job) and layout.centimeters() == length }
+}
+
+// This is none for an entry that's damaged.
+fn Entry.job(self, id: Str) -> Job? {
+  claim if result is some(job) {
+    job.id == id
+      and not menu.has(id)
+      and @slip.flaw() is none
+      and job.title == @slip.title
+      and identical(job.slab, @slip.slab())
+      and identical(job.ticket, @slip.ticket())
+  }
+
+  claim if result is some(job) {
+    is_real_length(job.best_known, job) and is_real_length(job.record, job)
+  }
+
+  if menu.has(id) or @slip.flaw() is not none { return none }
+  (slab, ticket) = (@slip.slab(), @slip.ticket())
+  (shortest, good) = (@marks.best_known.drawn_on(slab), @marks.record.drawn_on(slab))
+  if not (can_fill(shortest, slab, ticket) and can_fill(good, slab, ticket)) { return none }
+  (best_known, record) = (shortest.centimeters(), good.centimeters())
+  if record <= best_known { return none }
+  story = "A special order. The apprentice has set the lengths to beat."
+  Job { id, title: @slip.title, story, slab, ticket, record, best_known }
+}
+
+pub type Rail { entries: Map<Text, Entry> = Map() }
+pub Rail is Json
+
+pub fn Rail.new() -> Rail { Rail {} }
+
+// From the oldest to the newest.
+pub fn Rail.jobs(self) -> List<Job> {
+  claim every job in result {
+    is_real_length(job.best_known, job) and is_real_length(job.record, job)
+  }
+
+  // Cuts and stars are saved under a job's id, so no two jobs share any.
+  claim every at, job in result {
+    not menu.has(job.id) and every earlier in 0..at { result[earlier].id != job.id }
+  }
+
+  var jobs = List<Job>()
+  for id, entry in @entries {
+    if entry.job(id) is some(job) { jobs.push(job) }
+  }
+
+  jobs
+}
+
+// The job that a slip is for, here or on the menu. It's none if it's new, and there's room for it.
+pub fn Rail.look_up(self, slip: Slip) -> Job? fails Refusal {
+  require slip.flaw() is none
+  spec is_new = every job in menu.jobs + @jobs() { not slip.is_for(job) }
+  claim fails == (is_new and @jobs().size >= 12)
+  claim if succeeds {
+    if result is some(job) { not is_new and slip.is_for(job) } else { is_new }
+  }
+
+  own = @jobs()
+  if (menu.jobs + own).first_where(job => slip.is_for(job)) is some(job) { return job }
+  if own.size >= capacity { fail Refusal.full }
+  none
+}
+
+// Returns the job that the slip is for, which is only added if it's new.
+pub fn Rail.hang(edit self, id: Str, slip: Slip, marks: Marks?) -> Job fails Refusal {
+  require slip.flaw() is none, not @entries.has(id)
+  claim if succeeds { slip.is_for(result) }
+  claim every other: Text {
+    other == id or identical(@entries.get(other), (old @entries).get(other))
+  }
+
+  claim identical(self, old self)
+    or (succeeds
+      and (old self).jobs().size < 12
+      and every job in menu.jobs + (old self).jobs() { not slip.is_for(job) })
+
+  if @look_up(slip) is some(job) { return job }
+  entry = Entry { slip, marks: marks else fail Refusal.no_lengths }
+  job = entry.job(id) else fail Refusal.no_lengths
+  @entries[id] = entry
+  job
+}
+
+pub fn Rail.remove(edit self, id: Str) {
+  claim not @entries.has(id)
+  claim every other: Text {
+    other == id or identical(@entries.get(other), (old @entries).get(other))
+  }
+
+  @entries.retain((other, _) => other != id)
+}
