@@ -1,5 +1,6 @@
 // The Shortest Mochi Cut: divide a slab into the portions on a ticket, with as little cutting as
 // you can.
+import site
 import widgets/shortcuts
 import widgets/tabs
 import widgets/tooltips
@@ -9,11 +10,15 @@ import ./commands
 import ./curtain { Curtain }
 import ./help { Help }
 import ./length_card { LengthCard }
+import ./new_ticket { NewTicket }
 import ./records_card { RecordsCard }
 import ./shop
 import ./sound { SoundSwitch }
 import ./ticket_card { TicketCard }
 import ./toolbar { Toolbar }
+
+// As Wasm, the apprentice works four or five times as fast.
+const config = site.Config { wasm: ["site/src/rules/apprentice"] }
 
 var listener = shortcuts.Listener()
 
@@ -36,6 +41,7 @@ view Page() {
         </div>
       </tabs.Panel>
     </main>
+    <NewTicket/>
     <tooltips.Tooltips/>
   </div>
 }

@@ -7,11 +7,11 @@ import ./geometry/path
 import ./geometry/point { Point }
 import ./player {
   aim, choose, click_at, coaching, color_on_board, halve_first_slab, hold_and_move, length_shown,
-  open_job, pixels, press_all, slab, swipe, tag_texts, title_shown,
+  open_job, pixels, press_all, slab, swipe, tag_texts, title_shown, titles_listed,
 }
 import ./rules/menu
 import ./rules/notebook { Notebook }
-import ./rules/samples { best_cuts }
+import ./rules/samples { best_cuts, rail_of_pairs }
 import ./rules/shaping
 import ./toppings { Topping }
 
@@ -386,6 +386,25 @@ test "on a phone, every handle of the largest ticket is drawn over the tags" {
     (across, down) = pixels(tab, handle.position(layout).x, handle.position(layout).y)
     color = tab.color_at(css("#overlay"), across, down)
     expect color.a == 255 and color.r == if handle is :junction(_) { 0x24 } else { 0xff }
+  }
+}
+
+test "all twenty flaps are in sight above the board, and large enough for a finger" {
+  set_time_limit(120s)
+  tab = open_job("Tea for two")
+  for (width, own) in [(1060, 4), (1280, 12), (390, 12)] {
+    tab.store(:local, "rail", json.encode(rail_of_pairs(own)))
+    tab.resize(width, 844)
+    (flaps, board) = (tab.bounding_boxes(css("[role=tab]")), tab.bounding_box(slab))
+    expect flaps.size == 8 + own and not tab.overflows_horizontally(css("html"))
+    expect flaps.all(it => it.width >= 44.0 and it.height >= 44.0 and it.y + it.height < board.y)
+    expect board.y + board.height <= 844.0
+    expect not tab.bounding_box("New ticket").overlaps(tab.bounding_box(css("main")))
+  }
+
+  for at, title in titles_listed(tab) {
+    tab.click(css("[role=tab]:nth-child({at + 1})"))
+    expect title_shown(tab) == title
   }
 }
 

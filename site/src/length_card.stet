@@ -1,7 +1,7 @@
 // How long the cuts are, and how much relaxing took off them.
 import icons { Icon }
+import ./progress
 import ./replay
-import ./rules/menu
 import ./rules/network { Centimeters }
 import ./shop
 
@@ -18,7 +18,7 @@ pub view LengthCard() {
       </p>
     }
     if shop.verdict is some(:record | :master)
-        and menu.jobs.get(shop.job_number + 1) is some(next) {
+        and progress.jobs.get(shop.job_number + 1) is some(next) {
       <button class="primary" on.click={shop.choose_job(next)}>
         "Next ticket"<Icon name={icons.arrow_right}/>
       </button>

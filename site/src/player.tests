@@ -1,11 +1,17 @@
 // Steps for page tests. Places on the board are in centimeters from its middle, with y pointing up.
-import test_tabs { BrowserTab, TestColor, css, open_tab }
+import test_tabs { BrowserTab, TestColor, css, open_tab, wait }
+import ./rules/slip { Slip }
 
 pub const slab = css("#mochi")
 
-pub fn open_job(title: Str) -> BrowserTab {
-  tab = open_tab("/")
+pub fn open_page(address: Str = "/", browser: Str = "tab") -> BrowserTab {
+  tab = open_tab(address, browser: browser)
   tab.set_frame_rate(4)
+  tab
+}
+
+pub fn open_job(title: Str) -> BrowserTab {
+  tab = open_page()
   choose(tab, title)
   tab
 }
@@ -48,7 +54,28 @@ pub fn color_on_board(tab: BrowserTab, x: F64, y: F64) -> Text {
 pub fn tag_texts(tab: BrowserTab) -> List<Text> { tab.texts(css(".tag")) }
 pub fn coaching(tab: BrowserTab) -> Text { tab.texts(css(".coach"))[0] }
 pub fn title_shown(tab: BrowserTab) -> Text { tab.texts(css(".ticket h2"))[0] }
+pub fn titles_listed(tab: BrowserTab) -> List<Text> { tab.texts(css("[role=tab] .sr-only")) }
+pub fn lengths_to_beat(tab: BrowserTab) -> List<Text> { tab.texts(css(".goals b")) }
+pub fn layouts_saved(tab: BrowserTab) -> List<Text> { tab.texts(css(".layouts button")) }
 pub fn length_shown(tab: BrowserTab) -> Text { tab.texts(css(".length"))[0] }
 
 // This cut is 17.89 cm long, and leaves 199.3 g on its left.
 pub fn halve_first_slab(tab: BrowserTab) { swipe(tab, -0.5, -12.0, -0.5, 12.0) }
+
+pub fn fill_in(tab: BrowserTab, written: Slip) {
+  tab.click("New ticket")
+  tab.type("Title", written.title)
+  for at, order in written.orders {
+    if at >= 2 { tab.click("Add an order") }
+    tab.type("Order {at + 1}", "{order}")
+  }
+
+  tab.type("Margin", "{written.margin}")
+  tab.click("Slab {written.slab_number}")
+}
+
+pub fn write(tab: BrowserTab, written: Slip) {
+  fill_in(tab, written)
+  tab.click("Write the ticket")
+  wait(1s)
+}

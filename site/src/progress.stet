@@ -1,18 +1,39 @@
-// What the player has achieved, and what they were working on, which are kept in the browser.
+// The player's own tickets, what they've achieved and what they were working on, which are all kept
+// in the browser.
+import page
 import storage
+import ./rules/apprentice { Marks }
 import ./rules/bench { Bench }
 import ./rules/menu { Job }
 import ./rules/network { Network }
 import ./rules/notebook { Notebook }
+import ./rules/rail { Rail }
+import ./rules/slip { Slip }
 import ./rules/unfinished { Unfinished }
+
+live written = storage.slot("rail", Rail())
+
+pub live jobs = menu.jobs + @written.value.jobs()
+
+pub fn look_up(slip: Slip) -> Job? {
+  // A tab that was frozen may have missed another's changes.
+  @written.read_again()
+  @written.value.look_up(slip)
+}
+
+// An id is never used twice, so nothing from a deleted ticket can turn up on a later one.
+pub fn hang(slip: Slip, marks: Marks?) -> Job {
+  id = page.uuid()
+  @written.change(it => it.hang(id, slip, marks))
+}
 
 live saved = storage.slot("notebook", Notebook())
 
-// The saved layouts of each job, shortest first.
-pub live layouts = menu.jobs.map(job => @saved.value.layouts(job))
+// The job's saved layouts, shortest first.
+pub fn layouts(job: Job) -> List<Network> { @saved.value.layouts(job) }
 
 // A job has no stars until its ticket has been filled.
-pub live stars = menu.jobs.map(job => @saved.value.stars(job))
+pub live stars = @jobs.map(job => @saved.value.stars(job))
 
 pub fn keep(job: Job, layout: Network) { @saved.change(it => it.keep(job, layout)) }
 
@@ -31,7 +52,7 @@ pub fn leave_bench(job: Job, bench: Bench) {
 live open_id = storage.slot("open", "", area: :session)
 
 pub fn job_left_open() -> Job {
-  menu.jobs.first_where(it => it.id == @open_id.value) else menu.jobs[0]
+  @jobs.first_where(it => it.id == @open_id.value) else menu.jobs[0]
 }
 
 pub fn leave_open(job: Job) { @open_id.set(job.id) }

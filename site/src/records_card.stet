@@ -1,5 +1,6 @@
 // The lengths to beat, and the player's shortest layouts, any of which can be put back on the
 // board.
+import ./picture/frame
 import ./progress
 import ./rules/bench { Bench }
 import ./rules/menu { Rank }
@@ -8,8 +9,6 @@ import ./shop
 import ./toppings { topping_of }
 
 pub view RecordsCard() {
-  layouts = progress.layouts[shop.job_number]
-
   <section class="paper">
     <h2 class="eyebrow">"Stars"</h2>
     <p class="note">"These rate your best so far. The stamp rates the layout on the board."</p>
@@ -19,11 +18,11 @@ pub view RecordsCard() {
       <Goal rank={:master}><span>"Reach the best known "</span><b>"{shop.job.best_known}"</b></Goal>
     </ul>
     <h2 class="eyebrow">"Your shortest layouts"</h2>
-    if layouts.is_empty() {
+    if shop.layouts.is_empty() {
       <p class="note">"None yet. Your best six are kept here."</p>
     }
     <div class="layouts">
-      for place, layout in layouts key place {
+      for place, layout in shop.layouts key place {
         <button
           class="plain"
           aria-label="Put back the {layout.centimeters()} cm layout"
@@ -51,9 +50,7 @@ view Goal(rank: Rank, children: view()) {
 view Thumbnail(layout: Network) {
   <svg viewBox="-15 -12 30 24" aria-hidden="true">
     for portion, order in Bench.restored(shop.job.ticket, layout).matching.order_of key portion {
-      corners =
-        layout.outline(portion).map(point => "{point.x.to_fixed(2)},{(-point.y).to_fixed(2)}")
-      <polygon points={corners.join(" ")} fill={topping_of(order).color}/>
+      <polygon points={frame.svg_points(layout.outline(portion))} fill={topping_of(order).color}/>
     }
   </svg>
 }

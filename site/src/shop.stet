@@ -9,7 +9,8 @@ import ./rules/network { Network }
 import ./rules/relaxation { fills }
 
 pub var job = progress.job_left_open()
-pub live job_number = menu.jobs.find_where(it => it.id == @job.id) else panic("it's on the menu")
+pub live job_number = progress.jobs.find_where(it => it.id == @job.id) else panic("it's listed")
+pub live layouts = progress.layouts(@job)
 
 // Each job that's been opened keeps its cuts and its history, under its id, while the player looks
 // at another.
@@ -38,7 +39,7 @@ pub live verdict: Rank? = if @current.relaxed is not none and replay.playhead is
 
 // The rules are proved of a bench and a notebook. These say that the page hands them the right
 // things.
-tested claim every listed in menu.jobs {
+tested claim every listed in progress.jobs {
   if @benches.get(listed.id) is some(bench) {
     bench.ticket == listed.ticket and bench.network.slab == listed.slab
   }

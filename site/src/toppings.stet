@@ -1,5 +1,6 @@
 // Each order on a ticket has its own topping, which gives its portion a name and a color.
 import ./rules/menu
+import ./rules/slip
 
 pub table Topping | label: Str | color: Literal {
   sakura          | "Sakura"   | "#f7c1cd"
@@ -15,3 +16,4 @@ pub table Topping | label: Str | color: Literal {
 pub fn topping_of(order: Int) -> Topping { Topping.all[order] }
 
 expect menu.jobs.all(job => job.ticket.orders.size <= Topping.all.size)
+expect slip.max_orders <= Topping.all.size

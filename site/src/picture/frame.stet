@@ -11,3 +11,8 @@ pub fn point_at(x: F64, y: F64, pixels: F64) -> Point {
 
 pub fn percent_across(point: Point) -> F64 { (0.5 + point.x / width) * 100.0 }
 pub fn percent_down(point: Point) -> F64 { (0.5 - point.y / height) * 100.0 }
+
+// A polygon's corners for SVG, whose y points down.
+pub fn svg_points(polygon: [Point]) -> Text {
+  polygon.map(point => "{point.x.to_fixed(2)},{(-point.y).to_fixed(2)}").join(" ")
+}

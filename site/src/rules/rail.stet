@@ -12,6 +12,7 @@ const capacity = 12
 pub table Refusal | reason: Str {
   full            | "This browser keeps twelve tickets besides the shop's. Delete one to make room."
   no_lengths      | "The apprentice couldn't find two layouts for this ticket, so it would have no lengths to beat."
+  no_apprentice   | "The apprentice couldn't be loaded. Check your connection, and try again."
 }
 
 data Entry { slip: Slip, marks: Marks }

@@ -45,7 +45,8 @@ pub const best_cuts: Str = embed "best_cuts.json"
 
 pub const big_tea = Slip { title: "Big tea", slab_number: 1, orders: [240, 240], margin: 6 }
 
-// Two straight cuts that halve the first slab. The upright one is 17.89 cm long, and is the shorter.
+// Two straight cuts that halve the first slab. The upright one is 17.89 cm long, and is the
+// shorter.
 pub fn upright_cut() -> Network { first_slab_cut_by(stroke(-0.5, -12.0, -0.5, 12.0)) }
 pub fn level_cut() -> Network { first_slab_cut_by(stroke(-15.0, -0.2, 15.0, -0.2)) }
 
@@ -64,6 +65,9 @@ pub fn pair(number: Int) -> Slip {
 
 pub fn rail_of_pairs(count: Int) -> Rail {
   var pairs = Rail()
-  for number in 1..=count { _ = pairs.hang("pair-{number}", pair(number), straight_marks()) }
+  for number in 1..=count {
+    _ = pairs.hang("pair-{number}", pair(number), straight_marks())
+  }
+
   pairs
 }

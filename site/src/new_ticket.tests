@@ -1,0 +1,141 @@
+import json
+import test_tabs { BrowserTab, css, role, wait }
+import ./player {
+  choose, coaching, fill_in, halve_first_slab, hold_and_move, layouts_saved, length_shown,
+  lengths_to_beat, open_page, swipe, tag_texts, title_shown, titles_listed, write,
+}
+import ./rules/samples { big_tea, pair, rail_of_pairs }
+
+with test_tabs
+
+test "a written ticket opens uncut, plays as the shop's do, and lasts a reload" {
+  set_time_limit(120s)
+  tab = open_page()
+  write(tab, big_tea)
+  expect title_shown(tab) == "Big tea" and tag_texts(tab) == ["480.0 g"]
+  expect tab.count(css(".met")) == 0 and lengths_to_beat(tab) == ["20.79", "17.09"]
+  hold_and_move(tab, -0.5, -12.0, -0.5, 12.0)
+  expect tab.texts(css(".weight")) == ["239.1 g", "240.9 g"] and length_shown(tab) == "17.89 cm"
+  tab.pointer_up()
+  wait(6s)
+  expect length_shown(tab) == "17.09 cm"
+  tab.reload()
+  expect title_shown(tab) == "Big tea" and layouts_saved(tab) == ["17.09"]
+  expect lengths_to_beat(tab) == ["20.79", "17.09"]
+  expect tab.texts(css(".stars"))[0] == "☆☆☆" and tab.texts(css(".stars"))[8] == "★★★"
+}
+
+const uneven = Slip { title: "Uneven", slab_number: 1, orders: [276, 124], margin: 2 }
+
+test "a written ticket keeps its orders' sequence, and has to be filled by hand first" {
+  set_time_limit(120s)
+  tab = open_page()
+  write(tab, uneven)
+  halve_first_slab(tab)
+  tab.click("Even out")
+  expect coaching(tab).starts_with("Fill this ticket once by hand.")
+  tab.click("Fresh slab")
+  hold_and_move(tab, -4.0, -12.0, -4.0, 12.0)
+  expect tag_texts(tab).has("Matcha ✓ 124.0 g") and length_shown(tab) == "19.21 cm"
+  tab.pointer_up()
+  wait(9s)
+  expect length_shown(tab) == "16.61 cm"
+  tab.click("Fresh slab")
+  halve_first_slab(tab)
+  tab.click("Even out")
+  expect coaching(tab).starts_with("The apprentice is evening out")
+}
+
+test "writing a ticket that's already there opens it, and anywhere else it gets the same lengths" {
+  set_time_limit(120s)
+  other = Slip { ..uneven, title: "Other", orders: [124, 276] }
+  (tab, elsewhere) = (open_page(), open_page(browser: "another"))
+  write(tab, uneven)
+  write(tab, Slip { ..other, orders: [200, 200], margin: 5 })
+  expect title_shown(tab) == "Tea for two"
+  write(tab, other)
+  expect title_shown(tab) == "Uneven" and titles_listed(tab)[8..] == ["Uneven"]
+  write(elsewhere, other)
+  expect title_shown(elsewhere) == "Other" and lengths_to_beat(elsewhere) == lengths_to_beat(tab)
+}
+
+fn entries(tab: BrowserTab) -> List<Text> {
+  ["Title", "Order 1", "Order 2", "Margin"].map(label => tab.value(label))
+}
+
+test "a bad entry is explained beside its field, and the rest stays as it was typed" {
+  set_time_limit(120s)
+  tab = open_page()
+  fill_in(tab, Slip { ..uneven, slab_number: 3 })
+  for (label, typed, rule) in [
+    ("Order 2", "29", "30 to 300 whole grams"),
+    ("Order 2", "301", "30 to 300 whole grams"),
+    ("Order 1", "70.5", "30 to 300 whole grams"),
+    ("Order 1", "", "30 to 300 whole grams"),
+    ("Margin", "1", "2 to 10 whole grams"),
+    ("Margin", "11", "2 to 10 whole grams"),
+    ("Title", "   ", "1 to 30 characters"),
+    ("Title", "1234567890123456789012345678901", "1 to 30 characters"),
+  ] {
+    before = tab.value(label)
+    tab.type(label, typed)
+    tab.click("Write the ticket")
+    wait(1s)
+    beside = tab.attribute(label, "aria-describedby") else panic("it has an explanation")
+    expect tab.has_text(css("#{beside}"), rule) and tab.count(css("[aria-invalid=true]")) == 1
+    expect tab.value(label) == typed and tab.is_focused(label)
+    tab.type(label, before)
+    expect entries(tab) == ["Uneven", "276", "124", "2"] and tab.is_checked("Slab 3")
+  }
+
+  tab.press("escape")
+  expect titles_listed(tab).size == 8
+}
+
+test "the form has two to eight orders, and any of them can be taken out" {
+  tab = open_page()
+  fill_in(tab, Slip { ..big_tea, orders: [31, 32, 33, 34, 35, 36, 37, 38] })
+  expect tab.is_disabled("Add an order")
+  for number in [8, 1, 2, 2, 2, 2] { tab.click("Remove order {number}") }
+  expect entries(tab) == ["Big tea", "32", "37", "6"] and tab.is_disabled("Remove order 1")
+}
+
+// The lengths are those that the apprentice finds outside a browser.
+test "tickets at the ends of the limits are accepted" {
+  set_time_limit(5m)
+  tab = open_page()
+  write(tab, Slip { title: "Feast", slab_number: 8, orders: List.filled(8, 300), margin: 2 })
+  expect tag_texts(tab) == ["2400.0 g"] and lengths_to_beat(tab) == ["72.34", "70.15"]
+  write(tab, Slip { title: "Nibble", slab_number: 5, orders: [30, 300], margin: 10 })
+  expect tag_texts(tab) == ["330.0 g"] and lengths_to_beat(tab) == ["8.18", "7.81"]
+}
+
+test "canceling while the apprentice works adds nothing, and loses nothing that was typed" {
+  tab = open_page()
+  fill_in(tab, big_tea)
+  tab.click("Write the ticket")
+  expect tab.is_visible("The apprentice is trying this ticket…")
+  tab.click("Cancel")
+  wait(1s)
+  expect titles_listed(tab).size == 8
+  tab.click("New ticket")
+  expect entries(tab) == ["Big tea", "240", "240", "6"]
+}
+
+test "of two tabs that write at once, only one gets the last place, unless it's the same ticket" {
+  set_time_limit(120s)
+  (first, second) = (open_page(), open_page())
+  first.store(:local, "rail", json.encode(rail_of_pairs(11)))
+  is_same = each(true, false)
+  fill_in(first, pair(12))
+  fill_in(second, pair(if is_same { 12 } else { 13 }))
+  for tab in [first, second] { tab.click("Write the ticket") }
+  wait(1s)
+  expect title_shown(first) == "Pair 12" and titles_listed(first).size == 20
+  if is_same {
+    expect title_shown(second) == "Pair 12"
+  } else {
+    expect second.has_text(role(:alert), "keeps twelve tickets")
+    expect entries(second) == ["Pair 13", "213", "213", "5"]
+  }
+}
