@@ -1,6 +1,7 @@
 // The Shortest Mochi Cut: divide a slab into the portions on a ticket, with as little cutting as
 // you can.
 import site
+import widgets/dialog
 import widgets/shortcuts
 import widgets/tabs
 import widgets/tooltips
@@ -42,6 +43,7 @@ view Page() {
       </tabs.Panel>
     </main>
     <NewTicket/>
+    <dialog.ConfirmDialog/>
     <tooltips.Tooltips/>
   </div>
 }

@@ -87,7 +87,7 @@ fn watch_width(element: HTMLElement) {
 pub view Board() {
   task paint_backdrop {
     run while @width > 0.0
-    restart on @width, shop.job_number
+    restart on @width, shop.job.id
 
     canvas = document.element("canvas#backdrop")
     if Pen.start(canvas, @width) is some(ready) { backdrop.paint(ready, shop.job.slab) }

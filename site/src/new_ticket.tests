@@ -1,10 +1,10 @@
 import json
 import test_tabs { BrowserTab, css, role, wait }
 import ./player {
-  choose, coaching, fill_in, halve_first_slab, hold_and_move, layouts_saved, length_shown,
+  choose, coaching, delete, fill_in, halve_first_slab, hold_and_move, layouts_saved, length_shown,
   lengths_to_beat, open_page, swipe, tag_texts, title_shown, titles_listed, write,
 }
-import ./rules/samples { big_tea, pair, rail_of_pairs }
+import ./rules/samples { best_cuts, big_tea, pair, rail_of_pairs }
 
 with test_tabs
 
@@ -138,4 +138,91 @@ test "of two tabs that write at once, only one gets the last place, unless it's 
     expect second.has_text(role(:alert), "keeps twelve tickets")
     expect entries(second) == ["Pair 13", "213", "213", "5"]
   }
+}
+
+test "a thirteenth ticket needs one to be deleted, which leaves the others as they were" {
+  set_time_limit(120s)
+  tab = open_page()
+  tab.store(:local, "rail", json.encode(rail_of_pairs(12)))
+  tab.store(:local, "notebook", best_cuts)
+  expect not tab.is_visible("Delete this ticket")
+  for title in ["Pair 2", "Pair 3", "Pair 4"] {
+    choose(tab, title)
+    halve_first_slab(tab)
+    tab.click("Fresh slab")
+    swipe(tab, -4.0, -12.0, -4.0, 12.0)
+  }
+
+  write(tab, big_tea)
+  expect tab.has_text(role(:alert), "keeps twelve tickets")
+  tab.click("Cancel")
+  tab.click("Delete this ticket")
+  tab.click("Cancel")
+  (titles, stars) = (titles_listed(tab), tab.texts(css(".stars")))
+  expect titles.size == 20
+  delete(tab, "Pair 3")
+  for _ in 0..2 {
+    expect titles_listed(tab) == titles[..10] + titles[11..]
+    expect tab.texts(css(".stars")) == stars[..10] + stars[11..]
+    for title in ["Pair 2", "Pair 4"] {
+      choose(tab, title)
+      expect length_shown(tab) == "19.21 cm" and layouts_saved(tab) == ["17.09"]
+    }
+
+    tab.reload()
+  }
+
+  expect tab.stored_keys(:local).all(key => tab.stored(:local, key)?.contains("pair-3") == false)
+  write(tab, big_tea)
+  expect title_shown(tab) == "Big tea"
+}
+
+test "a ticket that's deleted under a stroke in another tab takes the stroke with it" {
+  set_time_limit(120s)
+  (first, second) = (open_page(), open_page())
+  write(first, big_tea)
+  halve_first_slab(first)
+  first.click("Fresh slab")
+  hold_and_move(first, -0.5, -12.0, -0.5, 12.0)
+  delete(second, "Big tea")
+  first.pointer_up()
+  expect coaching(first) == "“Big tea” has been deleted." and tag_texts(first) == ["400.0 g"]
+  write(second, big_tea)
+  choose(first, "Big tea")
+  expect tag_texts(first) == ["480.0 g"] and first.is_disabled("Undo")
+  expect first.texts(css(".stars")).all(stars => stars == "☆☆☆")
+}
+
+test "two tabs that both ask to delete a ticket delete only that one" {
+  (first, second) = (open_page(), open_page())
+  first.store(:local, "rail", json.encode(rail_of_pairs(2)))
+  first.store(:local, "notebook", best_cuts)
+  choose(first, "Pair 1")
+  first.click("Delete this ticket")
+  delete(second, "Pair 1")
+  first.click("Delete")
+  expect titles_listed(first)[8..] == ["Pair 2"] and layouts_saved(first) == ["17.09"]
+}
+
+test "a tab that missed a deletion doesn't bring the ticket back" {
+  set_time_limit(120s)
+  tab = open_page()
+  tab.store(:local, "rail", json.encode(rail_of_pairs(2)))
+  choose(tab, "Pair 2")
+  fill_in(tab, big_tea)
+  is_under_way = each(true, false)
+  if is_under_way { tab.click("Write the ticket") }
+  tab.store(:local, "rail", json.encode(rail_of_pairs(1)), is_heard: false)
+  if not is_under_way { tab.click("Write the ticket") }
+  wait(1s)
+  expect titles_listed(tab)[8..] == ["Pair 1", "Big tea"] and title_shown(tab) == "Big tea"
+}
+
+test "when the browser's storage is full, a written ticket can still be played" {
+  tab = open_page()
+  tab.set_storage_full(true)
+  write(tab, big_tea)
+  halve_first_slab(tab)
+  expect title_shown(tab) == "Big tea" and layouts_saved(tab) == ["17.09"]
+  expect tab.screen().contains("save")
 }

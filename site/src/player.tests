@@ -79,3 +79,9 @@ pub fn write(tab: BrowserTab, written: Slip) {
   tab.click("Write the ticket")
   wait(1s)
 }
+
+pub fn delete(tab: BrowserTab, title: Str) {
+  choose(tab, title)
+  tab.click("Delete this ticket")
+  tab.click("Delete")
+}

@@ -10,8 +10,9 @@ import ./rules/notebook { Notebook }
 import ./rules/rail { Rail }
 import ./rules/slip { Slip }
 import ./rules/unfinished { Unfinished }
+import ./shop
 
-live written = storage.slot("rail", Rail())
+live written = storage.slot("rail", Rail(), on.outside_change: shop.drop_deleted_jobs())
 
 pub live jobs = menu.jobs + @written.value.jobs()
 
@@ -46,6 +47,14 @@ pub fn leave_bench(job: Job, bench: Bench) {
   @under_way.change(it => {
     if left is some(cuts) { it[job.id] = cuts } else { _ = it.swap_remove(job.id) }
   })
+}
+
+pub fn delete(job: Job) {
+  require not menu.has(job.id)
+
+  @written.change(it => it.remove(job.id))
+  @saved.change(it => it.forget(job))
+  @under_way.change(it => _ = it.swap_remove(job.id))
 }
 
 // Each tab has its own, so that a reload doesn't jump to another tab's ticket.

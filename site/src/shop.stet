@@ -1,5 +1,6 @@
 // Which job is open, the cuts on each one, and their history.
 import extra/undo { History }
+import widgets/dialog
 import ./hands
 import ./progress
 import ./replay
@@ -84,6 +85,33 @@ pub fn choose_job(chosen: Job) {
 
   @job = chosen
   progress.leave_open(chosen)
+}
+
+pub fn ask_to_delete(take unwanted: Job) {
+  claim before progress.delete(deleted) {
+    deleted.id == old unwanted.id and dialog.confirm returned true
+  }
+
+  is_sure = await dialog.confirm(
+    "Delete “{unwanted.title}”?",
+    detail: "Its cuts, layouts and stars go with it, and so does any friend's cut.",
+    accept: "Delete",
+    is_destructive: true,
+  )
+  if not is_sure { return }
+  progress.delete(unwanted)
+  drop_deleted_jobs()
+}
+
+// They may have been deleted in this tab or in another.
+pub fn drop_deleted_jobs() {
+  ids = progress.jobs.map(it => it.id)
+  @benches.retain((id, _) => ids.has(id))
+  @histories.retain((id, _) => ids.has(id))
+  if ids.has(@job.id) { return }
+  notice = "“{@job.title}” has been deleted."
+  choose_job(menu.jobs[0])
+  refuse(notice)
 }
 
 pub fn start_over() { commit(fresh_bench(@job)) }

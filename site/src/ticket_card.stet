@@ -1,4 +1,6 @@
 // The paper ticket, which lists the orders and shows how near each portion is to its own.
+import icons { Icon }
+import ./rules/menu
 import ./rules/ticket { Grams, in_grams }
 import ./shop
 import ./toppings { topping_of }
@@ -14,6 +16,11 @@ pub view TicketCard() {
       }
     </ul>
     <p class="margin">"Each may be up to {in_grams(shop.job.ticket.margin)} g over or under."</p>
+    if not menu.has(shop.job.id) {
+      <button class="ghost small" on.click={await shop.ask_to_delete(shop.job)}>
+        <Icon name={icons.trash}/>"Delete this ticket"
+      </button>
+    }
   </section>
 }
 

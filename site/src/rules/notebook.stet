@@ -137,6 +137,15 @@ pub fn Notebook.keep(edit self, job: Job, layout: Network) {
   proof rounding_keeps_order(kept[0].length(), layout.length())
 }
 
+pub fn Notebook.forget(edit self, job: Job) {
+  claim not @pages.has(job.id)
+  claim every id: Text {
+    id == job.id or identical(@pages.get(id), (old @pages).get(id))
+  }
+
+  _ = @pages.swap_remove(job.id)
+}
+
 // The first few layouts that aren't repeats.
 fn thinned(layouts: [Network]) -> List<Network> {
   claim result.size <= layouts_per_job
