@@ -6,6 +6,7 @@ import widgets/shortcuts
 import widgets/tabs
 import widgets/tooltips
 import ./board { Board }
+import ./challenges { Arrival }
 import ./coach { Coach }
 import ./commands
 import ./curtain { Curtain }
@@ -43,6 +44,7 @@ view Page() {
       </tabs.Panel>
     </main>
     <NewTicket/>
+    <Arrival/>
     <dialog.ConfirmDialog/>
     <tooltips.Tooltips/>
   </div>

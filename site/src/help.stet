@@ -45,6 +45,10 @@ view Steps() {
       "drag a portion's name onto another to trade their orders."
     </li>
   </ol>
+  <p>
+    "New ticket lets you write your own. Once you've filled any ticket, Challenge a friend gives you "
+    "a link to send."
+  </p>
   <p class="muted">
     "The master's advice: end your cuts in the slab's dents, and give its lumps to the small orders."
   </p>

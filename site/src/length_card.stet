@@ -17,6 +17,11 @@ pub view LengthCard() {
         "When every weight is right, your cuts relax to show how much shorter they could be."
       </p>
     }
+    <p class="note versus" role="status">
+      if shop.verdict is not none and shop.friends_cut is some(theirs) {
+        <Versus own={shop.shown.centimeters()} theirs={theirs.centimeters()}/>
+      }
+    </p>
     if shop.verdict is some(:record | :master)
         and progress.jobs.get(shop.job_number + 1) is some(next) {
       <button class="primary" on.click={shop.choose_job(next)}>
@@ -38,6 +43,16 @@ view Saving(before: Centimeters, after: Centimeters) {
       " off your {before}, which is {percent.to_fixed(1)}%."
     }
   </p>
+}
+
+view Versus(own: Centimeters, theirs: Centimeters) {
+  if own < theirs {
+    <b>"You beat your friend's cut by {theirs - own} cm!"</b>
+  } else if own == theirs {
+    <b>"You tied your friend's cut."</b>
+  } else {
+    <strong>"You missed your friend's cut by {own - theirs} cm."</strong>
+  }
 }
 
 view Replay() {

@@ -4,6 +4,7 @@ import page
 import storage
 import ./rules/apprentice { Marks }
 import ./rules/bench { Bench }
+import ./rules/friends { FriendsCuts }
 import ./rules/menu { Job }
 import ./rules/network { Network }
 import ./rules/notebook { Notebook }
@@ -49,11 +50,17 @@ pub fn leave_bench(job: Job, bench: Bench) {
   })
 }
 
+live received = storage.slot("friends", FriendsCuts())
+
+pub fn friends_cut(job: Job) -> Network? { @received.value.layout(job) }
+pub fn keep_friends_cut(job: Job, layout: Network) { @received.change(it => it.keep(job, layout)) }
+
 pub fn delete(job: Job) {
   require not menu.has(job.id)
 
   @written.change(it => it.remove(job.id))
   @saved.change(it => it.forget(job))
+  @received.change(it => it.forget(job))
   @under_way.change(it => _ = it.swap_remove(job.id))
 }
 

@@ -1,4 +1,4 @@
-.goals {
+.goals, .friend {
   margin: 0.2rem 0 0.8rem;
   padding: 0 0 0.7rem;
   border-bottom: 1px dashed var(--rule);
@@ -10,6 +10,7 @@ li { display: flex; align-items: baseline; gap: 0.4rem; }
 li b { margin-left: auto; }
 .star { font-size: 1.1rem; color: var(--muted-foreground); }
 .met .star { color: #cf8f0e; }
+.rival { display: flex; justify-content: space-between; }
 .note { font-size: 0.85rem; line-height: 1.4; color: var(--muted-foreground); }
 
 .layouts {

@@ -1,5 +1,6 @@
 // The lengths to beat, and the player's shortest layouts, any of which can be put back on the
 // board.
+import ./challenges { ChallengeButton }
 import ./picture/frame
 import ./progress
 import ./rules/bench { Bench }
@@ -17,6 +18,7 @@ pub view RecordsCard() {
       <Goal rank={:record}><span>"Beat the shop's record "</span><b>"{shop.job.record}"</b></Goal>
       <Goal rank={:master}><span>"Reach the best known "</span><b>"{shop.job.best_known}"</b></Goal>
     </ul>
+    if shop.friends_cut is some(layout) { <FriendsCut layout={layout}/> }
     <h2 class="eyebrow">"Your shortest layouts"</h2>
     if shop.layouts.is_empty() {
       <p class="note">"None yet. Your best six are kept here."</p>
@@ -33,7 +35,23 @@ pub view RecordsCard() {
         </button>
       }
     </div>
+    if shop.layouts.first() is some(shortest) {
+      <ChallengeButton key={shop.job.id} shortest={shortest}/>
+    }
   </section>
+}
+
+view FriendsCut(layout: Network) {
+  length = layout.centimeters()
+
+  <div class="friend">
+    <p class="rival"><span>"Friend's cut "</span><b>"{length}"</b></p>
+    if shop.layouts.any(own => own.centimeters() <= length) {
+      <div role="img" aria-label="Your friend's layout"><Thumbnail layout={layout}/></div>
+    } else {
+      <p class="note">"Tie it or beat it to see how it was cut."</p>
+    }
+  </div>
 }
 
 view Goal(rank: Rank, children: view()) {

@@ -12,6 +12,7 @@ import ./rules/relaxation { fills }
 pub var job = progress.job_left_open()
 pub live job_number = progress.jobs.find_where(it => it.id == @job.id) else panic("it's listed")
 pub live layouts = progress.layouts(@job)
+pub live friends_cut = progress.friends_cut(@job)
 
 // Each job that's been opened keeps its cuts and its history, under its id, while the player looks
 // at another.

@@ -1,0 +1,167 @@
+import json
+import test_tabs { BrowserTab, css, open_blank_tab, role, wait }
+import ./player {
+  choose, coaching, delete, halve_first_slab, layouts_saved, length_shown, lengths_to_beat,
+  open_job, open_page, swipe, tag_texts, title_shown, titles_listed, write,
+}
+import ./rules/bench { Bench }
+import ./rules/samples { best_cuts, big_tea, level_cut, pair, rail_of_pairs, upright_cut }
+
+with test_tabs
+
+const picture = css(".friend svg")
+
+fn relaxed(sent: Slip, cut: Network) -> Network { Bench(sent.ticket(), cut).settled().network }
+fn link_to(sent: Slip, layout: Network) -> Text { "/#{challenge.fragment_for(sent, layout)}" }
+fn friends_length(tab: BrowserTab) -> List<Text> { tab.texts(css(".rival")) }
+fn comparison(tab: BrowserTab) -> Text { tab.texts(css(".versus")).join("") }
+
+fn follow(tab: BrowserTab, link: Str) {
+  tab.visit(link)
+  wait(1s)
+}
+
+fn copy_link(tab: BrowserTab) -> Text {
+  tab.click("Challenge a friend")
+  tab.click("Copy the link")
+  link = tab.value("Link")
+  expect link.starts_with("http") and tab.copied() == link
+  tab.click("Done")
+  "/#{link.cut('#').1 else panic("it has a fragment")}"
+}
+
+test "a friend's cut is only a length to beat, until it's beaten" {
+  set_time_limit(120s)
+  (sender, tab) = (open_page(browser: "friend"), open_job("Moon viewing"))
+  expect not sender.is_visible("Challenge a friend")
+  swipe(sender, -15.0, -0.2, 15.0, -0.2)
+  follow(tab, copy_link(sender))
+  expect title_shown(tab) == "Tea for two" and tag_texts(tab) == ["400.0 g"]
+  expect friends_length(tab) == ["Friend's cut 20.79"] and tab.count(picture) == 0
+  expect tab.count(css(".met")) == 0 and layouts_saved(tab) == []
+  expect not tab.is_visible("Challenge a friend")
+  swipe(tab, -4.0, -12.0, -4.0, 12.0)
+  tab.click("Even out")
+  expect coaching(tab).starts_with("Fill this ticket once by hand.") and comparison(tab) == ""
+  tab.click("Fresh slab")
+  halve_first_slab(tab)
+  wait(6s)
+  expect comparison(tab) == "You beat your friend's cut by 3.70 cm!" and tab.count(picture) == 1
+}
+
+test "a ticket keeps the shortest friend's cut, which a tie shows and a miss doesn't" {
+  set_time_limit(120s)
+  tab = open_page()
+  for (cut, kept) in [(level_cut(), "20.79"), (upright_cut(), "17.09"), (level_cut(), "17.09")] {
+    follow(tab, link_to(pair(0), relaxed(pair(0), cut)))
+    expect friends_length(tab) == ["Friend's cut {kept}"]
+  }
+
+  tab.reload()
+  expect friends_length(tab) == ["Friend's cut 17.09"]
+  swipe(tab, -15.0, -0.2, 15.0, -0.2)
+  wait(6s)
+  expect comparison(tab) == "You missed your friend's cut by 3.70 cm."
+  expect tab.count(css(".met")) == 1 and tab.count(picture) == 0
+  tab.click("Fresh slab")
+  halve_first_slab(tab)
+  wait(6s)
+  expect comparison(tab) == "You tied your friend's cut." and tab.count(picture) == 1
+}
+
+test "a link has the shortest layout, and not the one on the board" {
+  set_time_limit(120s)
+  sender = open_page(browser: "friend")
+  write(sender, Slip { ..big_tea, title: "餅 & <b>tea</b> #1?" })
+  halve_first_slab(sender)
+  sender.click("Fresh slab")
+  swipe(sender, -15.0, -0.2, 15.0, -0.2)
+  tab = open_page(address: copy_link(sender))
+  wait(1s)
+  expect title_shown(tab) == "餅 & <b>tea</b> #1?" and friends_length(tab) == ["Friend's cut 17.09"]
+  expect lengths_to_beat(tab) == lengths_to_beat(sender)
+}
+
+test "a link reaches the same ticket, though its orders were written in another sequence" {
+  set_time_limit(120s)
+  (sender, tab) = (open_page(browser: "friend"), open_page())
+  write(sender, Slip { title: "Uneven", slab_number: 1, orders: [276, 124], margin: 2 })
+  write(tab, Slip { title: "Other", slab_number: 1, orders: [124, 276], margin: 2 })
+  for player in [sender, tab] { swipe(player, -4.0, -12.0, -4.0, 12.0) }
+  follow(tab, copy_link(sender))
+  expect titles_listed(tab)[8..] == ["Other"] and friends_length(tab) == ["Friend's cut 16.61"]
+  expect tab.count(picture) == 1
+}
+
+fn everything_saved(tab: BrowserTab) -> List<Text?> {
+  tab.stored_keys(:local).map(key => tab.stored(:local, key))
+}
+
+test "a bad link is refused with the reason, and changes nothing" {
+  set_time_limit(120s)
+  tab = open_job("Moon viewing")
+  tab.press("h")
+  before = (tab.screen(), everything_saved(tab))
+  layout = relaxed(big_tea, upright_cut())
+  whole = link_to(big_tea, layout)
+  for (link, reason) in [
+    ("{whole[..whole.size / 2]}", "can't be read"),
+    (link_to(Slip { ..big_tea, margin: 2 }, layout), "doesn't fill its ticket"),
+    (link_to(Slip { ..big_tea, orders: [240, 210, 30] }, layout), "doesn't fill its ticket"),
+    (link_to(Slip { ..big_tea, margin: 11 }, layout), "The margin is 2 to 10 whole grams."),
+  ] {
+    follow(tab, link)
+    expect tab.has_text(role(:alert), reason)
+    tab.click("Back to the board")
+    expect (tab.screen(), everything_saved(tab)) == before
+  }
+}
+
+test "with twelve tickets, a link to a new one is refused, and a link to one of them is taken" {
+  set_time_limit(120s)
+  tab = open_page()
+  tab.store(:local, "rail", json.encode(rail_of_pairs(12)))
+  before = everything_saved(tab)
+  follow(tab, link_to(big_tea, upright_cut()))
+  expect tab.has_text(role(:alert), "keeps twelve tickets") and everything_saved(tab) == before
+
+  // This beats the best known length, which stays as it was.
+  follow(tab, link_to(pair(5), relaxed(pair(5), upright_cut())))
+  expect title_shown(tab) == "Pair 5" and friends_length(tab) == ["Friend's cut 17.09"]
+  expect lengths_to_beat(tab)[1] == "17.89" and tab.count(role(:alert)) == 0
+}
+
+test "a received ticket stays deleted after a reload, and is as new when it's written again" {
+  set_time_limit(120s)
+  tab = open_page(address: link_to(big_tea, upright_cut()))
+  wait(1s)
+  halve_first_slab(tab)
+  expect tab.count(css(".met")) == 3 and friends_length(tab) == ["Friend's cut 17.89"]
+  delete(tab, "Big tea")
+  tab.reload()
+  wait(1s)
+  expect titles_listed(tab).size == 8
+  expect everything_saved(tab).all(text => text?.contains("cuts") == false)
+  write(tab, big_tea)
+  expect tag_texts(tab) == ["480.0 g"] and tab.count(css(".met")) == 0
+  expect layouts_saved(tab) == [] and friends_length(tab) == []
+}
+
+test "a link that's canceled while the apprentice works adds nothing" {
+  tab = open_page(address: link_to(big_tea, upright_cut()))
+  tab.click("Cancel")
+  wait(1s)
+  expect tab.address() == "/" and everything_saved(tab) == []
+}
+
+test "stars and unfinished cuts from before there were challenges are still there after one" {
+  set_time_limit(120s)
+  tab = open_blank_tab()
+  ends = `"junctions":[{"on_rim":0.0},{"on_rim":1.2}]`
+  cuts = `"cuts":[{"from":0,"to":1,"left":0,"right":1,"bow":0.0}]`
+  tab.store(:local, "unfinished", `{"tea":{` + "{ends},{cuts}" + `,"is_named_by_hand":false}}`)
+  tab.store(:local, "notebook", best_cuts)
+  for sent in [big_tea, pair(0)] { follow(tab, link_to(sent, upright_cut())) }
+  expect tab.texts(css(".stars")).count(stars => stars == "★★★") == 8
+  expect title_shown(tab) == "Tea for two" and tag_texts(tab).size == 2
+}
