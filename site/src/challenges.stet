@@ -31,9 +31,6 @@ task take_link {
 }
 
 fn receive(take fragment: Text) {
-  // A friend's cut is never taken for the player's.
-  claim progress.keep never called and progress.leave_bench never called
-
   received = challenge.read(fragment)
   job = await intake.job_for(received.slip)
   progress.keep_friends_cut(job, received.layout)

@@ -89,10 +89,6 @@ pub fn choose_job(chosen: Job) {
 }
 
 pub fn ask_to_delete(take unwanted: Job) {
-  claim before progress.delete(deleted) {
-    deleted.id == old unwanted.id and dialog.confirm returned true
-  }
-
   is_sure = await dialog.confirm(
     "Delete “{unwanted.title}”?",
     detail: "Its cuts, layouts and stars go with it, and so does any friend's cut.",

@@ -21,6 +21,15 @@ pub Marks is Json
 // This is none if he can't find two layouts of different lengths.
 export fn try_out(slab: Slab, ticket: Ticket) -> Marks? { marks_for(slab, ticket.sorted()) }
 
+pub proof fn the_same_ticket_gets_the_same_marks(slab: Slab, first: Ticket, second: Ticket) {
+  claim if first.margin == second.margin
+      and is_permutation(first.orders, second.orders)
+      and try_out(slab, first) returns found
+      and try_out(slab, second) returns found_again {
+    identical(found, found_again)
+  }
+}
+
 fn marks_for(slab: Slab, ticket: Ticket) -> Marks? {
   // Few portions have few arrangements, and many take long to relax.
   tries = min(fresh_starts * ticket.orders.size, 320 / ticket.orders.size)

@@ -65,6 +65,12 @@ pub fn Rail.jobs(self) -> List<Job> {
 
   var jobs = List<Job>()
   for id, entry in @entries {
+    invariant every at, job in jobs {
+      not menu.has(job.id)
+        and not _rest.has(job.id)
+        and every earlier in 0..at { jobs[earlier].id != job.id }
+    }
+
     if entry.job(id) is some(job) { jobs.push(job) }
   }
 
@@ -90,6 +96,10 @@ pub fn Rail.look_up(self, slip: Slip) -> Job? fails Refusal {
 pub fn Rail.hang(edit self, id: Str, slip: Slip, marks: Marks?) -> Job fails Refusal {
   require slip.flaw() is none, not @entries.has(id)
   claim if succeeds { slip.is_for(result) }
+  claim if succeeds and every job in menu.jobs + (old self).jobs() { not slip.is_for(job) } {
+    @entries.get(id) is some(hung) and identical(hung.job(id), some(result))
+  }
+
   claim every other: Text {
     other == id or identical(@entries.get(other), (old @entries).get(other))
   }
