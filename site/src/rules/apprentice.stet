@@ -3,8 +3,10 @@
 import json { Json }
 import random { Rng }
 import ../geometry/slab { Slab }
+import ./contacts
 import ./network { Network }
 import ./notebook { Sketch }
+import ./relaxation { Relaxation }
 import ./search { Attempt }
 import ./ticket { Ticket }
 
@@ -32,12 +34,16 @@ pub proof fn the_same_ticket_gets_the_same_marks(slab: Slab, first: Ticket, seco
 
 fn marks_for(slab: Slab, ticket: Ticket) -> Marks? {
   // Few portions have few arrangements, and many take long to relax.
-  tries = min(fresh_starts * ticket.orders.size, 320 / ticket.orders.size)
-  var found = List<Network>(), unrelaxed = List<Network>(), rng = random.new(1)
-  for turn in 0..tries {
-    change = if turn < fresh_starts { none } else { change_to_shortest(ticket, found, edit rng) }
-    attempt = change else Attempt(ticket, search.hacked(slab, ticket.orders.size, turn))
-    relaxed = attempt.settled(ticket) else continue
+  var tries_left = min(fresh_starts * ticket.orders.size, 400 / ticket.orders.size)
+  var found = List<Network>(), unrelaxed = List<Network>()
+  var tried = List<Attempt>(), rng = random.new(1)
+  while tries_left > 0 {
+    attempt = new_change(ticket, found, tried, edit rng)
+      else Attempt(ticket, search.hacked(slab, ticket.orders.size, tried.size))
+    tried.push(attempt)
+    outcome = attempt.settled(ticket)
+    tries_left -= tries_charged(outcome)
+    relaxed = outcome else continue
     found.push(relaxed.last())
     unrelaxed.push(relaxed.first())
   }
@@ -46,8 +52,16 @@ fn marks_for(slab: Slab, ticket: Ticket) -> Marks? {
   if Marks.among(found) is some(marks) { marks } else { Marks.among(found + unrelaxed) }
 }
 
-fn change_to_shortest(ticket: Ticket, found: [Network], edit rng: Rng) -> Attempt? {
-  search.changed(ticket, try found.min_by(it => it.length()), edit rng)
+fn new_change(ticket: Ticket, found: [Network], tried: [Attempt], edit rng: Rng) -> Attempt? {
+  if tried.size < fresh_starts { return none }
+  change = try search.changed(ticket, try found.min_by(it => it.length()), edit rng)
+  if tried.has(change) { none } else { change }
+}
+
+// Cuts that get in each other's way are slow to move, so they count as several tries.
+fn tries_charged(outcome: Relaxation?) -> Int {
+  relaxed = outcome else return 4
+  1 + (contacts.find(relaxed.first()).size + contacts.find(relaxed.last()).size) / 6
 }
 
 fn Marks.among(layouts: [Network]) -> Marks? {
