@@ -1,8 +1,9 @@
 # The Shortest Mochi Cut
 
 Divide a lumpy slab of rice cake into the portions on a ticket, with as little cutting as you can.
-There are eight tickets, of two to eight portions. It's a web page that draws on a canvas, written
-in Stet. Stet's pages are experimental, and this one has been tried only in Chromium.
+The shop has eight tickets, and you can write your own and challenge a friend. It's a web page that
+draws on a canvas, written in Stet. Stet's pages are experimental, and this one has been tried only
+in Chromium.
 
     stet run --watch    # serves it locally, and needs Node 22.15 or later
     stet test           # runs the tests, some of them in Chromium
@@ -39,7 +40,12 @@ margin of 2 to 10 whole grams, and one of the eight slabs, which weighs what the
   confirmation, takes its cuts, layouts, stars and friend's cut with it.
 - The apprentice tries a new ticket for a few seconds. His shortest layout sets the best known
   length, and a good but longer one the shop's record. The same ticket always gets the same two, and
-  is refused if he can't find two.
+  is refused if he can't find two. *Cancel* stops him, and adds nothing.
+- The record is his relaxed layout that's nearest to 3% longer, or an unrelaxed one if they all relax
+  to one length. He can be beaten: on the shop's tickets he ends up to 5% above the best known.
+- A title is trimmed, and its characters are counted as a reader sees them. One of over 2,000 bytes,
+  which takes dozens of accents on each letter, is refused so that a link can't fill the storage.
+- Deleting the open ticket goes back to ticket 1, in every tab that had it open.
 
 ## Challenges
 
@@ -89,6 +95,17 @@ scale's reading, which is rounded to a tenth of a gram. The film only proposes l
 - Saving a layout never loses a star or touches another ticket's layouts. One that counts brings the
   stars that it earned, and one that doesn't changes nothing.
 - Saved unfinished cuts come back, if at all, untangled and on their own ticket and slab.
+- Both lengths of a ticket of your own are the lengths of layouts that count for it. A friend's cut
+  is read back only if it counts, and a longer one never replaces a shorter.
+- The same slab, margin and orders, in any sequence, get the same two layouts from the apprentice.
+- A ticket is added only if its orders, margin and slab are within the limits, it isn't the same as
+  one that's there, and there are fewer than twelve. No two tickets share the id that their cuts
+  and stars are saved under.
+- Adding or deleting a ticket, or keeping a friend's cut, leaves every other ticket's entry, layouts
+  and friend's cut as they were.
+- A link is read only if its ticket is within those limits and its layout fills it.
+
+The compiler also lets only shop.stet save a layout or delete a ticket (see package.stet).
 
 **These are checked on every call,** and would stop the event with a panic:
 
@@ -108,14 +125,23 @@ scale's reading, which is rounded to a tenth of a gram. The film only proposes l
   rules too.
 - That the film finds a short layout, with cuts that meet at 120 degrees and meet the rim squarely.
   It finds a nearby resting place, so the same neighbors may do better elsewhere on the slab. A
-  cut that leaves a long, thin crescent along the rim can stop before it's at rest, though that has
-  been seen only on made-up tickets.
+  cut that leaves a long, thin crescent along the rim can stop before it's at rest, though that hasn't
+  been seen on the shop's tickets.
 - That every ticket can be filled, every record beaten, and every best known length reached. The
   lengths come from the search in site/src/rules/search.tests, and a shorter layout may exist.
 - That a layout measures the same, and still counts, once its portions are renumbered for saving.
   It's proved only that nothing changes but their numbers.
 - That the layouts which are kept after the shortest are the next five, and that they last a reload.
 - That unfinished cuts last a reload, with the same weights and names.
+- That the apprentice finds two layouts at all, that they're good ones, and that he finds the same
+  ones in a browser as outside one. Timed by hand, he takes from 0.1 s for two orders to about 5 s
+  for the most crowded eight, in a worker.
+- How a title is counted, that a good ticket or link is taken, and that a link reads back as it was
+  written.
+- That a deletion is confirmed first, and leaves other tickets' unfinished cuts alone.
+- That two tabs don't undo each other's changes. Each change is made to the newest save, but a
+  browser has no lock on its storage, so of two that are made within milliseconds one can be lost.
+- That a friend's cut earns nothing, and stays hidden until it's tied or beaten.
 - That the page gives the rules the right things. After each event in a page test, claims in
   shop.stet check that every bench has its own ticket and slab, that filled cuts have relaxed, and
   that a stamp is on a layout that fills the ticket, whose stars have been saved. Others, in
@@ -130,7 +156,9 @@ real film would shrink a cut to nothing and change neighbors, this one stops, an
 
 In site/src, geometry/ and rules/ have no vars or views, and picture/ paints the canvas. The state
 is in shop.stet, hands.stet, replay.stet and progress.stet, and app.stet puts the views together.
+A ticket from new_ticket.stet or challenges.stet comes in through intake.stet.
 
 It uses Stet's look, icons, tabs, dialog, tooltips, shortcuts and undo. It leaves out toasts, since
-advice belongs in the one line above the board; extra/data_table, since a ticket is a short list of
-gauges with no columns to sort; and extra/gestures, since the board is never panned or zoomed.
+advice belongs in the one line above the board, and a refused ticket's reason in its dialog;
+extra/data_table, since a ticket is a short list of gauges with no columns to sort; and
+extra/gestures, since the board is never panned or zoomed.
