@@ -47,6 +47,24 @@ margin of 2 to 10 whole grams, and one of the eight slabs, which weighs what the
   which takes dozens of accents on each letter, is refused so that a link can't fill the storage.
 - Deleting the open ticket goes back to ticket 1, in every tab that had it open.
 
+## Editing a ticket
+
+*Edit this ticket* changes the title or the margin of a written or received ticket, within the same
+limits. It keeps its number, its cuts, your layouts and your friend's cut, in every open tab.
+
+- A new title alone changes nothing else, and needs no wait.
+- A new margin brings the two lengths that the ticket would get if it were written new. The cuts on
+  the board are weighed again, and relax if they fill it. Undo and Redo start afresh.
+- An edit is refused if the apprentice can't find two lengths, or if it would make the ticket the
+  same as another, which the reason names. *Cancel* stops him.
+- **A narrower margin sets aside the layouts that no longer fill the ticket,** which is most of
+  them, since the film uses up the margin. They count again once the margin is wide enough.
+  - Yours are listed apart from your best six, and can be put back on the board. They earn no stars,
+    don't unlock *Even out* and don't go into links.
+  - A friend's isn't shown as a length to beat, since every such length has to fill the ticket.
+- Only a field that you changed is saved, so an edit doesn't undo one from another tab.
+- Unfinished cuts that another tab left are weighed again too, and aren't replaced by this tab's.
+
 ## Challenges
 
 Once you've filled a ticket, *Challenge a friend* gives a link that carries the ticket and your
@@ -65,6 +83,7 @@ shortest layout. Opening it opens that ticket, adding it if it's new, and lists 
 - Your stars come only from your own cuts on that ticket.
 - Writing, receiving or deleting a ticket never changes another ticket's cuts, layouts or stars,
   even with two tabs open.
+- Editing one ticket never changes another, and an edit that's refused or canceled changes nothing.
 
 The slab is evenly thick, so areas are stated as weights. Whether cuts fill a ticket goes by the
 scale's reading, which is rounded to a tenth of a gram. The film only proposes layouts, and
