@@ -4,10 +4,11 @@ import json { Json }
 import ../geometry/slab { Slab }
 import ./menu { Job }
 import ./network { Cut, Junction, Network, rounding_keeps_order }
+import ./slip
 import ./soundness { is_sound }
 import ./ticket { Ticket }
 
-const layouts_per_job = 6
+pub const layouts_per_job = 6
 
 // Two layouts whose lengths differ by less than this are taken to be the same one.
 const sameness = 0.005
@@ -53,6 +54,15 @@ pub fn can_fill(layout: Network, slab: Slab, ticket: Ticket) -> Bool {
   ticket.is_filled_by(weights, ticket.match_by_size(weights))
 }
 
+// Whether a layout is kept though it doesn't count, since an edit of the margin could make it
+// count.
+pub fn is_set_aside(layout: Network, job: Job) -> Bool {
+  claim if result { not counts(layout, job) }
+
+  widest = Ticket { ..job.ticket, margin: slip.on_the_scale(slip.max_margin) }
+  not menu.has(job.id) and not counts(layout, job) and can_fill(layout, job.slab, widest)
+}
+
 // All that's written on a job's page, whether it counts or not.
 fn Notebook.page(self, job: Job) -> List<Network> {
   sketches = @pages.get(job.id) else return []
@@ -78,6 +88,15 @@ pub fn Notebook.layouts(self, job: Job) -> List<Network> {
   claim is_shortest_first(result)
 
   @page(job).filter(layout => counts(layout, job)).sorted_by(layout => layout.length())
+}
+
+pub fn Notebook.set_aside(self, job: Job) -> List<Network> {
+  claim every layout in result { is_among(layout, @page(job)) and is_set_aside(layout, job) }
+  claim every layout in @page(job) {
+    if is_set_aside(layout, job) { is_among(layout, result) }
+  }
+
+  @page(job).filter(layout => is_set_aside(layout, job)).sorted_by(layout => layout.length())
 }
 
 pub fn Notebook.stars(self, job: Job) -> Int {
@@ -109,12 +128,18 @@ pub fn Notebook.keep(edit self, job: Job, layout: Network) {
   }
 
   claim if counts(layout, job) {
-    1 <= @page(job).size <= 6
+    1 <= @page(job).size <= 6 + (old self).set_aside(job).size
+      and @page(job).count(it => counts(it, job)) <= 6
       and counts(@page(job)[0], job)
       and @page(job)[0].length() <= layout.length()
       and every earlier in (old self).page(job) {
         if counts(earlier, job) { @page(job)[0].length() <= earlier.length() }
       }
+  }
+
+  // Playing with a narrow margin never costs a layout that needs a wider one.
+  claim every earlier in (old self).page(job) {
+    if is_set_aside(earlier, job) { is_among(earlier, @page(job)) }
   }
 
   // Saving a layout never costs the player a star, and brings all that it has earned.
@@ -133,8 +158,8 @@ pub fn Notebook.keep(edit self, job: Job, layout: Network) {
   }
 
   kept = thinned(candidates)
-  @pages[job.id] = kept.map(Sketch.of)
   proof rounding_keeps_order(kept[0].length(), layout.length())
+  @pages[job.id] = (kept + @set_aside(job)).map(Sketch.of)
 }
 
 pub fn Notebook.forget(edit self, job: Job) {

@@ -1,6 +1,7 @@
+import math { pi }
 import ../geometry/slab { Slab }
 import ./samples { disc, halves, tee }
-import ./ticket { Ticket }
+import ./ticket { Grams, Ticket }
 
 const even_halves = Job {
   ..menu.jobs[0],
@@ -53,4 +54,36 @@ test "the stars go by the shortest layout so far" {
   }
 
   expect stars == [0, 1, 2, 3, 3]
+}
+
+// Each 0.01 of bow moves about 0.85 g from one half to the other.
+fn with_margin(margin: Grams) -> Job {
+  Job { ..even_halves, id: "written", ticket: Ticket { ..even_halves.ticket, margin } }
+}
+
+test "layouts that a narrower margin sets aside earn nothing, and outlast any number of saves" {
+  (wide, narrow) = (with_margin(10.0), with_margin(2.0))
+  var book = Notebook()
+  for bow in [0.11, 0.05] { book.keep(wide, bowed(bow)) }
+  expect book.layouts(narrow) == [] and book.stars(narrow) == 0
+  for shift in 0..8 { book.keep(narrow, waved(shift)) }
+  expect book.layouts(narrow) == [0, 1, 2, 3, 4, 5].map(waved)
+  expect book.set_aside(narrow) == [0.05, 0.11].map(bowed)
+  expect book.set_aside(with_margin(5.0)) == [bowed(0.11)] and book.set_aside(wide) == []
+  expect book.layouts(wide).has(bowed(0.05)) and book.layouts(wide).has(bowed(0.11))
+}
+
+// The ends are moved down by as much as the bow lifts the middle, so the halves stay nearly even.
+fn waved(shift: Int) -> Network {
+  bow = 0.1 * F64(shift)
+  dip = bow / 3.0
+  Network { ..bowed(bow), junctions: [:on_rim(pi - dip), :on_rim(dip)] }
+}
+
+test "nothing is set aside if no margin would fit it, or if the ticket is the shop's" {
+  var book = Notebook()
+  book.pages["written"] = [tee, bowed(0.13)].map(Sketch.of)
+  book.pages["tea"] = [Sketch.of(bowed(0.05))]
+  expect book.set_aside(with_margin(2.0)) == []
+  expect book.set_aside(Job { ..with_margin(2.0), id: "tea" }) == []
 }

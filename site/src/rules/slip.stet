@@ -7,6 +7,7 @@ import ./ticket { Grams, Ticket }
 
 pub const min_orders = 2
 pub const max_orders = 8
+pub const max_margin = 10
 
 // A slab is numbered as the shop's ticket that has it, from 1. The weights are in whole grams.
 pub data Slip { title: Text, slab_number: Int, orders: List<Int>, margin: Int }
@@ -31,7 +32,7 @@ fn is_invisible(text: Str) -> Bool {
 }
 
 pub fn is_order(grams: Int) -> Bool { 30 <= grams <= 300 }
-pub fn is_margin(grams: Int) -> Bool { 2 <= grams <= 10 }
+pub fn is_margin(grams: Int) -> Bool { 2 <= grams <= max_margin }
 
 pub fn Slip.flaw(self) -> Flaw? {
   claim (result is none)
@@ -55,7 +56,7 @@ pub fn Slip.ticket(self) -> Ticket {
   Ticket { orders: @orders.map(on_the_scale), margin: on_the_scale(@margin) }
 }
 
-fn on_the_scale(grams: Int) -> Grams { Grams.units(grams * 10) }
+pub fn on_the_scale(grams: Int) -> Grams { Grams.units(grams * 10) }
 
 pub fn Slip.of(job: Job) -> Slip {
   place = menu.jobs.find_where(it => it.slab.is_same_as(job.slab)) else panic("it's a shop's slab")
