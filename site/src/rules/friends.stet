@@ -3,24 +3,54 @@
 import json { Json }
 import ./menu { Job }
 import ./network { Network }
-import ./notebook { Sketch, counts }
+import ./notebook { Sketch, counts, is_set_aside }
 
-pub type FriendsCuts { shortest: Map<Text, Sketch> = Map() }
+pub type FriendsCuts {
+  shortest: Map<Text, Sketch> = Map(),
+  // Earlier cuts that the margin was too narrow for, when the one in `shortest` came.
+  earlier: Map<Text, List<Sketch>> = Map(),
+}
+
 pub FriendsCuts is Json
 
 pub fn FriendsCuts.new() -> FriendsCuts { FriendsCuts {} }
 
+// All that's kept for a job, whether it counts or not.
+fn FriendsCuts.all(self, job: Job) -> List<Network> {
+  latest = @shortest.get(job.id) else return []
+  ([latest] + (@earlier.get(job.id) else [])).map(sketch => sketch.drawn_on(job.slab))
+}
+
 pub fn FriendsCuts.layout(self, job: Job) -> Network? {
   claim if result is some(layout) { counts(layout, job) }
+  claim every other in @all(job) {
+    if counts(other, job) { result is some(layout) and layout.length() <= other.length() }
+  }
 
-  layout = (try @shortest.get(job.id)).drawn_on(job.slab)
-  if counts(layout, job) { layout } else { none }
+  @all(job).filter(layout => counts(layout, job)).min_by(layout => layout.length())
+}
+
+pub fn FriendsCuts.set_aside(self, job: Job) -> List<Network> {
+  @all(job).filter(layout => is_set_aside(layout, job))
+}
+
+spec fn FriendsCuts.is_same_except(self, changed: Str, before: FriendsCuts) -> Bool {
+  every id: Text {
+    id == changed
+      or (identical(@shortest.get(id), before.shortest.get(id))
+        and identical(@earlier.get(id), before.earlier.get(id)))
+  }
 }
 
 pub fn FriendsCuts.keep(edit self, job: Job, sent: Network) {
   claim if not counts(sent, job) { identical(self, old self) }
-  claim every id: Text {
-    id == job.id or identical(@shortest.get(id), (old @shortest).get(id))
+  claim @is_same_except(job.id, old self)
+
+  // A cut that needs a wider margin isn't lost to one that fits this one.
+  claim every waiting in (old self).all(job) {
+    if is_set_aside(waiting, job) {
+      any kept in @all(job) { identical(kept, waiting) }
+    }
   }
 
   claim if counts(sent, job) {
@@ -32,14 +62,14 @@ pub fn FriendsCuts.keep(edit self, job: Job, sent: Network) {
 
   if not counts(sent, job) { return }
   if @layout(job) is some(earlier) and earlier.length() <= sent.length() { return }
+  @earlier[job.id] = @set_aside(job).map(Sketch.of)
   @shortest[job.id] = Sketch.of(sent)
 }
 
 pub fn FriendsCuts.forget(edit self, job: Job) {
-  claim not @shortest.has(job.id)
-  claim every id: Text {
-    id == job.id or identical(@shortest.get(id), (old @shortest).get(id))
-  }
+  claim not @shortest.has(job.id) and not @earlier.has(job.id)
+  claim @is_same_except(job.id, old self)
 
   _ = @shortest.swap_remove(job.id)
+  _ = @earlier.swap_remove(job.id)
 }

@@ -1,4 +1,6 @@
-import ./samples { level_cut, tee, upright_cut }
+import ./bench { Bench }
+import ./samples { big_tea, level_cut, tee, upright_cut }
+import ./slip { Slip }
 
 const tea = menu.jobs[0]
 
@@ -19,4 +21,31 @@ test "a saved cut that doesn't fill the ticket is ignored, and doesn't keep out 
   expect sent.layout(tea) is none
   sent.keep(tea, level_cut())
   expect sent.layout(tea) == level_cut()
+}
+
+fn with_margin(margin: Int) -> Job {
+  Job { ..tea, id: "written", ticket: Slip { ..big_tea, margin }.ticket() }
+}
+
+fn best_within(margin: Int) -> Network {
+  Bench(with_margin(margin).ticket, upright_cut()).settled().network
+}
+
+test "a cut that a narrower margin sets aside comes back, though longer ones came meanwhile" {
+  var sent = FriendsCuts()
+  for margin in [10, 6, 2] {
+    expect sent.layout(with_margin(margin)) is none
+    sent.keep(with_margin(margin), upright_cut())
+    sent.keep(with_margin(margin), best_within(margin))
+  }
+
+  expect [2, 5, 6, 10].map(margin => sent.layout(with_margin(margin))?.centimeters())
+    == [17.21, 17.21, 17.09, 16.95]
+  sent.forget(with_margin(2))
+  expect sent == FriendsCuts()
+}
+
+test "a save from before tickets could be edited still reads" {
+  saved = `{"shortest":{"tea":` + json.encode(Sketch.of(level_cut())) + "}}"
+  expect json.decode<FriendsCuts>(saved).layout(tea) == level_cut()
 }
