@@ -23,7 +23,7 @@ task take_link {
   await receive(router.fragment()) catch failure {
     @refusal = match failure {
       BadLink(why) => why.reason()
-      Refusal(why) => why.reason
+      Refusal(why) => why.reason()
     }
   }
 

@@ -97,7 +97,7 @@ view Form() {
     </fieldset>
     if @pending is not none { <intake.Waiting/> }
     if @refusal is some(why) {
-      <p class="alert danger" role="alert" tabindex="-1" autofocus>{why.reason}</p>
+      <p class="alert danger" role="alert" tabindex="-1" autofocus>{why.reason()}</p>
     }
     <footer>
       <button type="button" on.click={@is_open = false}>"Cancel"</button>

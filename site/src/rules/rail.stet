@@ -5,14 +5,21 @@ import ./apprentice { Marks }
 import ./menu { Job }
 import ./network { Centimeters, Network }
 import ./notebook { can_fill, counts }
-import ./slip { Slip }
+import ./slip { Amendment, Slip }
 
 const capacity = 12
 
-pub table Refusal | reason: Str {
-  full            | "This browser keeps twelve tickets besides the shop's. Delete one to make room."
-  no_lengths      | "The apprentice couldn't find two layouts for this ticket, so it would have no lengths to beat."
-  no_apprentice   | "The apprentice couldn't be loaded. Check your connection, and try again."
+pub type Refusal = full | no_lengths | no_apprentice | deleted | same_as(number: Int, title: Text)
+
+pub fn Refusal.reason(self) -> Text {
+  match self {
+    :full => "This browser keeps twelve tickets besides the shop's. Delete one to make room."
+    :no_lengths => "The apprentice couldn't find two layouts for this ticket, so it would have no lengths to beat."
+    :no_apprentice => "The apprentice couldn't be loaded. Check your connection, and try again."
+    :deleted => "This ticket has been deleted."
+    :same_as(number, title) =>
+      "With that margin, this would be the same as ticket {number}, “{title}”."
+  }
 }
 
 data Entry { slip: Slip, marks: Marks }
@@ -114,6 +121,57 @@ pub fn Rail.hang(edit self, id: Str, slip: Slip, marks: Marks?) -> Job fails Ref
   job = entry.job(id) else fail Refusal.no_lengths
   @entries[id] = entry
   job
+}
+
+// The slip that the apprentice has to try for an amendment. It's none if the margin stays the same.
+pub fn Rail.slip_to_try(self, id: Str, amendment: Amendment) -> Slip? fails Refusal {
+  entry = @entries.get(id) else fail Refusal.deleted
+  amended = entry.slip.amended(amendment)
+  if entry.job(id) is none { fail Refusal.deleted }
+  if amended.margin == entry.slip.margin { return none }
+  for at, job in menu.jobs + @jobs() {
+    if amended.is_for(job) { fail Refusal.same_as(at + 1, job.title) }
+  }
+
+  amended
+}
+
+// `marks` are only used if the margin changes.
+pub fn Rail.amend(edit self, id: Str, amendment: Amendment, marks: Marks?) fails Refusal {
+  claim if fails { identical(self, old self) }
+  claim @entries.keys() == (old @entries).keys()
+  claim every other: Text {
+    other == id or identical(@entries.get(other), (old @entries).get(other))
+  }
+
+  claim if succeeds {
+    (old @entries).get(id) is some(before)
+      and @entries.get(id) is some(after)
+      and after.job(id) is not none
+      and identical(after.slip, before.slip.amended(amendment))
+      and if after.slip.margin == before.slip.margin {
+        identical(after.marks, before.marks)
+      } else {
+        identical(some(after.marks), marks)
+          and every job in menu.jobs + (old self).jobs() { not after.slip.is_for(job) }
+      }
+  }
+
+  // A new title is never refused, however full the rail is.
+  claim if amendment.margin is none
+      and (old @entries).get(id) is some(before)
+      and before.job(id) is not none {
+    succeeds
+  }
+
+  is_new_margin = @slip_to_try(id, amendment) is not none
+  entry = Entry {
+    slip: @entries[id].slip.amended(amendment),
+    marks: if is_new_margin { marks else fail Refusal.no_lengths } else { @entries[id].marks },
+  }
+
+  if entry.job(id) is none { fail Refusal.no_lengths }
+  @entries[id] = entry
 }
 
 pub fn Rail.remove(edit self, id: Str) {

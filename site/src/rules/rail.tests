@@ -1,5 +1,6 @@
+import ./bench { Bench }
 import ./notebook { Sketch }
-import ./samples { big_tea, pair, rail_of_pairs, straight_marks, tee }
+import ./samples { big_tea, pair, rail_of_pairs, straight_marks, tee, upright_cut }
 
 test "a new ticket gets the measured lengths of its two layouts, and keeps them when it's saved" {
   var hung = Rail()
@@ -43,26 +44,93 @@ test "a damaged entry is left out, and takes no room" {
   expect hung.jobs().size == 11 and hung.look_up(big_tea) is none
 }
 
+test "a new title changes nothing else, and needs no layouts" {
+  var hung = rail_of_pairs(12), jobs = hung.jobs()
+  amendment = Amendment { title: "Other", margin: each(none, some(5)) }
+  expect hung.slip_to_try("pair-3", amendment) is none
+  hung.amend("pair-3", amendment, none)
+  jobs[2].title = "Other"
+  expect hung.jobs() == jobs
+}
+
+test "a new margin takes the lengths of the new layouts, on a full rail too" {
+  var hung = rail_of_pairs(12), jobs = hung.jobs()
+  wider = Slip { ..pair(3), margin: 9 }
+  expect hung.slip_to_try("pair-3", Amendment { margin: 9 }) == wider
+  shortest = Bench(wider.ticket(), upright_cut()).settled().network
+  marks = Marks { best_known: Sketch.of(shortest), record: Sketch.of(upright_cut()) }
+  hung.amend("pair-3", Amendment { margin: 9 }, marks)
+  jobs[2] = Job {
+    ..jobs[2],
+    ticket: wider.ticket(),
+    best_known: shortest.centimeters(),
+    record: 17.89,
+  }
+
+  expect json.decode<Rail>(json.encode(hung)).jobs() == jobs
+}
+
+test "a refused amendment gives its reason, and changes nothing" {
+  var hung = rail_of_pairs(2)
+  _ = hung.hang("strict", Slip { ..pair(0), margin: 4 }, straight_marks())
+  _ = hung.hang("loose", Slip { ..pair(2), margin: 6 }, straight_marks())
+  before = json.encode(hung)
+  (five, two) = (Amendment { title: "Other", margin: 5 }, Amendment { title: "Other", margin: 2 })
+  expect hung.amend("strict", five, straight_marks()) fails Refusal.same_as(1, "Tea for two")
+  expect hung.amend("loose", five, straight_marks()) fails Refusal.same_as(10, "Pair 2")
+  expect hung.amend("loose", two, none) fails Refusal.no_lengths
+
+  // The level cut is over 3 g out.
+  expect hung.amend("loose", two, straight_marks()) fails Refusal.no_lengths
+  for id in ["tea", "gone"] {
+    expect hung.amend(id, five, straight_marks()) fails Refusal.deleted
+  }
+
+  expect json.encode(hung) == before
+}
+
 type Number = Int where 1 <= it <= 15
-type Step = write(Number) | delete(Number)
+type Margin = Int where 4 <= it <= 6
+type Step = write(Number) | delete(Number) | rename(Number) | set_margin(Number, Margin)
 type Steps = List<Step> where it.size <= 12
 
+fn place_of(wanted: Slip, model: [Slip]) -> Int? {
+  model.find_where(it => it.orders == wanted.orders and it.margin == wanted.margin)
+}
+
 test "a rail agrees with a plain list" (steps: Steps) {
-  var hung = rail_of_pairs(11), model = List.filled_by(11, at => Int(at) + 1)
+  var hung = rail_of_pairs(11), model = List.filled_by(11, at => pair(at + 1))
   for turn, step in steps {
     match step {
-      :write(number) => if model.has(number) or model.size < 12 {
+      :write(number) => if place_of(pair(number), model) is some(at) {
+        expect hung.hang("{turn}", pair(number), straight_marks()).title == model[at].title
+      } else if model.size < 12 {
         expect hung.hang("{turn}", pair(number), straight_marks()).title == "Pair {number}"
-        if not model.has(number) { model.push(number) }
+        model.push(pair(number))
       } else {
         expect hung.hang("{turn}", pair(number), straight_marks()) fails Refusal.full
       }
-      :delete(number) => if model.find(number) is some(at) {
-        hung.remove(hung.jobs()[at].id)
-        _ = model.remove(at)
+      :delete(number) => if number <= model.size {
+        hung.remove(hung.jobs()[number - 1].id)
+        _ = model.remove(number - 1)
+      }
+      :rename(number) => if number <= model.size {
+        hung.amend(hung.jobs()[number - 1].id, Amendment { title: "Turn {turn}" }, none)
+        model[number - 1].title = "Turn {turn}"
+      }
+      :set_margin(number, margin) => if number <= model.size {
+        id = hung.jobs()[number - 1].id
+        if place_of(Slip { ..model[number - 1], margin }, model) is some(at) and at != number - 1 {
+          var refusal: Refusal? = none
+          hung.amend(id, Amendment { margin }, straight_marks()) catch why { refusal = why }
+          expect refusal == Refusal.same_as(9 + at, model[at].title)
+        } else {
+          hung.amend(id, Amendment { margin }, straight_marks())
+          model[number - 1].margin = margin
+        }
       }
     }
 
-    expect hung.jobs().map(Slip.of) == model.map(pair)
+    expect hung.jobs().map(Slip.of) == model
   }
 }

@@ -50,6 +50,17 @@ pub fn Slip.flaw(self) -> Flaw? {
   none
 }
 
+// An edit. A field that was left alone is none, so that it can't undo another tab's edit.
+pub data Amendment { title: Text? = none, margin: Int? = none }
+  where (title.map(is_title) else true) and (margin.map(is_margin) else true)
+
+pub fn Slip.amended(self, amendment: Amendment) -> Slip {
+  claim result.slab_number == @slab_number and result.orders == @orders
+  claim if @flaw() is none { result.flaw() is none }
+
+  Slip { ..self, title: amendment.title else @title, margin: amendment.margin else @margin }
+}
+
 pub fn Slip.slab(self) -> Slab { menu.jobs[@slab_number - 1].slab }
 
 pub fn Slip.ticket(self) -> Ticket {
