@@ -165,10 +165,8 @@ pub fn Rail.amend(edit self, id: Str, amendment: Amendment, marks: Marks?) fails
   }
 
   is_new_margin = @slip_to_try(id, amendment) is not none
-  entry = Entry {
-    slip: @entries[id].slip.amended(amendment),
-    marks: if is_new_margin { marks else fail Refusal.no_lengths } else { @entries[id].marks },
-  }
+  fitting = if is_new_margin { marks else fail Refusal.no_lengths } else { copy @entries[id].marks }
+  entry = Entry { slip: @entries[id].slip.amended(amendment), marks: fitting }
 
   if entry.job(id) is none { fail Refusal.no_lengths }
   @entries[id] = entry
