@@ -6,15 +6,15 @@ import ./intake
 import ./picture/frame
 import ./rules/menu
 import ./rules/rail { Refusal }
-import ./rules/slip { Flaw, Slip }
+import ./rules/slip { Slip }
 import ./shop
+import ./slip_form { Field, Refused, grams_in }
 
 data Draft {
   title: Text = "",
   orders: List<Text> = ["", ""],
   margin: Text = "5",
   slab_number: Int = 1,
-  // Nothing is marked as wrong until the form has been sent once.
   was_sent: Bool = false,
 }
 
@@ -22,22 +22,6 @@ var draft = Draft {}
 var is_open = false
 
 pub fn open() { @is_open = true }
-
-fn grams_in(typed: Str) -> Int? { unicode.trim(typed).to_int() }
-
-table Kind | flaw: Flaw {
-  title    | :title
-  order    | :order
-  margin   | :margin
-}
-
-fn Kind.accepts(self, typed: Str) -> Bool {
-  match self {
-    :title => slip.is_title(unicode.trim(typed))
-    :order => grams_in(typed) is some(grams) and slip.is_order(grams)
-    :margin => grams_in(typed) is some(grams) and slip.is_margin(grams)
-  }
-}
 
 fn Draft.slip(self) -> Slip? {
   var orders = List<Int>()
@@ -69,8 +53,7 @@ view Form() {
     @refusal = none
     @draft.was_sent = true
     @pending = @draft.slip()
-    await next_draw()
-    Window.focus_match("[aria-invalid=true]", 0)
+    await slip_form.focus_first_mistake()
   }
 
   task write {
@@ -90,42 +73,30 @@ view Form() {
 
   <form on.submit={await send()}>
     <fieldset class="entries" disabled={@pending is not none}>
-      <Field label="Title" id="title" kind={:title} typed={edit @draft.title}/>
+      <Field
+        label="Title"
+        id="title"
+        kind={:title}
+        was_sent={@draft.was_sent}
+        typed={edit @draft.title}
+      />
       <Orders/>
-      <Field label="Margin" id="margin" kind={:margin} typed={edit @draft.margin}/>
+      <Field
+        label="Margin"
+        id="margin"
+        kind={:margin}
+        was_sent={@draft.was_sent}
+        typed={edit @draft.margin}
+      />
       <Slabs/>
     </fieldset>
     if @pending is not none { <intake.Waiting/> }
-    if @refusal is some(why) {
-      <p class="alert danger" role="alert" tabindex="-1" autofocus>{why.reason()}</p>
-    }
+    if @refusal is some(why) { <Refused why={why}/> }
     <footer>
       <button type="button" on.click={@is_open = false}>"Cancel"</button>
       <button class="primary">"Write the ticket"</button>
     </footer>
   </form>
-}
-
-view Field(label: Str, id: Str, kind: Kind, edit typed: Text) {
-  is_wrong = @draft.was_sent and not kind.accepts(@typed)
-
-  <div class="field">
-    <label for="slip-{id}">{label}</label>
-    <div class="input">
-      <input
-        id="slip-{id}"
-        inputmode={if kind == :title { "text" } else { "numeric" }}
-        autocomplete="off"
-        aria-invalid={is_wrong}
-        aria-describedby="mistake-{id}"
-        value={edit @typed}
-      />
-      if kind != :title { <span>"g"</span> }
-    </div>
-    <small id="mistake-{id}" class="danger">
-      if is_wrong { {kind.flaw.rule} }
-    </small>
-  </div>
 }
 
 view Orders() {
@@ -135,6 +106,7 @@ view Orders() {
         label="Order {at + 1}"
         id="order-{at + 1}"
         kind={:order}
+        was_sent={@draft.was_sent}
         typed={edit @draft.orders[at]}
       />
       <button
