@@ -8,4 +8,7 @@ limits site
   only site/src/shop may use site/src/progress.keep
   only site/src/shop may use site/src/progress.delete
 
+  // An edit goes through the shop, which brings the benches up to date.
+  only site/src/shop may use site/src/progress.amend
+
 ui site/

@@ -34,7 +34,8 @@ view Page() {
     <Curtain/>
     <main>
       <tabs.Panel id="jobs" class="counter">
-        <TicketCard/>
+        // The key closes a ticket's form if another ticket is opened under it.
+        <TicketCard key={shop.job.id}/>
         <div class="bench"><Coach/><Board/><Toolbar/></div>
         <div class="score">
           <LengthCard/>

@@ -1,8 +1,9 @@
 import json
 import test_tabs { BrowserTab, css, open_blank_tab, role, wait }
 import ./player {
-  choose, coaching, delete, halve_first_slab, layouts_saved, length_shown, lengths_to_beat,
-  open_job, open_page, swipe, tag_texts, title_shown, titles_listed, write,
+  choose, coaching, comparison, copy_link, delete, everything_saved, friends_length,
+  halve_first_slab, layouts_saved, length_shown, lengths_to_beat, open_job, open_page, swipe,
+  tag_texts, title_shown, titles_listed, write,
 }
 import ./rules/bench { Bench }
 import ./rules/samples { best_cuts, big_tea, level_cut, pair, rail_of_pairs, upright_cut }
@@ -13,21 +14,10 @@ const picture = css(".friend svg")
 
 fn relaxed(sent: Slip, cut: Network) -> Network { Bench(sent.ticket(), cut).settled().network }
 fn link_to(sent: Slip, layout: Network) -> Text { "/#{challenge.fragment_for(sent, layout)}" }
-fn friends_length(tab: BrowserTab) -> List<Text> { tab.texts(css(".rival")) }
-fn comparison(tab: BrowserTab) -> Text { tab.texts(css(".versus")).join("") }
 
 fn follow(tab: BrowserTab, link: Str) {
   tab.visit(link)
   wait(1s)
-}
-
-fn copy_link(tab: BrowserTab) -> Text {
-  tab.click("Challenge a friend")
-  tab.click("Copy the link")
-  link = tab.value("Link")
-  expect link.starts_with("http") and tab.copied() == link
-  tab.click("Done")
-  "/#{link.cut('#').1 else panic("it has a fragment")}"
 }
 
 test "a friend's cut is only a length to beat, until it's beaten" {
@@ -91,10 +81,6 @@ test "a link reaches the same ticket, though its orders were written in another 
   follow(tab, copy_link(sender))
   expect titles_listed(tab)[8..] == ["Other"] and friends_length(tab) == ["Friend's cut 16.61"]
   expect tab.count(picture) == 1
-}
-
-fn everything_saved(tab: BrowserTab) -> List<Text?> {
-  tab.stored_keys(:local).map(key => tab.stored(:local, key))
 }
 
 test "a bad link is refused with the reason, and changes nothing" {

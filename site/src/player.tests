@@ -58,6 +58,12 @@ pub fn titles_listed(tab: BrowserTab) -> List<Text> { tab.texts(css("[role=tab] 
 pub fn lengths_to_beat(tab: BrowserTab) -> List<Text> { tab.texts(css(".goals b")) }
 pub fn layouts_saved(tab: BrowserTab) -> List<Text> { tab.texts(css(".layouts button")) }
 pub fn length_shown(tab: BrowserTab) -> Text { tab.texts(css(".length"))[0] }
+pub fn friends_length(tab: BrowserTab) -> List<Text> { tab.texts(css(".rival")) }
+pub fn comparison(tab: BrowserTab) -> Text { tab.texts(css(".versus")).join("") }
+
+pub fn everything_saved(tab: BrowserTab) -> List<Text?> {
+  tab.stored_keys(:local).map(key => tab.stored(:local, key))
+}
 
 // This cut is 17.89 cm long, and leaves 199.3 g on its left.
 pub fn halve_first_slab(tab: BrowserTab) { swipe(tab, -0.5, -12.0, -0.5, 12.0) }
@@ -84,4 +90,13 @@ pub fn delete(tab: BrowserTab, title: Str) {
   choose(tab, title)
   tab.click("Delete this ticket")
   tab.click("Delete")
+}
+
+pub fn copy_link(tab: BrowserTab) -> Text {
+  tab.click("Challenge a friend")
+  tab.click("Copy the link")
+  link = tab.value("Link")
+  expect link.starts_with("http") and tab.copied() == link
+  tab.click("Done")
+  "/#{link.cut('#').1 else panic("it has a fragment")}"
 }

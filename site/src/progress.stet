@@ -9,11 +9,11 @@ import ./rules/menu { Job }
 import ./rules/network { Network }
 import ./rules/notebook { Notebook }
 import ./rules/rail { Rail }
-import ./rules/slip { Slip }
+import ./rules/slip { Amendment, Slip }
 import ./rules/unfinished { Unfinished }
 import ./shop
 
-live written = storage.slot("rail", Rail(), on.outside_change: shop.drop_deleted_jobs())
+live written = storage.slot("rail", Rail(), on.outside_change: shop.follow_rail())
 
 pub live jobs = menu.jobs + @written.value.jobs()
 
@@ -27,6 +27,10 @@ pub fn look_up(slip: Slip) -> Job? {
 pub fn hang(slip: Slip, marks: Marks?) -> Job {
   id = page.uuid()
   @written.change(it => it.hang(id, slip, marks))
+}
+
+pub fn amend(job: Job, amendment: Amendment, marks: Marks?) {
+  @written.change(it => it.amend(job.id, amendment, marks))
 }
 
 live saved = storage.slot("notebook", Notebook())

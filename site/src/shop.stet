@@ -4,10 +4,12 @@ import widgets/dialog
 import ./hands
 import ./progress
 import ./replay
+import ./rules/apprentice { Marks }
 import ./rules/bench { Bench }
 import ./rules/menu { Job, Rank }
 import ./rules/network { Network }
 import ./rules/relaxation { fills }
+import ./rules/slip { Amendment }
 
 pub var job = progress.job_left_open()
 pub live job_number = progress.jobs.find_where(it => it.id == @job.id) else panic("it's listed")
@@ -46,6 +48,8 @@ tested claim every listed in progress.jobs {
     bench.ticket == listed.ticket and bench.network.slab == listed.slab
   }
 }
+
+tested claim @job == progress.jobs[@job_number]
 
 tested claim (@committed.relaxed is not none) == @committed.is_filled()
 
@@ -97,11 +101,21 @@ pub fn ask_to_delete(take unwanted: Job) {
   )
   if not is_sure { return }
   progress.delete(unwanted)
-  drop_deleted_jobs()
+  follow_rail()
 }
 
-// They may have been deleted in this tab or in another.
-pub fn drop_deleted_jobs() {
+pub fn amend(take before: Job, amendment: Amendment, marks: Marks?) {
+  progress.amend(before, amendment, marks)
+  follow_rail()
+}
+
+// Tickets may have been deleted or edited, in this tab or in another.
+pub fn follow_rail() {
+  drop_deleted_jobs()
+  @job = progress.jobs[@job_number]
+}
+
+fn drop_deleted_jobs() {
   ids = progress.jobs.map(it => it.id)
   @benches.retain((id, _) => ids.has(id))
   @histories.retain((id, _) => ids.has(id))

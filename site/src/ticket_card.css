@@ -2,7 +2,7 @@
 h2 { margin: 0.1rem 0 0.3rem; font-size: 1.5rem; overflow-wrap: anywhere; }
 .story { font: italic 0.98rem/1.35 var(--font-heading); color: var(--muted-foreground); }
 .margin { font-size: 0.82rem; color: var(--muted-foreground); }
-button { margin: 0.6rem 0 -0.3rem -0.5rem; }
+.own { display: flex; flex-wrap: wrap; margin: 0.6rem -1rem -0.3rem -0.5rem; }
 
 ul {
   display: grid;

@@ -1,11 +1,14 @@
 // The paper ticket, which lists the orders and shows how near each portion is to its own.
 import icons { Icon }
+import ./edit_ticket { EditTicket }
 import ./rules/menu
 import ./rules/ticket { Grams, in_grams }
 import ./shop
 import ./toppings { topping_of }
 
 pub view TicketCard() {
+  var is_editing = false
+
   <section class="ticket paper" aria-label="Ticket">
     <p class="eyebrow">"Ticket {shop.job_number + 1}"</p>
     <h2>{shop.job.title}</h2>
@@ -17,11 +20,17 @@ pub view TicketCard() {
     </ul>
     <p class="margin">"Each may be up to {in_grams(shop.job.ticket.margin)} g over or under."</p>
     if not menu.has(shop.job.id) {
-      <button class="ghost small" on.click={await shop.ask_to_delete(shop.job)}>
-        <Icon name={icons.trash}/>"Delete this ticket"
-      </button>
+      <div class="own">
+        <button class="ghost small" on.click={@is_editing = true}>
+          <Icon name={icons.pencil}/>"Edit this ticket"
+        </button>
+        <button class="ghost small" on.click={await shop.ask_to_delete(shop.job)}>
+          <Icon name={icons.trash}/>"Delete this ticket"
+        </button>
+      </div>
     }
   </section>
+  if @is_editing { <EditTicket job={shop.job} on.close={@is_editing = false}/> }
 }
 
 view Order(order: Int, wanted: Grams) {
