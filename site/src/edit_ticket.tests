@@ -1,11 +1,12 @@
 import json
 import test_tabs { BrowserTab, css, role, wait }
 import ./player {
-  choose, coaching, copy_link, delete, everything_saved, halve_first_slab, hold_and_move,
-  layouts_saved, length_shown, lengths_to_beat, open_page, tag_texts, title_shown, titles_listed,
-  write,
+  choose, coaching, comparison, copy_link, everything_saved, friends_length, swipe,
+  halve_first_slab, hold_and_move, layouts_saved, length_shown, lengths_to_beat, open_page,
+  tag_texts, title_shown, titles_listed, write,
 }
-import ./rules/samples { rail_of_pairs }
+import ./rules/rail { Rail }
+import ./rules/samples { best_cuts, pair, rail_of_pairs, straight_marks }
 
 with test_tabs
 
@@ -20,6 +21,24 @@ fn start_edit(tab: BrowserTab, label: Str, typed: Str) {
   tab.click("Save")
 }
 
+fn set_margin(tab: BrowserTab, margin: Int) {
+  start_edit(tab, "Margin", "{margin}")
+  wait(6s)
+  expect has_margin(tab, margin) and not tab.is_visible("Save")
+}
+
+fn has_margin(tab: BrowserTab, margin: Int) -> Bool {
+  tab.is_visible("Each may be up to {margin} g over or under.")
+}
+
+fn weights(tab: BrowserTab) -> List<Text> { tab.texts(css(".weight")) }
+
+fn open_written(written: Slip, browser: Str = "tab") -> BrowserTab {
+  tab = open_page(browser: browser)
+  write(tab, written)
+  tab
+}
+
 fn open_pair(number: Int, of: Int) -> BrowserTab {
   tab = open_page()
   tab.store(:local, "rail", json.encode(rail_of_pairs(of)))
@@ -29,8 +48,7 @@ fn open_pair(number: Int, of: Int) -> BrowserTab {
 
 test "a new title changes nothing else, needs no wait, lasts a reload and goes into links" {
   set_time_limit(120s)
-  tab = open_page()
-  write(tab, big_tee)
+  tab = open_written(big_tee)
   halve_first_slab(tab)
   wait(6s)
   start_edit(tab, "Title", " Big tea ")
@@ -65,4 +83,134 @@ test "a ticket that's deleted in another tab takes its form with it, and doesn't
   wait(1s)
   expect coaching(tab) == "“Pair 2” has been deleted." and not tab.is_visible("Save")
   expect titles_listed(tab)[8..] == ["Pair 1"] and title_shown(tab) == "Tea for two"
+}
+
+test "a wider margin brings new lengths, relaxes the cut further, and shows in another tab" {
+  set_time_limit(120s)
+  (tab, second) = (open_written(big_tee), open_page())
+  choose(second, "Big tee")
+  halve_first_slab(tab)
+  set_margin(tab, 6)
+  expect lengths_to_beat(tab) == ["20.79", "17.09"] and length_shown(tab) == "17.09 cm"
+  expect tab.texts(css(".saving")) == ["Relaxing took 0.12 cm off your 17.21, which is 0.7%."]
+  expect weights(tab) == ["246.0 g", "234.0 g"] and layouts_saved(tab) == ["17.09", "17.21"]
+  expect stars(tab) == 3 and tab.is_disabled("Undo") and tab.is_disabled("Redo")
+  expect has_margin(second, 6) and lengths_to_beat(second) == ["20.79", "17.09"]
+}
+
+test "a saved layout isn't relaxed again, and is rated by the new lengths" {
+  set_time_limit(120s)
+  tab = open_written(big_tee)
+  halve_first_slab(tab)
+  tab.click("Fresh slab")
+  set_margin(tab, 6)
+  for _ in 0..2 {
+    expect tag_texts(tab) == ["480.0 g"] and layouts_saved(tab) == ["17.21"] and stars(tab) == 2
+    expect has_margin(tab, 6)
+    tab.reload()
+  }
+}
+
+test "cuts that fill the ticket only with the new margin relax at once" {
+  set_time_limit(120s)
+  tab = open_written(big_tee)
+  swipe(tab, -15.0, -0.2, 15.0, -0.2)
+  expect weights(tab) == ["236.1 g", "243.9 g"] and stars(tab) == 0
+  set_margin(tab, 6)
+  expect tab.has_text(css(".saving"), "off your 23.42") and length_shown(tab) == "20.79 cm"
+  expect coaching(tab).starts_with("That ties the shop's record.") and stars(tab) == 1
+  expect tab.stored(:local, "unfinished") == "\{}"
+}
+
+test "a received ticket keeps its friend's cut, which still earns nothing" {
+  set_time_limit(120s)
+  sender = open_written(big_tee, browser: "friend")
+  halve_first_slab(sender)
+  tab = open_page(address: copy_link(sender))
+  wait(1s)
+  set_margin(tab, 10)
+  expect lengths_to_beat(tab) == ["20.64", "16.95"] and stars(tab) == 0
+  expect friends_length(tab) == ["Friend's cut 17.21"] and tab.count(css(".friend svg")) == 0
+  halve_first_slab(tab)
+  wait(6s)
+  expect length_shown(tab) == "16.95 cm"
+  expect comparison(tab) == "You beat your friend's cut by 0.26 cm!"
+
+  // A link back carries the new margin, so it's for a ticket that the sender doesn't have.
+  sender.visit(copy_link(tab))
+  wait(1s)
+  expect number_shown(sender) == "Ticket 10" and has_margin(sender, 10)
+}
+
+test "a refused edit gives its reason, keeps what was typed, and changes nothing" {
+  set_time_limit(120s)
+  tab = open_page()
+  expect not tab.is_visible("Edit this ticket")
+  write(tab, Slip { title: "Strict tea", slab_number: 1, orders: [200, 200], margin: 4 })
+  before = (tab.screen(), everything_saved(tab))
+  tab.click("Edit this ticket")
+  for (label, typed, rule) in [
+    ("Margin", "11", "2 to 10 whole grams"),
+    ("Margin", "4.5", "2 to 10 whole grams"),
+    ("Title", "   ", "1 to 30 characters"),
+  ] {
+    good = tab.value(label)
+    tab.type(label, typed)
+    tab.click("Save")
+    wait(1s)
+    beside = tab.attribute(label, "aria-describedby") else panic("it has an explanation")
+    expect tab.has_text(css("#{beside}"), rule) and tab.count(css("[aria-invalid=true]")) == 1
+    expect tab.value(label) == typed and tab.is_focused(label)
+    tab.type(label, good)
+  }
+
+  tab.type("Title", "Easy tea")
+  tab.type("Margin", "5")
+  for _ in 0..2 {
+    tab.click("Save")
+    expect tab.has_text(role(:alert), "the same as ticket 1, “Tea for two”")
+    expect tab.value("Title") == "Easy tea" and tab.value("Margin") == "5"
+  }
+
+  tab.click("Cancel")
+  expect (tab.screen(), everything_saved(tab)) == before
+  tab.click("Edit this ticket")
+  expect tab.value("Title") == "Strict tea" and tab.value("Margin") == "4"
+}
+
+// Everything that's shown of each ticket but one.
+fn other_tickets(tab: BrowserTab, left_out: Str) -> List<List<Text>> {
+  titles_listed(tab).filter(title => title != left_out).map(title => {
+    tab.click(css("[role=tab] [data-tip=\"{title}\"]"))
+    tab.texts(css(".ticket, .length, .goals, .layouts"))
+  })
+}
+
+test "one of twelve tickets can be edited, unless that's canceled, and the others don't change" {
+  set_time_limit(5m)
+  tab = open_pair(2, 2)
+  tab.store(:local, "notebook", best_cuts)
+  swipe(tab, -4.0, -12.0, -4.0, 12.0)
+  write(tab, big_tee)
+  var hung = json.decode<Rail>(tab.stored(:local, "rail") else panic("it's saved"))
+  for number in 3..=11 {
+    _ = hung.hang("pair-{number}", pair(number), straight_marks())
+  }
+
+  tab.store(:local, "rail", json.encode(hung))
+  others = other_tickets(tab, "Big tee")
+  choose(tab, "Big tee")
+  swipe(tab, -15.0, -0.2, 15.0, -0.2)
+  before = (tab.screen(), everything_saved(tab))
+  start_edit(tab, "Margin", "6")
+  expect tab.is_visible("The apprentice is trying this ticket…")
+
+  // The board's keys don't reach it through the form.
+  tab.press("n")
+  tab.click("Cancel")
+  wait(6s)
+  expect (tab.screen(), everything_saved(tab)) == before and tab.is_enabled("Undo")
+  set_margin(tab, 6)
+  expect number_shown(tab) == "Ticket 11" and titles_listed(tab).size == 20
+  expect others.size == 19 and other_tickets(tab, "Big tee") == others
 }

@@ -29,6 +29,11 @@ pub fn hang(slip: Slip, marks: Marks?) -> Job {
   @written.change(it => it.hang(id, slip, marks))
 }
 
+pub fn slip_to_try(job: Job, amendment: Amendment) -> Slip? {
+  @written.read_again()
+  @written.value.slip_to_try(job.id, amendment)
+}
+
 pub fn amend(job: Job, amendment: Amendment, marks: Marks?) {
   @written.change(it => it.amend(job.id, amendment, marks))
 }
@@ -52,6 +57,12 @@ pub fn leave_bench(job: Job, bench: Bench) {
   @under_way.change(it => {
     if left is some(cuts) { it[job.id] = cuts } else { _ = it.swap_remove(job.id) }
   })
+}
+
+// Cuts that were left later, in another tab, stay as they are.
+pub fn replace_bench(job: Job, before: Bench, after: Bench) {
+  @under_way.read_again()
+  if @under_way.value.get(job.id) == Unfinished.of(before) { leave_bench(job, after) }
 }
 
 live received = storage.slot("friends", FriendsCuts())

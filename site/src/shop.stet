@@ -78,6 +78,10 @@ pub fn commit(changed: Bench, lead_in: List<Network> = []) {
   @benches[@job.id] = changed.settled()
   if @current.relaxed is not none { progress.keep(@job, @current.numbered_by_order()) }
   progress.leave_bench(@job, @committed)
+  show_relaxing(lead_in)
+}
+
+fn show_relaxing(lead_in: List<Network> = []) {
   if not Window.matches_media("(prefers-reduced-motion: reduce)") { replay.play(lead_in) }
 }
 
@@ -107,12 +111,35 @@ pub fn ask_to_delete(take unwanted: Job) {
 pub fn amend(take before: Job, amendment: Amendment, marks: Marks?) {
   progress.amend(before, amendment, marks)
   follow_rail()
+
+  // Cuts that another tab left unfinished may fill the ticket now, and that tab may have closed.
+  if @job.id == before.id and @job.ticket != before.ticket and progress.bench_left(before) is some(left) {
+    _ = weigh_again(@job, left)
+  }
 }
 
 // Tickets may have been deleted or edited, in this tab or in another.
 pub fn follow_rail() {
   drop_deleted_jobs()
+  has_new_margin = progress.jobs[@job_number].ticket != @job.ticket
+  if has_new_margin { come_to_rest() }
   @job = progress.jobs[@job_number]
+  for listed in progress.jobs {
+    bench = @benches.get(listed.id) else continue
+    if bench.ticket == listed.ticket { continue }
+    @benches[listed.id] = weigh_again(listed, bench)
+    @histories[listed.id] = no_history()
+  }
+
+  if has_new_margin { show_relaxing() }
+}
+
+// Relaxes the cuts if they fill the edited ticket, and saves whatever has become of them.
+fn weigh_again(edited: Job, before: Bench) -> Bench {
+  after = before.with_margin(edited.ticket.margin).settled()
+  if after.relaxed is not none { progress.keep(edited, after.numbered_by_order()) }
+  progress.replace_bench(edited, before, after)
+  after
 }
 
 fn drop_deleted_jobs() {

@@ -111,6 +111,15 @@ pub fn Bench.reshaped(self, take network: Network) -> Bench {
   }
 }
 
+// The same cuts, weighed against another margin.
+pub fn Bench.with_margin(self, margin: Grams) -> Bench {
+  claim identical(result.ticket, Ticket { ..@ticket, margin })
+  claim identical(result.network, @network)
+  claim result.is_fairly_named_after(self) and result.relaxed is none
+
+  Bench { ..self, ticket: Ticket { ..@ticket, margin }, relaxed: none }.reshaped(@network)
+}
+
 // The network with each portion numbered as its order is, so that it can be saved by itself.
 pub fn Bench.numbered_by_order(self) -> Network {
   require @has_every_portion()
