@@ -5,8 +5,11 @@ import ./player {
   halve_first_slab, hold_and_move, layouts_saved, length_shown, lengths_to_beat, open_page,
   tag_texts, title_shown, titles_listed, write,
 }
+import ./rules/knife
+import ./rules/network { Network }
+import ./rules/notebook { Notebook }
 import ./rules/rail { Rail }
-import ./rules/samples { best_cuts, pair, rail_of_pairs, straight_marks }
+import ./rules/samples { best_cuts, big_tea, pair, rail_of_pairs, straight_marks, stroke }
 
 with test_tabs
 
@@ -32,6 +35,10 @@ fn has_margin(tab: BrowserTab, margin: Int) -> Bool {
 }
 
 fn weights(tab: BrowserTab) -> List<Text> { tab.texts(css(".weight")) }
+
+fn stored_rail(tab: BrowserTab) -> Rail {
+  json.decode<Rail>(tab.stored(:local, "rail") else panic("it's saved"))
+}
 
 fn open_written(written: Slip, browser: Str = "tab") -> BrowserTab {
   tab = open_page(browser: browser)
@@ -192,7 +199,7 @@ test "one of twelve tickets can be edited, unless that's canceled, and the other
   tab.store(:local, "notebook", best_cuts)
   swipe(tab, -4.0, -12.0, -4.0, 12.0)
   write(tab, big_tee)
-  var hung = json.decode<Rail>(tab.stored(:local, "rail") else panic("it's saved"))
+  var hung = stored_rail(tab)
   for number in 3..=11 {
     _ = hung.hang("pair-{number}", pair(number), straight_marks())
   }
@@ -213,4 +220,53 @@ test "one of twelve tickets can be edited, unless that's canceled, and the other
   set_margin(tab, 6)
   expect number_shown(tab) == "Ticket 11" and titles_listed(tab).size == 20
   expect others.size == 19 and other_tickets(tab, "Big tee") == others
+}
+
+fn set_aside(tab: BrowserTab) -> List<Text> { tab.texts(css(".set-aside button")) }
+
+test "a narrower margin keeps the cut, and sets aside what doesn't fit until it's widened again" {
+  set_time_limit(120s)
+  tab = open_written(big_tea)
+  halve_first_slab(tab)
+  tab.visit(copy_link(tab))
+  wait(1s)
+  expect friends_length(tab) == ["Friend's cut 17.09"] and set_aside(tab) == []
+  set_margin(tab, 2)
+  for _ in 0..2 {
+    expect weights(tab) == ["246.0 g", "234.0 g"] and tab.count(css(".stamp")) == 0
+    expect lengths_to_beat(tab) == ["17.75", "17.21"] and stars(tab) == 0
+    expect layouts_saved(tab) == [] and set_aside(tab) == ["17.09"]
+    expect friends_length(tab) == [] and tab.has_text(css(".friend"), "needs a wider margin")
+    expect not tab.is_visible("Challenge a friend")
+    tab.reload()
+  }
+
+  tab.click("Fresh slab")
+  tab.click("Put back the 17.09 cm layout")
+  expect length_shown(tab) == "17.09 cm" and stars(tab) == 0
+  tab.click("Fresh slab")
+  halve_first_slab(tab)
+  tab.click("Fresh slab")
+  expect layouts_saved(tab) == ["17.21"] and set_aside(tab) == ["17.09"]
+  set_margin(tab, 6)
+  expect layouts_saved(tab) == ["17.09", "17.21"] and set_aside(tab) == [] and stars(tab) == 3
+  expect friends_length(tab) == ["Friend's cut 17.09"]
+}
+
+test "a wider margin lists only the best six" {
+  set_time_limit(120s)
+  tab = open_written(big_tee)
+  var book = Notebook()
+  for (margin, places) in [(10, [-0.85, -0.8, -0.75, -0.7]), (2, [-0.54, -0.49, -0.44])] {
+    job = Job { ..stored_rail(tab).jobs()[0], ticket: Slip { ..big_tee, margin }.ticket() }
+    for x in places {
+      book.keep(job, knife.slice(Network { slab: job.slab }, stroke(x, -12.0, x, 12.0), 2))
+    }
+  }
+
+  tab.store(:local, "notebook", json.encode(book))
+  saved = layouts_saved(tab) + set_aside(tab)
+  expect layouts_saved(tab).size == 3 and saved.size == 7
+  set_margin(tab, 10)
+  expect layouts_saved(tab) == saved.sorted()[..6] and set_aside(tab) == []
 }

@@ -40,8 +40,14 @@ pub fn amend(job: Job, amendment: Amendment, marks: Marks?) {
 
 live saved = storage.slot("notebook", Notebook())
 
-// The job's saved layouts, shortest first.
-pub fn layouts(job: Job) -> List<Network> { @saved.value.layouts(job) }
+// The job's best layouts, shortest first. More than six may count, just after a margin is widened.
+pub fn layouts(job: Job) -> List<Network> {
+  var best = @saved.value.layouts(job)
+  best.truncate(notebook.layouts_per_job)
+  best
+}
+
+pub fn layouts_set_aside(job: Job) -> List<Network> { @saved.value.set_aside(job) }
 
 // A job has no stars until its ticket has been filled.
 pub live stars = @jobs.map(job => @saved.value.stars(job))
@@ -68,6 +74,7 @@ pub fn replace_bench(job: Job, before: Bench, after: Bench) {
 live received = storage.slot("friends", FriendsCuts())
 
 pub fn friends_cut(job: Job) -> Network? { @received.value.layout(job) }
+pub fn has_friends_cut_set_aside(job: Job) -> Bool { not @received.value.set_aside(job).is_empty() }
 pub fn keep_friends_cut(job: Job, layout: Network) { @received.change(it => it.keep(job, layout)) }
 
 pub fn delete(job: Job) {

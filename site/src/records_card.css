@@ -13,7 +13,10 @@ li b { margin-left: auto; }
 .rival { display: flex; justify-content: space-between; }
 .note { font-size: 0.85rem; line-height: 1.4; color: var(--muted-foreground); }
 
-.layouts {
+.aside { margin-top: 0.8rem; padding-top: 0.7rem; border-top: 1px dashed var(--rule); }
+.set-aside svg { opacity: 0.6; }
+
+.layouts, .set-aside {
   display: grid;
   grid-template-columns: repeat(auto-fill, minmax(5.4rem, 1fr));
   gap: 0.2rem;
@@ -22,6 +25,6 @@ li b { margin-left: auto; }
 
 button { display: grid; justify-items: center; padding: 0.2rem; border-radius: 6px; font-size: 0.8rem; }
 button:hover { background: #f1e8d6; }
-button:first-child { font-weight: 700; }
+.layouts button:first-child { font-weight: 700; }
 svg { width: 4.7rem; height: auto; }
 polygon { stroke: #74492a; stroke-width: 0.25; stroke-linejoin: round; }

@@ -9,6 +9,8 @@ import ./rules/network { Network }
 import ./shop
 import ./toppings { topping_of }
 
+live set_aside = progress.layouts_set_aside(shop.job)
+
 pub view RecordsCard() {
   <section class="paper">
     <h2 class="eyebrow">"Stars"</h2>
@@ -18,27 +20,44 @@ pub view RecordsCard() {
       <Goal rank={:record}><span>"Beat the shop's record "</span><b>"{shop.job.record}"</b></Goal>
       <Goal rank={:master}><span>"Reach the best known "</span><b>"{shop.job.best_known}"</b></Goal>
     </ul>
-    if shop.friends_cut is some(layout) { <FriendsCut layout={layout}/> }
+    if shop.friends_cut is some(layout) {
+      <FriendsCut layout={layout}/>
+    } else if progress.has_friends_cut_set_aside(shop.job) {
+      <div class="friend">
+        <p class="note">"Your friend's cut needs a wider margin, and is kept until there is one."</p>
+      </div>
+    }
     <h2 class="eyebrow">"Your shortest layouts"</h2>
     if shop.layouts.is_empty() {
       <p class="note">"None yet. Your best six are kept here."</p>
     }
-    <div class="layouts">
-      for place, layout in shop.layouts key place {
-        <button
-          class="plain"
-          aria-label="Put back the {layout.centimeters()} cm layout"
-          on.click={shop.put_back(layout)}
-        >
-          <Thumbnail layout={layout}/>
-          "{layout.centimeters()}"
-        </button>
-      }
-    </div>
+    <Layouts class="layouts" layouts={shop.layouts}/>
     if shop.layouts.first() is some(shortest) {
       <ChallengeButton key={shop.job.id} shortest={shortest}/>
     }
+    if not @set_aside.is_empty() {
+      <div class="aside">
+        <h2 class="eyebrow">"Outside the margin"</h2>
+        <p class="note">"These need a wider margin, so they earn no stars for now."</p>
+        <Layouts class="set-aside" layouts={@set_aside}/>
+      </div>
+    }
   </section>
+}
+
+view Layouts(layouts: [Network], ...div) {
+  <div ...>
+    for place, layout in layouts key place {
+      <button
+        class="plain"
+        aria-label="Put back the {layout.centimeters()} cm layout"
+        on.click={shop.put_back(layout)}
+      >
+        <Thumbnail layout={layout}/>
+        "{layout.centimeters()}"
+      </button>
+    }
+  </div>
 }
 
 view FriendsCut(layout: Network) {
