@@ -1,8 +1,8 @@
 import json
 import test_tabs { BrowserTab, css, role, wait }
 import ./player {
-  choose, coaching, comparison, copy_link, everything_saved, friends_length, swipe,
-  halve_first_slab, hold_and_move, layouts_saved, length_shown, lengths_to_beat, open_page,
+  choose, coaching, comparison, copy_link, everything_saved, friends_length, press_all, swipe,
+  halve_first_slab, hold_and_move, layouts_saved, length_shown, lengths_to_beat, open_page, swipe,
   tag_texts, title_shown, titles_listed, write,
 }
 import ./rules/knife
@@ -72,6 +72,7 @@ test "a new title changes nothing else, needs no wait, lasts a reload and goes i
 }
 
 test "a new title shows in another tab, without stopping its stroke" {
+  set_time_limit(120s)
   (first, second) = (open_pair(1, 2), open_pair(1, 2))
   hold_and_move(second, -4.0, -12.0, -4.0, 12.0)
   start_edit(first, "Title", "Other")
@@ -81,6 +82,7 @@ test "a new title shows in another tab, without stopping its stroke" {
 }
 
 test "a ticket that's deleted in another tab takes its form with it, and doesn't come back" {
+  set_time_limit(120s)
   tab = open_pair(2, 2)
   tab.click("Edit this ticket")
   tab.type("Title", "Other")
@@ -269,4 +271,119 @@ test "a wider margin lists only the best six" {
   expect layouts_saved(tab).size == 3 and saved.size == 7
   set_margin(tab, 10)
   expect layouts_saved(tab) == saved.sorted()[..6] and set_aside(tab) == []
+}
+
+// The first tab has the ticket open, and uncut.
+fn two_tabs_on(written: Slip) -> (BrowserTab, BrowserTab) {
+  (first, second) = (open_written(written), open_page())
+  choose(second, written.title)
+  (first, second)
+}
+
+test "another tab weighs its own cuts again and forgets its Undo, wherever it was" {
+  set_time_limit(120s)
+  (first, second) = two_tabs_on(big_tee)
+  swipe(second, -15.0, -0.2, 15.0, -0.2)
+  choose(second, "Moon viewing")
+  second.press("h")
+  is_dragging = each(true, false)
+  if is_dragging {
+    choose(second, "Big tee")
+    hold_and_move(second, 0.0, -0.2, 0.0, 3.0)
+  }
+
+  set_margin(first, 6)
+  if is_dragging { second.pointer_up() } else { choose(second, "Big tee") }
+  expect length_shown(second) == "20.79 cm" and second.is_disabled("Undo")
+  expect tag_texts(first) == ["480.0 g"] and layouts_saved(first) == ["20.79"]
+  choose(second, "Moon viewing")
+  expect tag_texts(second).size == 2 and second.is_enabled("Undo")
+}
+
+test "cuts that a closed tab left unfinished outlast an edit, or relax if they now fill it" {
+  set_time_limit(120s)
+  (first, second) = two_tabs_on(big_tee)
+  swipe(second, -15.0, -0.2, 15.0, -0.2)
+  second.close()
+  set_margin(first, 3)
+  third = open_page()
+  choose(third, "Big tee")
+  expect length_shown(third) == "23.42 cm" and layouts_saved(third) == []
+  third.close()
+  set_margin(first, 6)
+  expect tag_texts(first) == ["480.0 g"] and layouts_saved(first) == ["20.79"]
+}
+
+test "a tab that follows an edit doesn't replace the cuts that were left last" {
+  set_time_limit(120s)
+  (first, second) = two_tabs_on(big_tea)
+  halve_first_slab(second)
+  swipe(first, -4.0, -12.0, -4.0, 12.0)
+  set_margin(each(first, second), 2)
+  expect weights(second) == ["246.0 g", "234.0 g"] and second.count(css(".stamp")) == 0
+  first.reload()
+  expect length_shown(first) == "19.21 cm" and set_aside(first) == ["17.09"]
+}
+
+test "two tabs that edit different fields at once keep both edits" {
+  set_time_limit(120s)
+  (first, second) = two_tabs_on(big_tee)
+  second.click("Edit this ticket")
+  second.type("Title", "Big tea")
+  start_edit(first, "Margin", "6")
+  if each(true, false) { wait(1s) }
+  second.click("Save")
+  wait(1s)
+  for tab in [first, second] {
+    expect title_shown(tab) == "Big tea" and has_margin(tab, 6)
+    expect lengths_to_beat(tab) == ["20.79", "17.09"]
+  }
+}
+
+test "of two tabs that edit two tickets into the same one at once, the second is refused" {
+  set_time_limit(120s)
+  first = open_written(big_tee)
+  second = open_written(Slip { ..big_tee, title: "Other", margin: 3 })
+  for tab in [first, second] { start_edit(tab, "Margin", "6") }
+  wait(1s)
+  expect has_margin(first, 6) and second.has_text(role(:alert), "ticket 9, “Big tee”")
+  second.click("Cancel")
+  expect has_margin(second, 3)
+}
+
+test "a tab that missed a new margin takes it in with its own edit" {
+  set_time_limit(120s)
+  tab = open_pair(1, 2)
+  swipe(tab, -4.0, -12.0, -4.0, 12.0)
+  var hung = stored_rail(tab)
+  hung.amend("pair-1", Amendment { margin: 9 }, straight_marks())
+  tab.store(:local, "rail", json.encode(hung), is_heard: false)
+  start_edit(tab, "Title", "Other")
+  expect title_shown(tab) == "Other" and has_margin(tab, 9) and tab.is_disabled("Undo")
+}
+
+test "when the browser's storage is full, an edited ticket can still be played" {
+  set_time_limit(120s)
+  tab = open_written(big_tee)
+  tab.set_storage_full(true)
+  halve_first_slab(tab)
+  set_margin(tab, 6)
+  expect layouts_saved(tab) == ["17.09", "17.21"] and tab.screen().contains("save")
+}
+
+// The lengths are those that new_ticket.tests gets by writing it with this margin.
+test "the largest ticket gets the lengths that it would if it were written new" {
+  set_time_limit(5m)
+  tab = open_written(Slip {
+    title: "Feast",
+    slab_number: 8,
+    orders: List.filled(8, 300),
+    margin: 10,
+  })
+
+  press_all(tab, "h h h h h h h")
+  before = length_shown(tab)
+  set_margin(tab, 2)
+  expect lengths_to_beat(tab) == ["72.34", "70.15"] and weights(tab).size == 8
+  expect length_shown(tab) == before
 }

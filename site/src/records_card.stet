@@ -24,7 +24,9 @@ pub view RecordsCard() {
       <FriendsCut layout={layout}/>
     } else if progress.has_friends_cut_set_aside(shop.job) {
       <div class="friend">
-        <p class="note">"Your friend's cut needs a wider margin, and is kept until there is one."</p>
+        <p class="note">
+          "Your friend's cut needs a wider margin, and is kept until there is one."
+        </p>
       </div>
     }
     <h2 class="eyebrow">"Your shortest layouts"</h2>

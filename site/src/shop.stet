@@ -113,7 +113,9 @@ pub fn amend(take before: Job, amendment: Amendment, marks: Marks?) {
   follow_rail()
 
   // Cuts that another tab left unfinished may fill the ticket now, and that tab may have closed.
-  if @job.id == before.id and @job.ticket != before.ticket and progress.bench_left(before) is some(left) {
+  if @job.id == before.id
+      and @job.ticket != before.ticket
+      and progress.bench_left(before) is some(left) {
     _ = weigh_again(@job, left)
   }
 }

@@ -6,9 +6,9 @@ import ./rules/slip { Flaw }
 pub fn grams_in(typed: Str) -> Int? { unicode.trim(typed).to_int() }
 
 pub table Kind | flaw: Flaw {
-  title    | :title
-  order    | :order
-  margin   | :margin
+  title        | :title
+  order        | :order
+  margin       | :margin
 }
 
 pub fn Kind.accepts(self, typed: Str) -> Bool {

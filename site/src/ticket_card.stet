@@ -30,7 +30,9 @@ pub view TicketCard() {
       </div>
     }
   </section>
-  if @is_editing { <EditTicket job={shop.job} on.close={@is_editing = false}/> }
+  if @is_editing {
+    <EditTicket job={shop.job} on.close={@is_editing = false}/>
+  }
 }
 
 view Order(order: Int, wanted: Grams) {
