@@ -1,8 +1,8 @@
 import json
 import test_tabs { BrowserTab, css, role, wait }
 import ./player {
-  choose, coaching, comparison, copy_link, everything_saved, friends_length, press_all, swipe,
-  halve_first_slab, hold_and_move, layouts_saved, length_shown, lengths_to_beat, open_page, swipe,
+  choose, coaching, comparison, copy_link, everything_saved, friends_length, halve_first_slab,
+  hold_and_move, layouts_saved, length_shown, lengths_to_beat, open_page, press_all, swipe,
   tag_texts, title_shown, titles_listed, write,
 }
 import ./rules/knife

@@ -3,7 +3,7 @@
 import json { Json }
 import ./menu { Job }
 import ./network { Network }
-import ./notebook { Sketch, counts, is_set_aside }
+import ./notebook { Sketch, counts, is_among, is_set_aside }
 
 pub type FriendsCuts {
   shortest: Map<Text, Sketch> = Map(),
@@ -18,11 +18,12 @@ pub fn FriendsCuts.new() -> FriendsCuts { FriendsCuts {} }
 // All that's kept for a job, whether it counts or not.
 fn FriendsCuts.all(self, job: Job) -> List<Network> {
   latest = @shortest.get(job.id) else return []
-  ([latest] + (@earlier.get(job.id) else [])).map(sketch => sketch.drawn_on(job.slab))
+  [latest.drawn_on(job.slab)] + (@earlier.get(job.id) else []).map(it => it.drawn_on(job.slab))
 }
 
 pub fn FriendsCuts.layout(self, job: Job) -> Network? {
-  claim if result is some(layout) { counts(layout, job) }
+  claim if result is some(layout) { counts(layout, job) and is_among(layout, @all(job)) }
+
   claim every other in @all(job) {
     if counts(other, job) { result is some(layout) and layout.length() <= other.length() }
   }
@@ -31,6 +32,11 @@ pub fn FriendsCuts.layout(self, job: Job) -> Network? {
 }
 
 pub fn FriendsCuts.set_aside(self, job: Job) -> List<Network> {
+  claim every layout in result { identical(layout.slab, job.slab) and not counts(layout, job) }
+  claim every layout in @all(job) {
+    if is_set_aside(layout, job) { is_among(layout, result) }
+  }
+
   @all(job).filter(layout => is_set_aside(layout, job))
 }
 
@@ -47,14 +53,14 @@ pub fn FriendsCuts.keep(edit self, job: Job, sent: Network) {
   claim @is_same_except(job.id, old self)
 
   // A cut that needs a wider margin isn't lost to one that fits this one.
-  claim every waiting in (old self).all(job) {
-    if is_set_aside(waiting, job) {
-      any kept in @all(job) { identical(kept, waiting) }
+  claim if @all(job) returns now {
+    every waiting in (old self).all(job) {
+      if is_set_aside(waiting, job) { is_among(waiting, now) }
     }
   }
 
-  claim if counts(sent, job) {
-    @layout(job) is some(kept)
+  claim if counts(sent, job) and @all(job) returns _ and @layout(job) returns found {
+    found is some(kept)
       and kept.length() <= sent.length()
       and (identical(kept, sent) or identical(self, old self))
       and if (old self).layout(job) is some(earlier) { kept.length() <= earlier.length() }
@@ -62,8 +68,18 @@ pub fn FriendsCuts.keep(edit self, job: Job, sent: Network) {
 
   if not counts(sent, job) { return }
   if @layout(job) is some(earlier) and earlier.length() <= sent.length() { return }
-  @earlier[job.id] = @set_aside(job).map(Sketch.of)
+  aside = @set_aside(job)
+  @earlier[job.id] = aside.map(Sketch.of)
   @shortest[job.id] = Sketch.of(sent)
+  prove identical(@earlier[job.id].map(it => it.drawn_on(job.slab)), aside)
+  prove if @all(job) returns now {
+    identical(now, [sent] + aside)
+      and identical(now[0], sent)
+      and (every at, it in aside { identical(now[at + 1], it) })
+      and every it in now { identical(it, sent) or not counts(it, job) }
+  }
+
+  prove if @all(job) returns now and @layout(job) returns found { identical(found, some(now[0])) }
 }
 
 pub fn FriendsCuts.forget(edit self, job: Job) {

@@ -57,7 +57,10 @@ pub fn can_fill(layout: Network, slab: Slab, ticket: Ticket) -> Bool {
 // Whether a layout is kept though it doesn't count, since an edit of the margin could make it
 // count.
 pub fn is_set_aside(layout: Network, job: Job) -> Bool {
-  claim if result { not counts(layout, job) }
+  claim result
+    == (not menu.has(job.id)
+      and not counts(layout, job)
+      and can_fill(layout, job.slab, Ticket { ..job.ticket, margin: 10.0 }))
 
   widest = Ticket { ..job.ticket, margin: slip.on_the_scale(slip.max_margin) }
   not menu.has(job.id) and not counts(layout, job) and can_fill(layout, job.slab, widest)
@@ -69,7 +72,7 @@ fn Notebook.page(self, job: Job) -> List<Network> {
   sketches.map(sketch => sketch.drawn_on(job.slab))
 }
 
-spec fn is_among(layout: Network, layouts: [Network]) -> Bool {
+pub spec fn is_among(layout: Network, layouts: [Network]) -> Bool {
   any other in layouts { identical(other, layout) }
 }
 
@@ -159,7 +162,13 @@ pub fn Notebook.keep(edit self, job: Job, layout: Network) {
 
   kept = thinned(candidates)
   proof rounding_keeps_order(kept[0].length(), layout.length())
-  @pages[job.id] = (kept + @set_aside(job)).map(Sketch.of)
+  aside = @set_aside(job)
+  spec page = kept + aside
+  prove every it in page { identical(it.slab, job.slab) }
+  prove aside.count(it => counts(it, job)) == 0
+  prove page.count(it => counts(it, job)) <= 6
+  @pages[job.id] = (kept + aside).map(Sketch.of)
+  prove identical(@page(job), page)
 }
 
 pub fn Notebook.forget(edit self, job: Job) {

@@ -157,11 +157,14 @@ pub fn Rail.amend(edit self, id: Str, amendment: Amendment, marks: Marks?) fails
       }
   }
 
-  // A new title is never refused, however full the rail is.
-  claim if amendment.margin is none
-      and (old @entries).get(id) is some(before)
-      and before.job(id) is not none {
+  // However full the rail is, only a twin or a lack of lengths stops a ticket from being edited.
+  claim if (old @entries).get(id) is some(before) and before.job(id) is not none {
+    amended = before.slip.amended(amendment)
     succeeds
+      == (amended.margin == before.slip.margin
+        or (marks is some(found)
+          and Entry { slip: amended, marks: found }.job(id) is not none
+          and every job in menu.jobs + (old self).jobs() { not amended.is_for(job) }))
   }
 
   is_new_margin = @slip_to_try(id, amendment) is not none
