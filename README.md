@@ -62,6 +62,8 @@ limits. It keeps its number, its cuts, your layouts and your friend's cut, in ev
   - Yours are listed apart from your best six, and can be put back on the board. They earn no stars,
     don't unlock *Even out* and don't go into links.
   - A friend's isn't shown as a length to beat, since every such length has to fill the ticket.
+- Of the layouts that fit the margin, the best six are kept, as on any ticket. So those from a wide
+  margin can push out longer ones from a narrow margin.
 - Only a field that you changed is saved, so an edit doesn't undo one from another tab.
 - Unfinished cuts that another tab left are weighed again too, and aren't replaced by this tab's.
 
@@ -70,8 +72,9 @@ limits. It keeps its number, its cuts, your layouts and your friend's cut, in ev
 Once you've filled a ticket, *Challenge a friend* gives a link that carries the ticket and your
 shortest layout. Opening it opens that ticket, adding it if it's new, and lists *Friend's cut*.
 
-- A ticket keeps only the shortest friend's cut that it has received. Each relaxing is compared with
-  it, to the hundredth, and it's pictured only once you've tied or beaten it.
+- A ticket keeps only the shortest friend's cut that it has received, besides any that are set
+  aside. Each relaxing is compared with it, to the hundredth, and it's pictured only once you've
+  tied or beaten it.
 - It never joins your layouts, earns a star, unlocks *Even out* or changes the ticket's lengths.
 - A link that can't be read, breaks the limits or doesn't fill its ticket is refused with the
   reason, and changes nothing. A reload doesn't take a link in again.
@@ -113,18 +116,25 @@ scale's reading, which is rounded to a tenth of a gram. The film only proposes l
   ticket's slab. A ticket has the stars of the best one that counts, and none if there isn't one.
 - Saving a layout never loses a star or touches another ticket's layouts. One that counts brings the
   stars that it earned, and one that doesn't changes nothing.
+- Saving a layout or a friend's cut never drops one that a narrower margin has set aside.
 - Saved unfinished cuts come back, if at all, untangled and on their own ticket and slab.
 - Both lengths of a ticket of your own are the lengths of layouts that count for it. A friend's cut
-  is read back only if it counts, and a longer one never replaces a shorter.
+  is read back only if it counts, and a longer one never replaces a shorter that counts.
 - The same slab, margin and orders, in any sequence, get the same two layouts from the apprentice.
 - A ticket is added only if its orders, margin and slab are within the limits, it isn't the same as
   one that's there, and there are fewer than twelve. No two tickets share the id that their cuts
   and stars are saved under.
 - Adding or deleting a ticket, or keeping a friend's cut, leaves every other ticket's entry, layouts
   and friend's cut as they were.
+- An edit changes just the title or margin that it gives, and leaves every other ticket's entry and
+  the entries' sequence as they were. One that's refused changes no entry. The apprentice's layouts
+  stay if the margin does, and otherwise become the ones that are handed in.
+- An edit of a ticket that's there is refused exactly when it has a new margin, and that would make
+  it the same as another or comes without two layouts that give it lengths.
+- Weighing against a new margin keeps the cuts, and any names that were given by hand.
 - A link is read only if its ticket is within those limits and its layout fills it.
 
-The compiler also lets only shop.stet save a layout or delete a ticket (see package.stet).
+The compiler also lets only shop.stet save a layout, or edit or delete a ticket (see package.stet).
 
 **These are checked on every call,** and would stop the event with a panic:
 
@@ -158,13 +168,17 @@ The compiler also lets only shop.stet save a layout or delete a ticket (see pack
 - How a title is counted, that a good ticket or link is taken, and that a link reads back as it was
   written.
 - That a deletion is confirmed first, and leaves other tickets' unfinished cuts alone.
+- That an edit keeps the ticket's number, cuts, layouts and friend's cut, hands in the layouts that
+  a new ticket would get, reaches other tabs, and leaves other tickets' cuts, layouts and stars
+  alone. That canceling one changes nothing, and that a refusal names the right ticket.
 - That two tabs don't undo each other's changes. Each change is made to the newest save, but a
   browser has no lock on its storage, so of two that are made within milliseconds one can be lost.
 - That a friend's cut earns nothing, and stays hidden until it's tied or beaten.
 - That the page gives the rules the right things. After each event in a page test, claims in
-  shop.stet check that every bench has its own ticket and slab, that filled cuts have relaxed, and
-  that a stamp is on a layout that fills the ticket, whose stars have been saved. Others, in
-  hands.stet and board.stet, check that a handle that's chosen or offered is really there.
+  shop.stet check that the open ticket is up to date, that every bench has its own ticket and slab,
+  that filled cuts have relaxed, and that a stamp is on a layout that fills the ticket, whose stars
+  have been saved. Others, in hands.stet and board.stet, check that a handle that's chosen or
+  offered is really there.
 - What the page draws and says, and how it answers the pointer and the keys. No test listens to the
   sounds.
 
@@ -175,7 +189,8 @@ real film would shrink a cut to nothing and change neighbors, this one stops, an
 
 In site/src, geometry/ and rules/ have no vars or views, and picture/ paints the canvas. The state
 is in shop.stet, hands.stet, replay.stet and progress.stet, and app.stet puts the views together.
-A ticket from new_ticket.stet or challenges.stet comes in through intake.stet.
+A ticket from new_ticket.stet or challenges.stet comes in through intake.stet. An edit goes from
+edit_ticket.stet through shop.stet, whose `follow_rail` brings each tab up to date.
 
 It uses Stet's look, icons, tabs, dialog, tooltips, shortcuts and undo. It leaves out toasts, since
 advice belongs in the one line above the board, and a refused ticket's reason in its dialog;

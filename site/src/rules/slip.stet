@@ -56,6 +56,8 @@ pub data Amendment { title: Text? = none, margin: Int? = none }
 
 pub fn Slip.amended(self, amendment: Amendment) -> Slip {
   claim result.slab_number == @slab_number and result.orders == @orders
+  claim result.title == (amendment.title else @title)
+  claim result.margin == (amendment.margin else @margin)
   claim if @flaw() is none { result.flaw() is none }
 
   Slip { ..self, title: amendment.title else @title, margin: amendment.margin else @margin }
