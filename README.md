@@ -92,47 +92,68 @@ The slab is evenly thick, so areas are stated as weights. Whether cuts fill a ti
 scale's reading, which is rounded to a tenth of a gram. The film only proposes layouts, and
 `Relaxation`, in site/src/rules/relaxation.stet, turns away any that breaks a rule.
 
-**These are proved** of the code in site/src/rules, for calls that return:
+**These are proved** of the code in site/src/rules, for calls that return. Each is about one change,
+in one tab. No proof covers the browser's storage, or two tabs that save at once.
+
+*Cutting*
 
 - Cuts relax exactly when they fill the ticket, with the portions named as they are. That takes as
-  many portions as orders, each within the margin of a different order, with no order left out.
-- Slicing, halving, dragging, flipping, removing a cut and putting a layout back all name the
-  portions so as to fill the ticket, if any naming would, unless they've been named by hand.
+  many portions as orders, each within the margin of a different order.
+- If some naming of the portions would fill the ticket, they get it after every slice, halving, drag,
+  flip, removal or putting back, unless you've named them by hand.
 - A trade changes just the two names, even if that leaves the ticket unfilled, and no dragging,
   flipping or relaxing changes a name afterward.
 - There are never more portions than were ordered. Halving adds one, removing a cut takes one away,
   and dragging, flipping and evening out keep the count. None of them changes the slab or the ticket.
-- A proposed layout is accepted exactly when it's shorter, is on the same slab, has the same two
-  portions named beside each cut, still fills the ticket, which a tangled one doesn't, and has every
-  weight within the margin before it's rounded.
 - Evening out never gives back a tangled layout, even for its replay.
-- Relaxing starts from the player's cuts. It keeps the slab, the ticket, each portion's order and
-  those neighbors, and never takes a weight past the margin. It never ends longer, even after
-  rounding, and the layouts for its replay are just the player's own and those that were accepted.
+
+*Relaxing*
+
+- A layout that the film proposes is accepted exactly when it's shorter, is on the same slab, has the
+  same two portions beside each cut, isn't tangled, and has every weight within the margin, both
+  before and after rounding.
+- Relaxing starts from your cuts. It keeps the slab, the ticket, each portion's order and its
+  neighbors, and never takes a weight past the margin. It never ends longer, and its replay has only
+  your layout and those that were accepted.
 - A relaxed result is never left over from before the cuts were changed.
+
+*Stars and saved layouts*
+
 - A length earns two stars or more exactly when it's less than the record, and three exactly when
   it's no more than the best known.
-- A saved layout counts exactly when it isn't tangled, has a length, and can fill its ticket on that
-  ticket's slab. A ticket has the stars of the best one that counts, and none if there isn't one.
-- Saving a layout never loses a star or touches another ticket's layouts. One that counts brings the
-  stars that it earned, and one that doesn't changes nothing.
-- Saving a layout or a friend's cut never drops one that a narrower margin has set aside.
+- A saved layout *counts* exactly when it isn't tangled, has a length, and can fill its ticket, on
+  that ticket's slab and with the margin that it has now. A ticket has the stars of the best one that
+  counts, and none if there isn't one.
+- Saving a layout that counts brings the stars that it earned, and saving any other changes nothing.
+  Neither touches another ticket's layouts.
+- Saving a layout never loses a star at the present margin. It can push out a longer layout that
+  earned stars at a narrower margin, and those don't come back with that margin.
+- While a layout or a friend's cut is set aside, saving another never drops it. Once it counts
+  again, a shorter one can push it out.
 - Saved unfinished cuts come back, if at all, untangled and on their own ticket and slab.
-- Both lengths of a ticket of your own are the lengths of layouts that count for it. A friend's cut
-  is read back only if it counts, and a longer one never replaces a shorter that counts.
-- The same slab, margin and orders, in any sequence, get the same two layouts from the apprentice.
+
+*Your own tickets, and links*
+
 - A ticket is added only if its orders, margin and slab are within the limits, it isn't the same as
-  one that's there, and there are fewer than twelve. No two tickets share the id that their cuts
-  and stars are saved under.
-- Adding or deleting a ticket, or keeping a friend's cut, leaves every other ticket's entry, layouts
-  and friend's cut as they were.
-- An edit changes just the title or margin that it gives, and leaves every other ticket's entry and
-  the entries' sequence as they were. One that's refused changes no entry. The apprentice's layouts
-  stay if the margin does, and otherwise become the ones that are handed in.
-- An edit of a ticket that's there is refused exactly when it has a new margin, and that would make
-  it the same as another or comes without two layouts that give it lengths.
-- Weighing against a new margin keeps the cuts, and any names that were given by hand.
-- A link is read only if its ticket is within those limits and its layout fills it.
+  one that's there, and you have fewer than twelve. No two tickets share the id that their cuts and
+  stars are saved under.
+- Both of its lengths to beat are the lengths of layouts that count for it. The same slab, margin and
+  orders, in any sequence, get the same two layouts from the apprentice.
+- A link is read only if its ticket is within the limits, and its layout fills that ticket.
+- A friend's cut is a length to beat only if it counts, and a longer one never replaces a shorter
+  that counts.
+- Adding or deleting a ticket, or keeping a friend's cut, leaves every other ticket as it was, with
+  its layouts and its friend's cut.
+
+*Editing*
+
+- An edit changes only the title or margin that you gave. The lengths to beat change only if the
+  margin does. Every other ticket keeps its place, title, margin and lengths, and a refused edit
+  leaves them all as they were.
+- Once the apprentice has answered, an edit that's within the limits is refused for just three
+  reasons: the ticket has been deleted, a new margin would make it the same as another, or he found
+  no two lengths for that margin.
+- Weighing the board against a new margin keeps the cuts, and any names that you gave by hand.
 
 The compiler also lets only shop.stet save a layout, or edit or delete a ticket (see package.stet).
 
@@ -153,9 +174,9 @@ The compiler also lets only shop.stet save a layout, or edit or delete a ticket 
 - That the knife, the tools and the film do anything, since one that always gave up would keep the
   rules too.
 - That the film finds a short layout, with cuts that meet at 120 degrees and meet the rim squarely.
-  It finds a nearby resting place, so the same neighbors may do better elsewhere on the slab. A
-  cut that leaves a long, thin crescent along the rim can stop before it's at rest, though that hasn't
-  been seen on the shop's tickets.
+  It finds a nearby resting place, so the same neighbors may do better elsewhere on the slab. It
+  can also stop before it's at rest, with a long, thin crescent along the rim or with very unequal
+  orders, though that hasn't been seen on the shop's tickets.
 - That every ticket can be filled, every record beaten, and every best known length reached. The
   lengths come from the search in site/src/rules/search.tests, and a shorter layout may exist.
 - That a layout measures the same, and still counts, once its portions are renumbered for saving.
@@ -168,11 +189,13 @@ The compiler also lets only shop.stet save a layout, or edit or delete a ticket 
 - How a title is counted, that a good ticket or link is taken, and that a link reads back as it was
   written.
 - That a deletion is confirmed first, and leaves other tickets' unfinished cuts alone.
-- That an edit keeps the ticket's number, cuts, layouts and friend's cut, hands in the layouts that
-  a new ticket would get, reaches other tabs, and leaves other tickets' cuts, layouts and stars
-  alone. That canceling one changes nothing, and that a refusal names the right ticket.
+- That an edit keeps the ticket's number, cuts, layouts and friend's cut, brings the lengths that a
+  new ticket would get, reaches other tabs, and leaves other tickets' cuts, layouts and stars alone.
+  That canceling one changes nothing, and that a refusal names the right ticket.
 - That two tabs don't undo each other's changes. Each change is made to the newest save, but a
   browser has no lock on its storage, so of two that are made within milliseconds one can be lost.
+  A margin edit does lose one if two tabs have different cuts that fill the new margin: both relax,
+  and only one is saved. That's an open bug, in REVIEWS.md.
 - That a friend's cut earns nothing, and stays hidden until it's tied or beaten.
 - That the page gives the rules the right things. After each event in a page test, claims in
   shop.stet check that the open ticket is up to date, that every bench has its own ticket and slab,
