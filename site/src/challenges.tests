@@ -1,24 +1,15 @@
 import json
 import test_tabs { BrowserTab, css, open_blank_tab, role, wait }
 import ./player {
-  choose, coaching, comparison, copy_link, delete, everything_saved, friends_length,
+  choose, coaching, comparison, copy_link, delete, everything_saved, follow, link_to, friends_length,
   halve_first_slab, layouts_saved, length_shown, lengths_to_beat, open_job, open_page, swipe,
   tag_texts, title_shown, titles_listed, write,
 }
-import ./rules/bench { Bench }
-import ./rules/samples { best_cuts, big_tea, level_cut, pair, rail_of_pairs, upright_cut }
+import ./rules/samples { best_cuts, big_tea, level_cut, pair, rail_of_pairs, relaxed, upright_cut }
 
 with test_tabs
 
 const picture = css(".friend svg")
-
-fn relaxed(sent: Slip, cut: Network) -> Network { Bench(sent.ticket(), cut).settled().network }
-fn link_to(sent: Slip, layout: Network) -> Text { "/#{challenge.fragment_for(sent, layout)}" }
-
-fn follow(tab: BrowserTab, link: Str) {
-  tab.visit(link)
-  wait(1s)
-}
 
 test "a friend's cut is only a length to beat, until it's beaten" {
   set_time_limit(120s)

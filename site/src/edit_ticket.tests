@@ -1,15 +1,17 @@
 import json
 import test_tabs { BrowserTab, css, role, wait }
 import ./player {
-  choose, coaching, comparison, copy_link, everything_saved, friends_length, halve_first_slab,
-  hold_and_move, layouts_saved, length_shown, lengths_to_beat, open_page, press_all, swipe,
-  tag_texts, title_shown, titles_listed, write,
+  choose, coaching, comparison, copy_link, everything_saved, follow, link_to, friends_length,
+  halve_first_slab, hold_and_move, layouts_saved, length_shown, lengths_to_beat, open_page,
+  press_all, swipe, tag_texts, title_shown, titles_listed, write,
 }
 import ./rules/knife
 import ./rules/network { Network }
 import ./rules/notebook { Notebook }
 import ./rules/rail { Rail }
-import ./rules/samples { best_cuts, big_tea, pair, rail_of_pairs, straight_marks, stroke }
+import ./rules/samples {
+  best_cuts, big_tea, pair, rail_of_pairs, relaxed, straight_marks, stroke, upright_cut,
+}
 
 with test_tabs
 
@@ -271,6 +273,34 @@ test "a wider margin lists only the best six" {
   expect layouts_saved(tab).size == 3 and saved.size == 7
   set_margin(tab, 10)
   expect layouts_saved(tab) == saved.sorted()[..6] and set_aside(tab) == []
+}
+
+test "trying every wider margin and coming back loses neither the layout nor its stars" {
+  set_time_limit(120s)
+  tab = open_written(big_tee)
+  halve_first_slab(tab)
+  for margin in 3..=8 { set_margin(tab, margin) }
+  wider: List<Text> = ["17.02", "17.05", "17.09", "17.12", "17.15", "17.18"]
+  expect layouts_saved(tab) == wider and set_aside(tab) == []
+  set_margin(tab, 2)
+  for _ in 0..2 {
+    expect layouts_saved(tab) == ["17.21"] and set_aside(tab) == wider
+    expect stars(tab) == 3 and tab.is_visible("Challenge a friend")
+    tab.reload()
+  }
+}
+
+test "a friend's cut comes back with its margin, though a shorter one came for a wider margin" {
+  set_time_limit(120s)
+  tab = open_page()
+  follow(tab, link_to(big_tee, relaxed(big_tee, upright_cut())))
+  set_margin(tab, 6)
+  follow(tab, link_to(big_tea, relaxed(big_tea, upright_cut())))
+  expect friends_length(tab) == ["Friend's cut 17.09"]
+  set_margin(tab, 2)
+  expect friends_length(tab) == ["Friend's cut 17.21"]
+  set_margin(tab, 6)
+  expect friends_length(tab) == ["Friend's cut 17.09"]
 }
 
 // The first tab has the ticket open, and uncut.

@@ -1,5 +1,7 @@
 // Steps for page tests. Places on the board are in centimeters from its middle, with y pointing up.
 import test_tabs { BrowserTab, TestColor, css, open_tab, wait }
+import ./rules/challenge
+import ./rules/network { Network }
 import ./rules/slip { Slip }
 
 pub const slab = css("#mochi")
@@ -99,4 +101,11 @@ pub fn copy_link(tab: BrowserTab) -> Text {
   expect link.starts_with("http") and tab.copied() == link
   tab.click("Done")
   "/#{link.cut('#').1 else panic("it has a fragment")}"
+}
+
+pub fn link_to(sent: Slip, layout: Network) -> Text { "/#{challenge.fragment_for(sent, layout)}" }
+
+pub fn follow(tab: BrowserTab, link: Str) {
+  tab.visit(link)
+  wait(1s)
 }

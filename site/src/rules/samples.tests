@@ -3,6 +3,7 @@ import math { pi }
 import ../geometry/point { Point }
 import ../geometry/slab { Slab, Wave }
 import ./apprentice { Marks }
+import ./bench { Bench }
 import ./knife { Stroke }
 import ./menu
 import ./network { Cut, Network }
@@ -53,6 +54,8 @@ pub fn level_cut() -> Network { first_slab_cut_by(stroke(-15.0, -0.2, 15.0, -0.2
 fn first_slab_cut_by(made: Stroke) -> Network {
   knife.slice(Network { slab: menu.jobs[0].slab }, made, 2)
 }
+
+pub fn relaxed(slip: Slip, cuts: Network) -> Network { Bench(slip.ticket(), cuts).settled().network }
 
 pub fn straight_marks() -> Marks {
   Marks { best_known: Sketch.of(upright_cut()), record: Sketch.of(level_cut()) }
