@@ -3,7 +3,7 @@
 import json { Json }
 import ./menu { Job }
 import ./network { Network }
-import ./notebook { Sketch, counts, is_among, is_set_aside }
+import ./notebook { Sketch, counts, is_always_equaled, is_among, is_set_aside }
 
 pub type FriendsCuts {
   shortest: Map<Text, Sketch> = Map(),
@@ -57,6 +57,12 @@ pub fn FriendsCuts.keep(edit self, job: Job, sent: Network) {
     every waiting in (old self).all(job) {
       if is_set_aside(waiting, job) { is_among(waiting, now) }
     }
+  }
+
+  // Whichever margin the player goes back to, the shortest cut that fills it is still there.
+  claim if @all(job) returns now {
+    (every earlier in (old self).all(job) { is_always_equaled(earlier, now, job) })
+      and if counts(sent, job) { is_always_equaled(sent, now, job) }
   }
 
   claim if counts(sent, job) and @all(job) returns _ and @layout(job) returns found {

@@ -76,6 +76,22 @@ pub spec fn is_among(layout: Network, layouts: [Network]) -> Bool {
   any other in layouts { identical(other, layout) }
 }
 
+// The job as its ticket would be after an edit of the margin. Its lengths to beat aren't renewed.
+pub fn at_margin(job: Job, grams: Int) -> Job {
+  Job { ..job, ticket: Ticket { ..job.ticket, margin: slip.on_the_scale(grams) } }
+}
+
+// If the layout counts, so does one of these that's at least as short.
+pub spec fn is_equaled(layout: Network, layouts: [Network], job: Job) -> Bool {
+  not counts(layout, job)
+    or any other in layouts { counts(other, job) and other.length() <= layout.length() }
+}
+
+// That goes for every margin that the ticket can be given.
+pub spec fn is_always_equaled(layout: Network, layouts: [Network], job: Job) -> Bool {
+  menu.has(job.id) or every grams in 2..=10 { is_equaled(layout, layouts, at_margin(job, grams)) }
+}
+
 spec fn is_shortest_first(layouts: [Network]) -> Bool {
   every later in 0..layouts.size {
     every earlier in 0..later { layouts[earlier].length() <= layouts[later].length() }
@@ -144,6 +160,10 @@ pub fn Notebook.keep(edit self, job: Job, layout: Network) {
   claim every earlier in (old self).page(job) {
     if is_set_aside(earlier, job) { is_among(earlier, @page(job)) }
   }
+
+  // Whichever margin the player goes back to, the shortest layout that fills it is still there.
+  claim every earlier in (old self).page(job) { is_always_equaled(earlier, @page(job), job) }
+  claim if counts(layout, job) { is_always_equaled(layout, @page(job), job) }
 
   // Saving a layout never costs the player a star, and brings all that it has earned.
   claim if @stars(job) returns now and (old self).stars(job) returns before { now >= before }

@@ -1,5 +1,7 @@
 import math { pi }
+import random
 import ../geometry/slab { Slab }
+import ./friends { FriendsCuts }
 import ./samples { disc, halves, tee }
 import ./ticket { Grams, Ticket }
 
@@ -86,4 +88,29 @@ test "nothing is set aside if no margin would fit it, or if the ticket is the sh
   book.pages["tea"] = [Sketch.of(bowed(0.05))]
   expect book.set_aside(with_margin(2.0)) == []
   expect book.set_aside(Job { ..with_margin(2.0), id: "tea" }) == []
+}
+
+fn shortest_of(layouts: [Network], job: Job) -> F64? {
+  layouts.filter(it => counts(it, job)).map(it => it.length()).min()
+}
+
+// A bow that's less than the dip makes up for is both shorter and further from even, as the film's
+// layouts are. Some of these differ by less than `sameness`, and need different margins.
+test "each margin has the shortest of all that was ever saved or sent" (seed: u16) {
+  set_time_limit(120s)
+  var rng = random.new(seed), book = Notebook(), sent = FriendsCuts(), ever = List<Network>()
+  for _ in 0..24 {
+    job = with_margin(Grams.units(20 + 10 * rng.below(9)))
+    even = waved(rng.below(3))
+    layout = Network { ..even, cuts: bowed(even.cuts[0].bow - 0.1 * rng.float()).cuts }
+    book.keep(job, layout)
+    sent.keep(job, layout)
+    if counts(layout, job) { ever.push(layout) }
+  }
+
+  for grams in 2..=10 {
+    job = with_margin(Grams.units(10 * grams))
+    expect book.layouts(job).first()?.length() == shortest_of(ever, job)
+    expect sent.layout(job)?.length() == shortest_of(ever, job)
+  }
 }
