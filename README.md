@@ -62,8 +62,9 @@ limits. It keeps its number, its cuts, your layouts and your friend's cut, in ev
   - Yours are listed apart from your best six, and can be put back on the board. They earn no stars,
     don't unlock *Even out* and don't go into links.
   - A friend's isn't shown as a length to beat, since every such length has to fill the ticket.
-- Of the layouts that fit the margin, the best six are kept, as on any ticket. So those from a wide
-  margin can push out longer ones from a narrow margin.
+- **For each margin from 2 to 10, the ticket keeps your shortest layout that fills it, and the
+  shortest friend's cut.** Only the best six that count are listed, and shorter ones can push out
+  any other that counts.
 - Only a field that you changed is saved, so an edit doesn't undo one from another tab.
 - Unfinished cuts that another tab left are weighed again too, and aren't replaced by this tab's.
 
@@ -72,9 +73,8 @@ limits. It keeps its number, its cuts, your layouts and your friend's cut, in ev
 Once you've filled a ticket, *Challenge a friend* gives a link that carries the ticket and your
 shortest layout. Opening it opens that ticket, adding it if it's new, and lists *Friend's cut*.
 
-- A ticket keeps only the shortest friend's cut that it has received, besides any that are set
-  aside. Each relaxing is compared with it, to the hundredth, and it's pictured only once you've
-  tied or beaten it.
+- A ticket shows only the shortest friend's cut that fills it. Each relaxing is compared with it,
+  to the hundredth, and it's pictured only once you've tied or beaten it.
 - It never joins your layouts, earns a star, unlocks *Even out* or changes the ticket's lengths.
 - A link that can't be read, breaks the limits or doesn't fill its ticket is refused with the
   reason, and changes nothing. A reload doesn't take a link in again.
@@ -87,6 +87,9 @@ shortest layout. Opening it opens that ticket, adding it if it's new, and lists 
 - Writing, receiving or deleting a ticket never changes another ticket's cuts, layouts or stars,
   even with two tabs open.
 - Editing one ticket never changes another, and an edit that's refused or canceled changes nothing.
+- Going back to a margin gives you at least the stars that you had at it, and a friend's cut at
+  least as short.
+- Whatever an earlier version saved or sent still loads, and still counts if it did.
 
 The slab is evenly thick, so areas are stated as weights. Whether cuts fill a ticket goes by the
 scale's reading, which is rounded to a tenth of a gram. The film only proposes layouts, and
@@ -126,10 +129,11 @@ in one tab. No proof covers the browser's storage, or two tabs that save at once
   counts, and none if there isn't one.
 - Saving a layout that counts brings the stars that it earned, and saving any other changes nothing.
   Neither touches another ticket's layouts.
-- Saving a layout never loses a star at the present margin. It can push out a longer layout that
-  earned stars at a narrower margin, and those don't come back with that margin.
-- While a layout or a friend's cut is set aside, saving another never drops it. Once it counts
-  again, a shorter one can push it out.
+- Saving a layout never loses a star at the present margin. On your own tickets it loses none at any
+  other margin either, given the same lengths to beat there.
+- On your own tickets, saving a layout or a friend's cut that counts leaves, for each margin from 2
+  to 10, one that fills it and is as short as any that did, the new one included.
+- While a layout or a friend's cut is set aside, saving another never drops it.
 - Saved unfinished cuts come back, if at all, untangled and on their own ticket and slab.
 
 *Your own tickets, and links*

@@ -1,9 +1,9 @@
 import json
 import test_tabs { BrowserTab, css, open_blank_tab, role, wait }
 import ./player {
-  choose, coaching, comparison, copy_link, delete, everything_saved, follow, link_to, friends_length,
-  halve_first_slab, layouts_saved, length_shown, lengths_to_beat, open_job, open_page, swipe,
-  tag_texts, title_shown, titles_listed, write,
+  choose, coaching, comparison, copy_link, delete, everything_saved, follow, link_to,
+  friends_length, halve_first_slab, layouts_saved, length_shown, lengths_to_beat, open_job,
+  open_page, swipe, tag_texts, title_shown, titles_listed, write,
 }
 import ./rules/samples { best_cuts, big_tea, level_cut, pair, rail_of_pairs, relaxed, upright_cut }
 

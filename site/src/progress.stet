@@ -40,13 +40,8 @@ pub fn amend(job: Job, amendment: Amendment, marks: Marks?) {
 
 live saved = storage.slot("notebook", Notebook())
 
-// The job's best layouts, shortest first. More than six may count, just after a margin is widened.
-pub fn layouts(job: Job) -> List<Network> {
-  var best = @saved.value.layouts(job)
-  best.truncate(notebook.layouts_per_job)
-  best
-}
-
+// The job's best layouts, shortest first.
+pub fn layouts(job: Job) -> List<Network> { @saved.value.best(job) }
 pub fn layouts_set_aside(job: Job) -> List<Network> { @saved.value.set_aside(job) }
 
 // A job has no stars until its ticket has been filled.

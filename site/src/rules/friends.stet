@@ -7,7 +7,7 @@ import ./notebook { Sketch, counts, is_always_equaled, is_among, is_set_aside }
 
 pub type FriendsCuts {
   shortest: Map<Text, Sketch> = Map(),
-  // Earlier cuts that the margin was too narrow for, when the one in `shortest` came.
+  // The cuts that are kept for other margins than the one that `shortest` was chosen by.
   earlier: Map<Text, List<Sketch>> = Map(),
 }
 
@@ -68,24 +68,16 @@ pub fn FriendsCuts.keep(edit self, job: Job, sent: Network) {
   claim if counts(sent, job) and @all(job) returns _ and @layout(job) returns found {
     found is some(kept)
       and kept.length() <= sent.length()
-      and (identical(kept, sent) or identical(self, old self))
+      and (identical(kept, sent) or is_among(kept, (old self).all(job)))
       and if (old self).layout(job) is some(earlier) { kept.length() <= earlier.length() }
   }
 
   if not counts(sent, job) { return }
-  if @layout(job) is some(earlier) and earlier.length() <= sent.length() { return }
-  aside = @set_aside(job)
-  @earlier[job.id] = aside.map(Sketch.of)
-  @shortest[job.id] = Sketch.of(sent)
-  prove identical(@earlier[job.id].map(it => it.drawn_on(job.slab)), aside)
-  prove if @all(job) returns now {
-    identical(now, [sent] + aside)
-      and identical(now[0], sent)
-      and (every at, it in aside { identical(now[at + 1], it) })
-      and every it in now { identical(it, sent) or not counts(it, job) }
-  }
-
-  prove if @all(job) returns now and @layout(job) returns found { identical(found, some(now[0])) }
+  kept = notebook.worth_keeping(@all(job), sent, job, 1)
+  @shortest[job.id] = Sketch.of(kept[0])
+  @earlier[job.id] = kept[1..].map(Sketch.of)
+  prove identical(@earlier[job.id].map(it => it.drawn_on(job.slab)), kept[1..])
+  prove if @all(job) returns now { identical(now, kept) }
 }
 
 pub fn FriendsCuts.forget(edit self, job: Job) {

@@ -34,7 +34,8 @@ fn best_within(margin: Int) -> Network {
 test "a cut that a narrower margin sets aside comes back, though longer ones came meanwhile" {
   var sent = FriendsCuts()
   for margin in [10, 6, 2] {
-    expect sent.layout(with_margin(margin)) is none
+    // The straight cut fills every margin, so it's kept from the first time that it's sent.
+    expect sent.layout(with_margin(margin)) == if margin == 10 { none } else { upright_cut() }
     sent.keep(with_margin(margin), upright_cut())
     sent.keep(with_margin(margin), best_within(margin))
   }

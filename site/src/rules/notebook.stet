@@ -8,7 +8,7 @@ import ./slip
 import ./soundness { is_sound }
 import ./ticket { Ticket }
 
-pub const layouts_per_job = 6
+const layouts_per_job = 6
 
 // Two layouts whose lengths differ by less than this are taken to be the same one.
 const sameness = 0.005
@@ -106,8 +106,22 @@ pub fn Notebook.layouts(self, job: Job) -> List<Network> {
 
   claim is_shortest_first(result)
 
-  @page(job).filter(layout => counts(layout, job)).sorted_by(layout => layout.length())
+  ranked(@page(job), job)
 }
+
+fn ranked(layouts: [Network], job: Job) -> List<Network> {
+  claim every layout in result { is_among(layout, layouts) and counts(layout, job) }
+  claim every layout in layouts {
+    if counts(layout, job) { is_among(layout, result) }
+  }
+
+  claim is_shortest_first(result)
+
+  layouts.filter(layout => counts(layout, job)).sorted_by(layout => layout.length())
+}
+
+// Others may count too, but are only kept for the sake of another margin.
+pub fn Notebook.best(self, job: Job) -> List<Network> { thinned(@layouts(job), layouts_per_job) }
 
 pub fn Notebook.set_aside(self, job: Job) -> List<Network> {
   claim every layout in result { is_among(layout, @page(job)) and is_set_aside(layout, job) }
@@ -115,7 +129,11 @@ pub fn Notebook.set_aside(self, job: Job) -> List<Network> {
     if is_set_aside(layout, job) { is_among(layout, result) }
   }
 
-  @page(job).filter(layout => is_set_aside(layout, job)).sorted_by(layout => layout.length())
+  those_set_aside(@page(job), job).sorted_by(layout => layout.length())
+}
+
+fn those_set_aside(layouts: [Network], job: Job) -> List<Network> {
+  layouts.filter(layout => is_set_aside(layout, job))
 }
 
 pub fn Notebook.stars(self, job: Job) -> Int {
@@ -147,14 +165,20 @@ pub fn Notebook.keep(edit self, job: Job, layout: Network) {
   }
 
   claim if counts(layout, job) {
-    1 <= @page(job).size <= 6 + (old self).set_aside(job).size
-      and @page(job).count(it => counts(it, job)) <= 6
+    @page(job).size >= 1
       and counts(@page(job)[0], job)
       and @page(job)[0].length() <= layout.length()
       and every earlier in (old self).page(job) {
         if counts(earlier, job) { @page(job)[0].length() <= earlier.length() }
       }
   }
+
+  // Besides the best six and those that are set aside, it keeps at most one for each margin.
+  claim if counts(layout, job) {
+    @page(job).size <= 6 + those_set_aside((old self).page(job), job).size + 9
+  }
+
+  claim if counts(layout, job) and menu.has(job.id) { @page(job).size <= 6 }
 
   // Playing with a narrow margin never costs a layout that needs a wider one.
   claim every earlier in (old self).page(job) {
@@ -172,23 +196,35 @@ pub fn Notebook.keep(edit self, job: Job, layout: Network) {
   }
 
   if not counts(layout, job) { return }
-  candidates = (@layouts(job) + [layout]).sorted_by(it => it.length())
-
-  // The claims about the best layout all follow from this, since thinning keeps the first.
-  prove is_shortest_first(candidates)
-  prove every earlier in @page(job) {
-    if counts(earlier, job) { is_among(earlier, candidates) }
-  }
-
-  kept = thinned(candidates)
+  kept = worth_keeping(@page(job), layout, job, layouts_per_job)
   proof rounding_keeps_order(kept[0].length(), layout.length())
-  aside = @set_aside(job)
-  spec page = kept + aside
-  prove every it in page { identical(it.slab, job.slab) }
-  prove aside.count(it => counts(it, job)) == 0
-  prove page.count(it => counts(it, job)) <= 6
-  @pages[job.id] = (kept + aside).map(Sketch.of)
-  prove identical(@page(job), page)
+  @pages[job.id] = kept.map(Sketch.of)
+  prove identical(@page(job), kept)
+}
+
+// This follows from what `keep` claims. `edited` has the lengths to beat of its own margin.
+pub proof fn going_back_to_a_margin_costs_no_star(
+  before: Notebook,
+  after: Notebook,
+  job: Job,
+  edited: Job,
+  grams: Int,
+) {
+  require every earlier in before.page(job) { is_always_equaled(earlier, after.page(job), job) }
+  require not menu.has(job.id), edited.id == job.id, identical(edited.slab, job.slab)
+  require 2 <= grams <= 10, identical(edited.ticket, at_margin(job, grams).ticket)
+  claim if after.stars(edited) returns now and before.stars(edited) returns had { now >= had }
+
+  prove identical(before.page(edited), before.page(job))
+  prove identical(after.page(edited), after.page(job))
+  prove every earlier in before.page(job) { is_equaled(earlier, after.page(job), edited) }
+  prove every earlier in before.page(job) {
+    every other in after.page(job) {
+      if other.length() <= earlier.length() { other.centimeters() <= earlier.centimeters() }
+    }
+  } by {
+    rounding_keeps_order(other.length(), earlier.length())
+  }
 }
 
 pub fn Notebook.forget(edit self, job: Job) {
@@ -200,16 +236,76 @@ pub fn Notebook.forget(edit self, job: Job) {
   _ = @pages.swap_remove(job.id)
 }
 
+// The few shortest that count come first. Then come those that an edit of the margin could call
+// for.
+pub fn worth_keeping(saved: [Network], added: Network, job: Job, few: Size) -> List<Network> {
+  proved require few >= 1 and counts(added, job)
+  claim every kept in result {
+    identical(kept.slab, job.slab) and (identical(kept, added) or is_among(kept, saved))
+  }
+
+  claim 1 <= result.size <= few + those_set_aside(saved, job).size + 9
+  claim if menu.has(job.id) { result.size <= few }
+  claim counts(result[0], job) and result[0].length() <= added.length()
+  claim every earlier in saved {
+    if counts(earlier, job) { result[0].length() <= earlier.length() }
+  }
+
+  claim every earlier in saved {
+    if is_set_aside(earlier, job) { is_among(earlier, result) }
+  }
+
+  claim is_always_equaled(added, result, job)
+  claim every earlier in saved { is_always_equaled(earlier, result, job) }
+
+  layouts = saved + [added]
+  prove is_among(added, layouts) and every earlier in saved { is_among(earlier, layouts) }
+  var kept = thinned(ranked(layouts, job), few)
+  if menu.has(job.id) { return kept }
+  kept += those_set_aside(saved, job)
+  spec before = kept
+  for grams in slip.min_margin..=slip.max_margin {
+    invariant before.size <= kept.size <= before.size + grams - 2
+    invariant every at, it in before { identical(kept[at], it) }
+    invariant every it in kept { is_among(it, layouts) and identical(it.slab, job.slab) }
+    invariant every done in 2..grams {
+      every layout in layouts { is_equaled(layout, kept, at_margin(job, done)) }
+    }
+
+    if shortest_lacking(kept, layouts, at_margin(job, grams)) is some(shortest) {
+      kept.push(shortest)
+    }
+  }
+
+  kept
+}
+
+// The shortest of the layouts that count, unless one that's kept is as good.
+fn shortest_lacking(kept: [Network], layouts: [Network], job: Job) -> Network? {
+  claim if result is some(shortest) { is_among(shortest, layouts) and counts(shortest, job) }
+  claim every layout in layouts {
+    if result is some(shortest) {
+      not counts(layout, job) or shortest.length() <= layout.length()
+    } else {
+      is_equaled(layout, kept, job)
+    }
+  }
+
+  shortest = try ranked(layouts, job).first()
+  if kept.any(it => it.length() <= shortest.length() and counts(it, job)) { none } else { shortest }
+}
+
 // The first few layouts that aren't repeats.
-fn thinned(layouts: [Network]) -> List<Network> {
-  claim result.size <= layouts_per_job
+fn thinned(layouts: [Network], few: Size) -> List<Network> {
+  require few >= 1
+  claim result.size <= few
   claim every layout in result { is_among(layout, layouts) }
   claim if layouts.size > 0 { result.size > 0 and identical(result[0], layouts[0]) }
 
   var kept = List<Network>()
   for candidate in layouts {
     is_repeat = kept.any(other => other.length().is_near(candidate.length(), sameness))
-    if not is_repeat and kept.size < layouts_per_job { kept.push(candidate) }
+    if not is_repeat and kept.size < few { kept.push(candidate) }
   }
 
   kept

@@ -75,9 +75,29 @@ test "layouts that a narrower margin sets aside earn nothing, and outlast any nu
   expect book.layouts(wide).has(bowed(0.05)) and book.layouts(wide).has(bowed(0.11))
 }
 
+test "a layout that's kept for a narrower margin isn't listed as a seventh" {
+  (wide, narrow) = (with_margin(10.0), with_margin(2.0))
+  shorter = [0.03, 0.05, 0.065, 0.08, 0.09, 0.1].map(bowed)
+  var book = Notebook()
+  for layout in [waved(3), waved(2)] { book.keep(narrow, layout) }
+  for layout in shorter { book.keep(wide, layout) }
+  expect book.best(wide) == shorter and book.best(narrow) == [waved(2)]
+}
+
+// These are 20.003 and 20.006 cm long, and only the second is within 2 g.
+test "a layout that's kept for a narrower margin isn't listed as a repeat" {
+  (wide, narrow) = (with_margin(10.0), with_margin(2.0))
+  (uneven, even) = (bowed(0.03), waved_by(0.05))
+  var book = Notebook()
+  book.keep(narrow, even)
+  book.keep(wide, uneven)
+  expect book.best(wide) == [uneven] and book.best(narrow) == [even]
+}
+
 // The ends are moved down by as much as the bow lifts the middle, so the halves stay nearly even.
-fn waved(shift: Int) -> Network {
-  bow = 0.1 * F64(shift)
+fn waved(shift: Int) -> Network { waved_by(0.1 * F64(shift)) }
+
+fn waved_by(bow: F64) -> Network {
   dip = bow / 3.0
   Network { ..bowed(bow), junctions: [:on_rim(pi - dip), :on_rim(dip)] }
 }

@@ -55,7 +55,9 @@ fn first_slab_cut_by(made: Stroke) -> Network {
   knife.slice(Network { slab: menu.jobs[0].slab }, made, 2)
 }
 
-pub fn relaxed(slip: Slip, cuts: Network) -> Network { Bench(slip.ticket(), cuts).settled().network }
+pub fn relaxed(slip: Slip, cuts: Network) -> Network {
+  Bench(slip.ticket(), cuts).settled().network
+}
 
 pub fn straight_marks() -> Marks {
   Marks { best_known: Sketch.of(upright_cut()), record: Sketch.of(level_cut()) }

@@ -7,6 +7,7 @@ import ./ticket { Grams, Ticket }
 
 pub const min_orders = 2
 pub const max_orders = 8
+pub const min_margin = 2
 pub const max_margin = 10
 
 // A slab is numbered as the shop's ticket that has it, from 1. The weights are in whole grams.
@@ -32,7 +33,7 @@ fn is_invisible(text: Str) -> Bool {
 }
 
 pub fn is_order(grams: Int) -> Bool { 30 <= grams <= 300 }
-pub fn is_margin(grams: Int) -> Bool { 2 <= grams <= max_margin }
+pub fn is_margin(grams: Int) -> Bool { min_margin <= grams <= max_margin }
 
 pub fn Slip.flaw(self) -> Flaw? {
   claim (result is none)
