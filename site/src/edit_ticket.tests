@@ -355,6 +355,46 @@ test "a tab that follows an edit doesn't replace the cuts that were left last" {
   expect length_shown(first) == "19.21 cm" and set_aside(first) == ["17.09"]
 }
 
+fn storage_of(tab: BrowserTab) -> Map<Text, Text?> {
+  Map.of(tab.stored_keys(:local), key => (key, tab.stored(:local, key)))
+}
+
+// Gives a tab of another browser each write that led from one storage to the other.
+fn pass_on(before: Map<Text, Text?>, after: Map<Text, Text?>, to: BrowserTab) {
+  for key in before.keys() + after.keys() {
+    if before.get(key) != after.get(key) { to.store(:local, key, after.get(key) else none) }
+  }
+}
+
+// A real tab sees none of the others' saves while it's busy. So here each is in a browser of its
+// own, and hears only of the edit. Any tab's writes may then land after any other's.
+test "all that one edit relaxes is saved, however the tabs' saves overlap" {
+  set_time_limit(5m)
+  tabs = [open_written(big_tee), open_page(browser: "second"), open_page(browser: "third")]
+  for tab in tabs[1..] {
+    pass_on(Map(), storage_of(tabs[0]), tab)
+    choose(tab, "Big tee")
+  }
+
+  for at in each([0, 1], [1, 0]) {
+    before = storage_of(tabs[at])
+    if at == 0 { halve_first_slab(tabs[at]) } else { swipe(tabs[at], -15.0, -0.2, 15.0, -0.2) }
+    for other in tabs.filter(it => it != tabs[at]) { pass_on(before, storage_of(tabs[at]), other) }
+  }
+
+  (editor, start) = (tabs[each(0..3)], storage_of(tabs[0]))
+  set_margin(editor, 6)
+  for tab in tabs { tab.store(:local, "rail", editor.stored(:local, "rail")) }
+  expect tabs.all(it => has_margin(it, 6))
+  (written, later) = (tabs.map(storage_of), tabs[2])
+  for landing in [written, written.reversed()] {
+    pass_on(storage_of(later), start, later)
+    for storage in landing { pass_on(start, storage, later) }
+    later.reload()
+    expect layouts_saved(later) == ["17.09", "17.21", "20.79"] and stars(later) == 3
+  }
+}
+
 test "two tabs that edit different fields at once keep both edits" {
   set_time_limit(120s)
   (first, second) = two_tabs_on(big_tee)
