@@ -7,6 +7,7 @@ in Chromium.
 
     stet run --watch    # serves it locally, and needs Node 22.15 or later
     stet test           # runs the tests, some of them in Chromium
+    stet test --scripts # also tries two real tabs, and needs Python 3
     stet prove          # proves the claims
     stet release        # writes the site to site/dist
 
@@ -65,6 +66,7 @@ limits. It keeps its number, its cuts, your layouts and your friend's cut, in ev
 - **For each margin from 2 to 10, the ticket keeps your shortest layout that fills it, and the
   shortest friend's cut.** Only the best six that count are listed, and shorter ones can push out
   any other that counts.
+- Every open tab's cuts relax if they fill the new margin, and each of them is saved.
 - Only a field that you changed is saved, so an edit doesn't undo one from another tab.
 - Unfinished cuts that another tab left are weighed again too, and aren't replaced by this tab's.
 
@@ -197,9 +199,10 @@ The compiler also lets only shop.stet save a layout, or edit or delete a ticket 
   new ticket would get, reaches other tabs, and leaves other tickets' cuts, layouts and stars alone.
   That canceling one changes nothing, and that a refusal names the right ticket.
 - That two tabs don't undo each other's changes. Each change is made to the newest save, but a
-  browser has no lock on its storage, so of two that are made within milliseconds one can be lost.
-  A margin edit does lose one if two tabs have different cuts that fill the new margin: both relax,
-  and only one is saved. That's an open bug, in REVIEWS.md.
+  browser has no lock on its storage, so of two things that you do within milliseconds, one can be
+  lost.
+- That every layout which one edit relaxes is saved, whichever tab's save lands last. That's tried in
+  real tabs too, by test/two_tabs.py.
 - That a friend's cut earns nothing, and stays hidden until it's tied or beaten.
 - That the page gives the rules the right things. After each event in a page test, claims in
   shop.stet check that the open ticket is up to date, that every bench has its own ticket and slab,
@@ -217,7 +220,8 @@ real film would shrink a cut to nothing and change neighbors, this one stops, an
 In site/src, geometry/ and rules/ have no vars or views, and picture/ paints the canvas. The state
 is in shop.stet, hands.stet, replay.stet and progress.stet, and app.stet puts the views together.
 A ticket from new_ticket.stet or challenges.stet comes in through intake.stet. An edit goes from
-edit_ticket.stet through shop.stet, whose `follow_rail` brings each tab up to date.
+edit_ticket.stet through shop.stet, whose `follow_rail` brings each tab up to date. What
+that relaxes is saved by leaves.stet, and joins the notebook at the ticket's next save or edit.
 
 It uses Stet's look, icons, tabs, dialog, tooltips, shortcuts and undo. It leaves out toasts, since
 advice belongs in the one line above the board, and a refused ticket's reason in its dialog;

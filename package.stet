@@ -6,6 +6,8 @@ limits site
 
   // Stars come only from cuts on the bench, and a ticket is deleted only where the shop has asked.
   only site/src/shop may use site/src/progress.keep
+  only site/src/shop may use site/src/progress.keep_on_a_leaf
+  only site/src/progress may use site/src/leaves.add
   only site/src/shop may use site/src/progress.delete
 
   // An edit goes through the shop, which brings the benches up to date.

@@ -1,9 +1,9 @@
 import json
 import test_tabs { BrowserTab, css, role, wait }
 import ./player {
-  choose, coaching, comparison, copy_link, everything_saved, follow, link_to, friends_length,
-  halve_first_slab, hold_and_move, layouts_saved, length_shown, lengths_to_beat, open_page,
-  press_all, swipe, tag_texts, title_shown, titles_listed, write,
+  choose, coaching, comparison, copy_link, delete, everything_saved, follow, link_to,
+  friends_length, halve_first_slab, hold_and_move, layouts_saved, length_shown, lengths_to_beat,
+  open_page, press_all, swipe, tag_texts, title_shown, titles_listed, write,
 }
 import ./rules/knife
 import ./rules/network { Network }
@@ -393,6 +393,48 @@ test "all that one edit relaxes is saved, however the tabs' saves overlap" {
     later.reload()
     expect layouts_saved(later) == ["17.09", "17.21", "20.79"] and stars(later) == 3
   }
+}
+
+fn loose_leaves(tab: BrowserTab) -> List<Text> {
+  tab.stored_keys(:local).filter(key => key.starts_with("leaf/"))
+}
+
+test "what an edit relaxed shows in both tabs, and outlasts the next save, whatever that is" {
+  set_time_limit(120s)
+  (first, second) = two_tabs_on(big_tee)
+  halve_first_slab(first)
+  swipe(second, -15.0, -0.2, 15.0, -0.2)
+  set_margin(first, 6)
+  all: List<Text> = ["17.09", "17.21", "20.79"]
+  expect layouts_saved(first) == all and layouts_saved(second) == all
+  expect not loose_leaves(first).is_empty()
+  is_full = each(false, true)
+  first.set_storage_full(is_full)
+  if each(false, true) {
+    start_edit(first, "Title", "Other")
+  } else {
+    first.click("Put back the 20.79 cm layout")
+  }
+
+  expect loose_leaves(first).is_empty() == not is_full
+  first.reload()
+  expect layouts_saved(first) == all and layouts_saved(second) == all
+}
+
+test "a damaged leaf is ignored, and deleting a ticket takes its leaves" {
+  set_time_limit(120s)
+  tab = open_written(big_tee)
+  halve_first_slab(tab)
+  set_margin(tab, 6)
+  tab.click("Fresh slab")
+  [key] = loose_leaves(tab) else panic("the edit relaxed one layout")
+  saved = tab.stored(:local, key) else panic("it's listed")
+  tab.store(:local, key, saved.replace(`"margin":6`, `"margin":9000000000000000000`))
+  expect layouts_saved(tab) == ["17.21"]
+  tab.store(:local, key, saved)
+  expect layouts_saved(tab) == ["17.09", "17.21"]
+  delete(tab, "Big tee")
+  expect everything_saved(tab).all(text => text?.contains("cuts") == false)
 }
 
 test "two tabs that edit different fields at once keep both edits" {

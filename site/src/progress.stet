@@ -2,12 +2,13 @@
 // in the browser.
 import page
 import storage
+import ./leaves
 import ./rules/apprentice { Marks }
 import ./rules/bench { Bench }
 import ./rules/friends { FriendsCuts }
 import ./rules/menu { Job }
 import ./rules/network { Network }
-import ./rules/notebook { Notebook }
+import ./rules/notebook { Leaf, Notebook, Sketch }
 import ./rules/rail { Rail }
 import ./rules/slip { Amendment, Slip }
 import ./rules/unfinished { Unfinished }
@@ -36,18 +37,44 @@ pub fn slip_to_try(job: Job, amendment: Amendment) -> Slip? {
 
 pub fn amend(job: Job, amendment: Amendment, marks: Marks?) {
   @written.change(it => it.amend(job.id, amendment, marks))
+  gather_leaves(job)
 }
 
 live saved = storage.slot("notebook", Notebook())
+live book = with_leaves(@saved.value)
+
+fn with_leaves(take book: Notebook) -> Notebook {
+  for job in @jobs { book.take_in(job, leaves.of(job)) }
+  book
+}
 
 // The job's best layouts, shortest first.
-pub fn layouts(job: Job) -> List<Network> { @saved.value.best(job) }
-pub fn layouts_set_aside(job: Job) -> List<Network> { @saved.value.set_aside(job) }
+pub fn layouts(job: Job) -> List<Network> { @book.best(job) }
+pub fn layouts_set_aside(job: Job) -> List<Network> { @book.set_aside(job) }
 
 // A job has no stars until its ticket has been filled.
-pub live stars = @jobs.map(job => @saved.value.stars(job))
+pub live stars = @jobs.map(job => @book.stars(job))
 
-pub fn keep(job: Job, layout: Network) { @saved.change(it => it.keep(job, layout)) }
+pub fn keep(job: Job, layout: Network) {
+  gather_leaves(job)
+  @saved.change(it => it.keep(job, layout))
+}
+
+// This is for a save that other tabs may be making too.
+pub fn keep_on_a_leaf(job: Job, layout: Network) {
+  leaf = Leaf { margin: Slip.of(job).margin, sketch: Sketch.of(layout) }
+
+  // A notebook that can't be saved says so, and holds the layout until the tab is closed.
+  if not leaves.add(job, leaf) { keep(job, layout) }
+}
+
+// Only the tab that the player is using does this, so that no other is writing the notebook.
+fn gather_leaves(job: Job) {
+  loose = leaves.of(job)
+  if loose.is_empty() { return }
+  @saved.change(it => it.take_in(job, loose))
+  if not @saved.has_failed { leaves.remove(job) }
+}
 
 live under_way = storage.slot("unfinished", Map<Text, Unfinished>())
 
@@ -77,6 +104,7 @@ pub fn delete(job: Job) {
 
   @written.change(it => it.remove(job.id))
   @saved.change(it => it.forget(job))
+  leaves.remove(job)
   @received.change(it => it.forget(job))
   @under_way.change(it => _ = it.swap_remove(job.id))
 }

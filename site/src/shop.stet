@@ -139,7 +139,7 @@ pub fn follow_rail() {
 // Relaxes the cuts if they fill the edited ticket, and saves whatever has become of them.
 fn weigh_again(edited: Job, before: Bench) -> Bench {
   after = before.with_margin(edited.ticket.margin).settled()
-  if after.relaxed is not none { progress.keep(edited, after.numbered_by_order()) }
+  if after.relaxed is not none { progress.keep_on_a_leaf(edited, after.numbered_by_order()) }
   progress.replace_bench(edited, before, after)
   after
 }
