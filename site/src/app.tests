@@ -57,6 +57,54 @@ test "the knife won't cut more portions than were ordered, and says why" {
   expect tag_texts(tab).size == 2 and coaching(tab).starts_with("Every portion is cut already.")
 }
 
+// These show only until every portion is cut.
+fn plain_weights(tab: BrowserTab) -> List<F64> {
+  tag_texts(tab)
+    .map(text => text.strip_suffix(" g")?.to_float() else panic("it's a weight"))
+    .sorted()
+}
+
+test "a stroke right across a portion divides it, though a cut lies against the rim" {
+  set_time_limit(120s)
+  tab = open_job("The sumo stable")
+  is_dragged = each(false, true)
+  if is_dragged {
+    swipe(tab, -15.0, 3.0, 15.0, 3.0)
+    hold_and_move(tab, 0.0, 3.0, 0.0, 3.5)
+    for step in 8..=18 { aim(tab, 0.0, F64(step) / 2.0) }
+    tab.pointer_up()
+  } else {
+    swipe(tab, -15.0, 4.0, 15.0, 9.0)
+  }
+
+  (large, halves) = if is_dragged { (453.7, [219.2, 234.5]) } else { (491.8, [240.2, 251.6]) }
+  expect plain_weights(tab)[1].is_near(large, 0.2)
+  for x in -7..=7 {
+    swipe(tab, F64(x), -12.0, F64(x), 12.0)
+    heaviest = plain_weights(tab).reversed()
+    expect heaviest[0] < large - 50.0
+    if x == 0 {
+      expect heaviest[0].is_near(halves[1], 1.0) and heaviest[1].is_near(halves[0], 1.0)
+    }
+
+    tab.press("ctrl+z")
+  }
+}
+
+test "a stroke that has no room is told so, and one that falls short is told to go right across" {
+  tab = open_job("The sumo stable")
+  swipe(tab, -15.0, 3.0, 15.0, 3.0)
+  for (from, to) in [(1.5, 4.5), (-9.3, -9.3)] {
+    swipe(tab, -15.0, from, 15.0, to)
+    expect coaching(tab)
+      == "There's no room for a cut there. Try farther from the rim and the other cuts."
+  }
+
+  swipe(tab, 0.0, -12.0, 0.0, -6.0)
+  expect coaching(tab) == "That stroke didn't divide anything. Drag right across a portion."
+  expect tag_texts(tab).size == 2
+}
+
 test "dragging a tag onto another portion trades their orders" {
   tab = open_job("Tea for two")
   swipe(tab, -4.0, -12.0, -4.0, 12.0)
