@@ -1,5 +1,8 @@
+import random { Rng }
+import ./menu
 import ./samples { disc, halves, lumpy, stroke, tee }
 import ./search { hacked }
+import ./shaping
 import ./survey { agrees_with_survey }
 
 const whole = Network { slab: disc }
@@ -57,6 +60,64 @@ test "a stroke exactly through a corner leaves each portion as often as it enter
     through = Stroke { from: corner - reach, to: corner + reach }
     for portion in 0..network.portion_count() {
       expect hits_on_edge(network, portion, through).size % 2 == 0
+    }
+  }
+}
+
+fn any_point(edit rng: Rng) -> Point { Point(rng.float() - 0.5, rng.float() - 0.5) * 26.0 }
+
+// Random cuts, some of them dragged until they stop against the rim or each other.
+fn crowded(edit rng: Rng) -> Network {
+  var network = hacked(menu.jobs[rng.below(8)].slab, 2 + rng.below(3), rng.below(100000))
+  for _ in 0..=rng.below(3) {
+    (handle, target) =
+      (rng.choice(shaping.handles(network)) else panic("it's cut"), any_point(edit rng))
+    for _ in 0..3 { network = shaping.pull(network, handle, target) }
+  }
+
+  network
+}
+
+// Whether a new cut from edge to edge of a portion would plainly have room. It goes by the outline
+// alone: the cut ends well away from the junctions, leaves the edge at 17 degrees or more, and has
+// more than a crumb on each side.
+fn has_room(network: Network, portion: Int, made: Stroke) -> Bool {
+  (edge, length) = (network.outline(portion), made.from.distance_to(made.to))
+  middle = made.from.mix(made.to, 0.5)
+  for step in 1..100 {
+    share = F64(step) / 100.0
+    needed = min(0.3 * length * min(share, 1.0 - share), 0.3)
+    if path.distance(edge, made.from.mix(made.to, share)) < needed { return false }
+  }
+
+  network.positions().all(it => min(it.distance_to(made.from), it.distance_to(made.to)) > 1.1)
+    and path.encloses(edge, middle)
+    and path.distance(edge, middle) > 1.7
+}
+
+// Strokes from edge to edge of a portion, along a random line.
+fn strokes_across(network: Network, portion: Int, edit rng: Rng) -> List<Stroke> {
+  (from, to, edge) = (any_point(edit rng), any_point(edit rng), network.outline(portion))
+  stops = path.crossings(edge + edge[..1], from, to).map(it => it.along_line).sorted()
+  List.filled_by(stops.size / 2, at => Stroke {
+    from: from.mix(to, stops[2 * at]),
+    to: from.mix(to, stops[2 * at + 1]),
+  })
+}
+
+test "a stroke across a portion divides it if the new cut has room, however crowded the old ones are" (
+  seed: u16,
+) {
+  set_time_limit(120s)
+  var rng = random.new(seed)
+  network = crowded(edit rng)
+  for _ in 0..20 {
+    portion = rng.below(network.portion_count())
+    for made in strokes_across(network, portion, edit rng)
+        .filter(it => has_room(network, portion, it)) {
+      sliced = slice(network, made, 8)
+      expect sliced.areas()[portion] < network.areas()[portion] - 2.0
+      expect sliced.portion_count() == network.portion_count() + 1
     }
   }
 }
