@@ -58,3 +58,26 @@ test "the record is a few percent longer than the shortest, and never ties it" {
     == Marks { best_known: Sketch.of(bowed(0.0)), record: Sketch.of(bowed(0.4)) }
   expect Marks.among([0.0, 0.01].map(bowed)) is none
 }
+
+// Going back to a margin has him set its lengths again. If they came out shorter than an earlier
+// version's, the player would lose stars. So these numbers mustn't be brought up to date.
+test "he starts from the same slices that he always has" {
+  totals = menu.jobs.map(
+    job => List.filled_by(80, seed => search.hacked(job.slab, 7, seed).length()).sum()
+  )
+  expect totals.map(it => it.to_fixed(3)) == [
+    "5414.028", "5419.665", "5452.914", "5426.921", "5340.187", "5527.099", "5278.842", "5627.816",
+  ]
+}
+
+test "he sets the same lengths that he always has" {
+  set_time_limit(120s)
+  (slab, ticket, best, record) = each(
+    (menu.jobs[1].slab, menu.jobs[5].ticket, "51.39", "52.85"),
+    (menu.jobs[3].slab, menu.jobs[3].ticket, "42.88", "44.07"),
+    (menu.jobs[6].slab, menu.jobs[1].ticket, "25.19", "25.59"),
+  )
+  marks = try_out(slab, Ticket { ..ticket, margin: 5.0 }) else panic("he found fewer than two")
+  expect "{marks.best_known.drawn_on(slab).centimeters()}" == best
+  expect "{marks.record.drawn_on(slab).centimeters()}" == record
+}
