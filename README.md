@@ -20,6 +20,10 @@ in Chromium.
 4. **Rearrange.** Click a cut to flip or remove it, or drag one portion's name onto another. Once
    you've filled a ticket by hand, *Even out* does the weighing for your next tries at it.
 
+A stroke right across a portion divides it, however close another cut lies to the rim. That cut may
+give way by a hair, or the new one end a few millimeters along it. A stroke is refused, with "no
+room", if its own cut would leave a crumb, meet an edge at too fine an angle or crowd a junction.
+
 The portions rename themselves whenever that would fill the ticket. Once you've traded two names,
 they all stay where they are until you remove a cut or start from another layout.
 
@@ -178,7 +182,7 @@ The compiler also lets only shop.stet save a layout, or edit or delete a ticket 
   the board, to 0.01 cm² and 0.001 cm. Every step of six relaxations of each ticket is surveyed too,
   and may be only 0.01 g past the margin, which is the survey's own error.
 - That the knife, the tools and the film do anything, since one that always gave up would keep the
-  rules too.
+  rules too. Random strokes on crowded slabs have to cut wherever the portion's outline leaves room.
 - That the film finds a short layout, with cuts that meet at 120 degrees and meet the rim squarely.
   It finds a nearby resting place, so the same neighbors may do better elsewhere on the slab. It
   can also stop before it's at rest, with a long, thin crescent along the rim or with very unequal
@@ -190,7 +194,7 @@ The compiler also lets only shop.stet save a layout, or edit or delete a ticket 
 - That the layouts which are kept after the shortest are the next five, and that they last a reload.
 - That unfinished cuts last a reload, with the same weights and names.
 - That the apprentice finds two layouts at all, that they're good ones, and that he finds the same
-  ones in a browser as outside one. Timed by hand, he takes from 0.1 s for two orders to about 5 s
+  ones in a browser as outside one, and as earlier versions did. Timed by hand, he takes from 0.1 s for two orders to about 5 s
   for the most crowded eight, in a worker.
 - How a title is counted, that a good ticket or link is taken, and that a link reads back as it was
   written.

@@ -3,6 +3,7 @@ import ./geometry/point { Point }
 import ./replay
 import ./rules/bench { Bench }
 import ./rules/gesture { Gesture, Hold }
+import ./rules/knife
 import ./shop
 
 // What the tools and the keys act on.
@@ -73,6 +74,8 @@ pub fn release(by: Hand) {
     shop.refuse(
       if shop.current.has_every_portion() {
         "Every portion is cut already. To cut another way, click a cut and remove it."
+      } else if knife.reaches(shop.current.network, ended.stroke) {
+        "There's no room for a cut there. Try farther from the rim and the other cuts."
       } else {
         "That stroke didn't divide anything. Drag right across a portion."
       }

@@ -2,7 +2,7 @@
 import ../geometry/point { Point }
 import ../geometry/slab { Slab }
 import ./film
-import ./knife { Stroke }
+import ./knife { Blade, Stroke }
 import ./matching { Matching }
 import ./network { Cut, Network, rounding_keeps_order }
 import ./rearranging
@@ -194,7 +194,14 @@ pub fn Bench.halved(self) -> Bench? {
       and changed.network.portion_count() == @network.portion_count() + 1
   }
 
-  if @has_every_portion() { none } else { Bench(@ticket, try knife.halve_largest(@network)) }
+  if @has_every_portion() { return none }
+
+  // The cuts that are there give way only if they have to.
+  for blade in [Blade.plain, :forgiving] {
+    if knife.halve_largest(@network, blade) is some(halved) { return Bench(@ticket, halved) }
+  }
+
+  none
 }
 
 pub fn Bench.without(self, cut: Int) -> Bench? {

@@ -62,3 +62,9 @@ test "numbering the portions by order changes no measurement" (seed: u16) {
   expect is_sound(numbered) and numbered.length() == bench.network.length()
   expect bench.matching.order_of.map(order => numbered.areas()[order]) == bench.network.areas()
 }
+
+test "a portion can be halved, though a cut lies against the rim" {
+  var rng = random.new(each(1720, 3803))
+  bench = Bench(menu.jobs[7].ticket, knife.crowded(edit rng))
+  expect knife.halve_largest(bench.network, :plain) is none and bench.halved() is not none
+}

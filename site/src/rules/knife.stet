@@ -4,7 +4,7 @@ import math { pi, tau }
 import ../geometry/path
 import ../geometry/point { Point }
 import ./network { Cut, Network }
-import ./soundness { is_sound }
+import ./soundness { has_room_when_split, is_sound }
 
 // A stroke has to go this share of the way across a portion to divide it.
 const min_coverage = 0.4
@@ -13,6 +13,11 @@ const min_coverage = 0.4
 const clearance = 1.0
 
 pub data Stroke { from: Point, to: Point }
+
+// The player's knife finds a way to cut wherever the new cut has room. The apprentice's gives up
+// sooner, and has to stay as it is, since every written ticket's lengths depend on just what it
+// cuts.
+pub type Blade = forgiving | plain
 
 // A place on a portion's edge.
 type Landing = on_cut(index: Int, share: F64) | on_rim(angle: F64)
@@ -26,7 +31,7 @@ data Chord { entry: Hit, exit: Hit }
 fn Chord.covered(self) -> F64 { min(@exit.along, 1.0) - max(@entry.along, 0.0) }
 
 // Divides the portions in the order that the stroke reaches them, until there are `limit`.
-pub fn slice(network: Network, stroke: Stroke, limit: Int) -> Network {
+pub fn slice(network: Network, stroke: Stroke, limit: Int, blade: Blade = :forgiving) -> Network {
   claim if is_sound(network) { is_sound(result) }
   claim identical(result.slab, network.slab)
   claim network.portion_count() <= result.portion_count() <= max(limit, network.portion_count())
@@ -37,7 +42,7 @@ pub fn slice(network: Network, stroke: Stroke, limit: Int) -> Network {
     // rounding would decide which way the two junctions are staggered.
     aside = (stroke.to - stroke.from).unit().turned_left() * 0.03 * F64(turn)
     moved = Stroke { from: stroke.from + aside, to: stroke.to + aside }
-    divided = divide(sliced, portion, moved) else continue
+    divided = divide(sliced, portion, moved, blade) else continue
     if divided.portion_count() <= limit and is_sound(divided) { sliced = divided }
   }
 
@@ -45,7 +50,7 @@ pub fn slice(network: Network, stroke: Stroke, limit: Int) -> Network {
 }
 
 // Slices the largest portion by the shortest of several strokes through its middle.
-pub fn halve_largest(network: Network) -> Network? {
+pub fn halve_largest(network: Network, blade: Blade) -> Network? {
   claim if result is some(halved) {
     is_sound(halved)
       and identical(halved.slab, network.slab)
@@ -58,12 +63,17 @@ pub fn halve_largest(network: Network) -> Network? {
   var choices = List<Network>()
   for step in 0..12 {
     reach = Point.toward(pi * F64(step) / 12.0) * network.slab.half_width
-    halved =
-      divide(network, portion, Stroke { from: middle - reach, to: middle + reach }) else continue
+    through = Stroke { from: middle - reach, to: middle + reach }
+    halved = divide(network, portion, through, blade) else continue
     if is_sound(halved) { choices.push(halved) }
   }
 
   choices.min_by(choice => choice.length())
+}
+
+// Whether a stroke goes far enough across some portion to divide it, given the room.
+pub fn reaches(network: Network, stroke: Stroke) -> Bool {
+  not portions_reached(network, stroke).is_empty()
 }
 
 fn portions_reached(network: Network, stroke: Stroke) -> List<Int> {
@@ -77,21 +87,27 @@ fn portions_reached(network: Network, stroke: Stroke) -> List<Int> {
   reached.sorted_by(it => it.0).map(it => it.1)
 }
 
-fn divide(network: Network, portion: Int, stroke: Stroke) -> Network? {
+fn divide(network: Network, portion: Int, stroke: Stroke, blade: Blade) -> Network? {
   claim if result is some(divided) {
     identical(divided.slab, network.slab) and divided.portion_count() == network.portion_count() + 1
   }
 
   chord = try chord_across(network, portion, stroke)
+  var divided = network, exit = chord.exit.landing
 
-  // A sliver off the side of one cut isn't a portion that anyone means to make.
-  if (chord.entry.landing, chord.exit.landing) is (:on_cut(a, _), :on_cut(b, _)) and a == b {
-    return none
+  // If both ends are on one cut, the first will have split it in two.
+  if (chord.entry.landing, chord.exit.landing) is (:on_cut(a, first), :on_cut(b, second))
+      and a == b {
+    if blade == :plain { return none }
+    exit = if second < first {
+      :on_cut(a, second / first)
+    } else {
+      :on_cut(network.cuts.size, (second - first) / (1.0 - first))
+    }
   }
 
-  var divided = network
-  from = add_junction(edit divided, chord.entry.landing)
-  to = add_junction(edit divided, chord.exit.landing)
+  from = add_junction(edit divided, chord.entry.landing, blade)
+  to = add_junction(edit divided, exit, blade)
   cut = Cut { from, to, left: portion, right: network.portion_count() }
   if not hand_over_edge(edit divided, cut) { return none }
   divided.cuts.push(cut)
@@ -148,19 +164,55 @@ fn clear_crossings(side: [Point], stroke: Stroke, gap: F64) -> List<path.Crossin
     .map(it => path.Crossing { ..it, along_path: it.along_path.clamp(margin, 1.0 - margin) })
 }
 
-fn add_junction(edit network: Network, landing: Landing) -> Int {
+fn add_junction(edit network: Network, landing: Landing, blade: Blade) -> Int {
   junction = network.junctions.size
   match landing {
     :on_rim(angle) => network.junctions.push(:on_rim(angle))
-    :on_cut(index, share) => {
-      cut = network.cuts[index]
-      network.junctions.push(:inside(network.arc(cut).point_at(share)))
-      network.cuts[index] = Cut { ..cut, to: junction, bow: cut.bow * share }
-      network.cuts.push(Cut { ..cut, from: junction, bow: cut.bow * (1.0 - share) })
+    :on_cut(index, share) => match blade {
+      :plain => split(edit network, index, share)
+      :forgiving => split_clear(edit network, index, share)
     }
   }
 
   junction
+}
+
+// The cut keeps the part that's before the new junction, and the other part becomes the last cut.
+fn split(edit network: Network, index: Int, share: F64) {
+  (cut, junction) = (network.cuts[index], network.junctions.size)
+  network.junctions.push(:inside(network.arc(cut).point_at(share)))
+  network.cuts[index] = Cut { ..cut, to: junction, bow: cut.bow * share }
+  network.cuts.push(Cut { ..cut, from: junction, bow: cut.bow * (1.0 - share) })
+}
+
+// A cut's room is measured at the points of its trace. Its two parts get new points, which may be a
+// hair too close to the rim or to another cut, so the parts give way a little. If that isn't
+// enough, the junction goes to a point of the old trace, where the parts keep the old points.
+fn split_clear(edit network: Network, index: Int, share: F64) {
+  steps = F64(network.arc(network.cuts[index]).trace().size - 1)
+  for place in [share, (share * steps).floor() / steps, (share * steps).ceil() / steps] {
+    for leftward in [0.0, 0.02, -0.02, 0.05, -0.05] {
+      var tried = copy network
+      split(edit tried, index, place)
+      give_way(edit tried, index, leftward)
+      if has_room_when_split(tried) {
+        network = tried
+        return
+      }
+    }
+  }
+
+  split(edit network, index, share)
+}
+
+// Moves a cut that has just been split this many centimeters to its left. The parts bow that way
+// too, which lifts an end that lies along the rim.
+fn give_way(edit network: Network, index: Int, leftward: F64) {
+  last = network.cuts.size - 1
+  onward = network.arc(network.cuts[last])
+  step = Point.toward(onward.heading()).turned_left() * leftward
+  network.junctions[network.cuts[last].from] = :inside(onward.from + step)
+  for part in [index, last] { network.cuts[part].bow -= leftward * 0.2 }
 }
 
 // Walks around the part of a portion that a new cut has on its right, and renames it on each cut

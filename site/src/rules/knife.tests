@@ -44,7 +44,7 @@ test "the knife stops once there are enough portions" {
 }
 
 test "halving takes the short way across the largest portion" {
-  halved = halve_largest(tee) else panic("the bottom half can be halved")
+  halved = halve_largest(tee, each(Blade.all)) else panic("the bottom half can be halved")
   expect halved.weights(400.0)[..2] == [100.0, 100.0]
   expect halved.length().is_near(40.0, 0.3)
 }
@@ -67,7 +67,7 @@ test "a stroke exactly through a corner leaves each portion as often as it enter
 fn any_point(edit rng: Rng) -> Point { Point(rng.float() - 0.5, rng.float() - 0.5) * 26.0 }
 
 // Random cuts, some of them dragged until they stop against the rim or each other.
-fn crowded(edit rng: Rng) -> Network {
+pub fn crowded(edit rng: Rng) -> Network {
   var network = hacked(menu.jobs[rng.below(8)].slab, 2 + rng.below(3), rng.below(100000))
   for _ in 0..=rng.below(3) {
     (handle, target) =
@@ -105,19 +105,41 @@ fn strokes_across(network: Network, portion: Int, edit rng: Rng) -> List<Stroke>
   })
 }
 
-test "a stroke across a portion divides it if the new cut has room, however crowded the old ones are" (
-  seed: u16,
-) {
-  set_time_limit(120s)
-  var rng = random.new(seed)
+// Returns each network that a stroke made.
+fn expect_roomy_strokes_to_divide(seed: Int) -> List<Network> {
+  var rng = random.new(seed), results = List<Network>()
   network = crowded(edit rng)
   for _ in 0..20 {
     portion = rng.below(network.portion_count())
-    for made in strokes_across(network, portion, edit rng)
-        .filter(it => has_room(network, portion, it)) {
+    strokes = strokes_across(network, portion, edit rng)
+    for made in strokes.filter(it => has_room(network, portion, it)) {
       sliced = slice(network, made, 8)
       expect sliced.areas()[portion] < network.areas()[portion] - 2.0
       expect sliced.portion_count() == network.portion_count() + 1
+      results.push(sliced)
     }
   }
+
+  results
+}
+
+test "a stroke across a portion divides it if the new cut has room" (seed: u16) {
+  set_time_limit(120s)
+  _ = expect_roomy_strokes_to_divide(seed)
+}
+
+// These have a cut against a dent, along the rim at its end, in a fine wedge, and beside a crumb.
+test "cuts that give way to the knife still leave a real division" {
+  set_time_limit(120s)
+  seed = each(49044, 1619, 1976, 3803, 21550, 27163)
+  expect expect_roomy_strokes_to_divide(seed).all(agrees_with_survey)
+}
+
+// The cut is bowed up by 5.46 cm, on a circle of radius 11.88. What's above y = 2 is 40.01 cm².
+test "a stroke across the bulge of one cut divides it" {
+  start = each(-8.5, 8.5)
+  bulging = Network { ..halves, cuts: [Cut { ..halves.cuts[0], bow: -1.0 }] }
+  sliced = slice(bulging, stroke(start, 2.0, -start, 2.0), 4)
+  expect sliced.portion_count() == 3 and agrees_with_survey(sliced)
+  expect sliced.areas().sorted()[0].is_near(40.01, 0.1)
 }

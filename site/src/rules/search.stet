@@ -17,7 +17,12 @@ pub fn hacked(slab: Slab, portions: Int, seed: Int) -> Network {
   while network.portion_count() < portions {
     middle = Point(rng.float() - 0.5, rng.float() - 0.5) * 16.0
     reach = Point.toward(rng.float() * pi) * 4.0
-    network = knife.slice(network, Stroke { from: middle - reach, to: middle + reach }, portions)
+    network = knife.slice(
+      network,
+      Stroke { from: middle - reach, to: middle + reach },
+      portions,
+      blade: :plain,
+    )
   }
 
   network
@@ -37,7 +42,8 @@ pub fn changed(ticket: Ticket, network: Network, edit rng: Rng) -> Attempt? {
   cut = rng.below(network.cuts.size)
   match rng.below(3) {
     0 => attempt.network = try rearranging.flip(network, cut)
-    1 => attempt = Attempt(ticket, try knife.halve_largest(try rearranging.remove(network, cut)))
+    1 => attempt =
+      Attempt(ticket, try knife.halve_largest(try rearranging.remove(network, cut), :plain))
     else => {
       ordered = attempt.matching.order_of.map(order => ticket.orders[order])
       first = rng.below(ordered.size)

@@ -28,6 +28,18 @@ pub fn is_sound(network: Network) -> Bool {
     and are_cuts_clear(network)
 }
 
+// Whether the cuts still have room when some have been split, and wait for a new cut to join them.
+pub fn has_room_when_split(network: Network) -> Bool {
+  for junction in 0..network.junctions.size {
+    if network.spokes(junction).size == 3 and not agree_around(network, junction) { return false }
+  }
+
+  areas = network.areas()
+  network.cuts.all(cut => min(areas[cut.left], areas[cut.right]) >= min_area)
+    and are_junctions_apart(network)
+    and are_cuts_clear(network)
+}
+
 fn is_well_formed(network: Network) -> Bool {
   (junctions, portions) = (network.junctions.size, network.portion_count())
   network.cuts.all(
