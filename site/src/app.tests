@@ -580,6 +580,37 @@ test "the player is told when the film has pinched a cut" {
     .ends_with("The cut in the red spot wants to vanish, so click it and flip it.")
 }
 
+fn evened_out(title: Str, strokes: [(F64, F64, F64, F64)]) -> BrowserTab {
+  tab = open_job(title)
+  tab.set_reduced_motion(true)
+  tab.store(:local, "notebook", best_cuts)
+  for (x1, y1, x2, y2) in strokes { swipe(tab, x1, y1, x2, y2) }
+  tab.click("Even out")
+  tab
+}
+
+test "a red cut that can't be flipped gets other advice" {
+  set_time_limit(120s)
+  tab = evened_out("The sumo stable", [
+    (-15.0, 7.0, 15.0, 2.0), (9.0, -12.0, -2.0, 12.0), (-15.0, -1.0, 15.0, 2.0),
+  ])
+  expect length_shown(tab) == "50.07 cm"
+  expect coaching(tab).ends_with(
+    "The cut in the red spot has no room to turn, so take a fresh slab and slice another way."
+  )
+}
+
+test "a red cut that can be flipped keeps that advice" {
+  set_time_limit(120s)
+  tab = evened_out("Seven lucky gods", [
+    (-15.0, -9.0, 15.0, 2.0), (-8.0, -12.0, 9.0, 12.0), (-15.0, 5.0, 15.0, 4.0),
+    (-15.0, 8.0, 15.0, -6.0),
+  ])
+  expect length_shown(tab) == "64.85 cm"
+  expect coaching(tab)
+    .ends_with("The cut in the red spot wants to vanish, so click it and flip it.")
+}
+
 test "a saved layout that doesn't fill its ticket earns no stars, however short it is" {
   tab = open_job("Tea for two")
   ends = `"junctions": [{"on_rim": 0.0}, {"on_rim": 1.2}]`
