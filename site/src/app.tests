@@ -589,11 +589,11 @@ fn evened_out(title: Str, strokes: [(F64, F64, F64, F64)]) -> BrowserTab {
   tab
 }
 
+const wedged_strokes = [(-15.0, 7.0, 15.0, 2.0), (9.0, -12.0, -2.0, 12.0), (-15.0, -1.0, 15.0, 2.0)]
+
 test "a red cut that can't be flipped gets other advice" {
   set_time_limit(120s)
-  tab = evened_out("The sumo stable", [
-    (-15.0, 7.0, 15.0, 2.0), (9.0, -12.0, -2.0, 12.0), (-15.0, -1.0, 15.0, 2.0),
-  ])
+  tab = evened_out("The sumo stable", wedged_strokes)
   expect length_shown(tab) == "50.07 cm"
   expect coaching(tab).ends_with(
     "The cut in the red spot has no room to turn, so take a fresh slab and slice another way."
@@ -609,6 +609,23 @@ test "a red cut that can be flipped keeps that advice" {
   expect length_shown(tab) == "64.85 cm"
   expect coaching(tab)
     .ends_with("The cut in the red spot wants to vanish, so click it and flip it.")
+}
+
+// The claims in coach.stet judge each line.
+test "the line offers only what can be done, with any cut chosen or with none" {
+  set_time_limit(120s)
+  tab = match each(0..3) {
+    0 => evened_out("Three generations", [(-5.0, -12.0, -5.0, 12.0), (1.0, -12.0, 1.0, 12.0)])
+    1 => evened_out("Moon viewing", [
+      (-5.0, -12.0, -5.0, 12.0), (0.0, -12.0, 0.0, 12.0), (5.0, -12.0, 5.0, 12.0),
+    ])
+    else => evened_out("The sumo stable", wedged_strokes)
+  }
+
+  expect tab.count(css(".stamp")) == 1
+  tab.press(".")
+  expect coaching(tab).starts_with("You've chosen the red cut.")
+  for _ in 0..6 { tab.press(".") }
 }
 
 test "a saved layout that doesn't fill its ticket earns no stars, however short it is" {

@@ -7,6 +7,19 @@ import ./shop
 
 live advice = shop.refusal else next_step()
 
+// Whatever the line says to flip or remove, the buttons will.
+tested claim if shop.refusal is none and @advice.lower_ascii().contains("flip") {
+  any index, cut in shop.current.network.cuts {
+    shop.current.flipped(index) is not none
+      and (if @advice.contains("red spot") { film.pinched_cuts(shop.shown).has(cut) })
+      and (if @advice.contains("chosen") { hands.chosen == some(:handle(:cut(index))) })
+  }
+}
+
+tested claim if shop.refusal is none and @advice.lower_ascii().contains("remove") {
+  hands.chosen is some(:handle(:cut(index))) and shop.current.without(index) is not none
+}
+
 fn next_step() -> Text {
   (cut, ordered) = (shop.weights.size, shop.job.ticket.orders.size)
   if hands.chosen is some(:handle(:cut(_))) and hands.drag is none and not replay.play.running {
