@@ -212,12 +212,13 @@ The compiler also lets only shop.stet save a layout, or edit or delete a ticket 
   shop.stet check that the open ticket is up to date, that every bench has its own ticket and slab,
   that filled cuts have relaxed, and that a stamp is on a layout that fills the ticket, whose stars
   have been saved. Others, in hands.stet and board.stet, check that a handle that's chosen or
-  offered is really there.
+  offered is really there, and in coach.stet, that what the line says to flip or remove can be.
 - What the page draws and says, and how it answers the pointer and the keys. No test listens to the
   sounds.
 
 Three cuts meet at each junction inside the slab, and junctions stay half a centimeter apart. Where
 real film would shrink a cut to nothing and change neighbors, this one stops, and marks it in red.
+The line above the board says to flip or remove a cut only if that would work.
 
 ## The code
 

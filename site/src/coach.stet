@@ -3,6 +3,7 @@ import ./hands
 import ./replay
 import ./rules/film
 import ./rules/menu { Rank }
+import ./rules/network { Cut }
 import ./shop
 
 live advice = shop.refusal else next_step()
@@ -22,8 +23,9 @@ tested claim if shop.refusal is none and @advice.lower_ascii().contains("remove"
 
 fn next_step() -> Text {
   (cut, ordered) = (shop.weights.size, shop.job.ticket.orders.size)
-  if hands.chosen is some(:handle(:cut(_))) and hands.drag is none and not replay.play.running {
-    return "You've chosen the red cut. Flip it to change the neighbors, or remove it."
+  if hands.chosen is some(:handle(:cut(index))) and hands.drag is none and not replay.play.running {
+    can_remove = shop.current.without(index) is not none
+    return "You've chosen the red cut. {uses_of_a_cut(can_flip(index), can_remove)}"
   }
 
   if cut == 1 {
@@ -51,6 +53,23 @@ fn next_step() -> Text {
   "Now get the weights right. Drag a dark dot to move a junction, or drag a cut to bow it."
 }
 
+fn can_flip(cut: Int) -> Bool { shop.current.flipped(cut) is not none }
+
+fn can_flip_any(cuts: [Cut]) -> Bool {
+  for index, cut in shop.current.network.cuts {
+    if cuts.has(cut) and can_flip(index) { return true }
+  }
+
+  false
+}
+
+table uses_of_a_cut(is_flippable: Bool, is_removable: Bool) -> Str {
+  true  | true  => "Flip it to change the neighbors, or remove it."
+  true  | false => "Flip it to change the neighbors."
+  false | true  => "Drag it to bow it, or remove it."
+  false | false => "Drag it to bow it."
+}
+
 fn comment_on(rank: Rank) -> Text {
   (length, record, best) = (shop.shown.centimeters(), shop.job.record, shop.job.best_known)
   match rank {
@@ -62,16 +81,25 @@ fn comment_on(rank: Rank) -> Text {
   }
 }
 
-fn suggestion() -> Str {
-  if not film.pinched_cuts(shop.shown).is_empty() {
+fn suggestion() -> Text {
+  (pinched, orders) = (film.pinched_cuts(shop.shown), shop.job.ticket.orders)
+  if can_flip_any(pinched) {
     "The cut in the red spot wants to vanish, so click it and flip it."
+  } else if not pinched.is_empty() {
+    "The cut in the red spot has no room to turn, so take a fresh slab and slice another way."
   } else if shop.weights.size == 2 {
     "Try crossing the slab somewhere else."
-  } else if shop.job.ticket.orders.all(order => order == shop.job.ticket.orders[0]) {
-    "To go shorter, change the neighbors: flip a cut, or slice another way."
   } else {
-    "To go shorter, change the neighbors: flip a cut, or drag a name onto another portion."
+    ways = ways_to_rearrange(can_flip_any(shop.shown.cuts), orders.any(it => it != orders[0]))
+    "To go shorter, change the neighbors: {ways}."
   }
+}
+
+table ways_to_rearrange(has_flippable_cut: Bool, has_unequal_orders: Bool) -> Str {
+  true  | true  => "flip a cut, or drag a name onto another portion"
+  true  | false => "flip a cut, or slice another way"
+  false | true  => "slice another way, or drag a name onto another portion"
+  false | false => "slice another way"
 }
 
 pub view Coach() {
