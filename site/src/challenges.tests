@@ -5,6 +5,10 @@ import ./player {
   friends_length, halve_first_slab, layouts_saved, length_shown, lengths_to_beat, open_job,
   open_page, swipe, tag_texts, title_shown, titles_listed, write,
 }
+import ./rules/apprentice
+import ./rules/menu
+import ./rules/notebook { Notebook }
+import ./rules/rail { Rail }
 import ./rules/samples { best_cuts, big_tea, level_cut, pair, rail_of_pairs, relaxed, upright_cut }
 
 with test_tabs
@@ -48,6 +52,58 @@ test "a ticket keeps the shortest friend's cut, which a tie shows and a miss doe
   halve_first_slab(tab)
   wait(6s)
   expect comparison(tab) == "You tied your friend's cut." and tab.count(picture) == 1
+}
+
+const easy_sumo = Slip {
+  title: "Easy sumo",
+  slab_number: 4,
+  orders: [260, 70, 70, 70, 70],
+  margin: 5,
+}
+
+// Saves these as the layouts of the one ticket of the player's own.
+fn store_layouts(tab: BrowserTab, layouts: [Network]) {
+  rail = json.decode<Rail>(tab.stored(:local, "rail") else panic("it's saved"))
+  var book = Notebook()
+  for layout in layouts { book.keep(rail.jobs()[0], layout) }
+  tab.store(:local, "notebook", json.encode(book))
+}
+
+test "the line doesn't say that nobody has done better, when a friend or the player has" {
+  set_time_limit(120s)
+  sumo = json.decode<Notebook>(best_cuts).layouts(menu.jobs[3])[0]
+  marks = apprentice.try_out(easy_sumo.slab(), easy_sumo.ticket()) else panic("he finds two")
+  best_known = marks.best_known.drawn_on(easy_sumo.slab())
+  (tab, has_friend) = (open_page(), each(true, false))
+  tab.set_reduced_motion(true)
+  if has_friend { follow(tab, link_to(easy_sumo, sumo)) } else { write(tab, easy_sumo) }
+  store_layouts(tab, [best_known])
+  tab.click("Put back the 42.88 cm layout")
+  expect lengths_to_beat(tab)[1] == "42.88" and tab.count(css(".met")) == 3
+  if has_friend {
+    expect friends_length(tab) == ["Friend's cut 42.04"] and coaching(tab) == "A master's cut!"
+  } else {
+    expect coaching(tab) == "A master's cut! Nobody has found a shorter one for this ticket."
+  }
+
+  store_layouts(tab, [best_known, sumo])
+  tab.click("Put back the 42.04 cm layout")
+  expect length_shown(tab) == "41.95 cm"
+  expect coaching(tab) == "That's 0.93 cm shorter than the best known length!"
+  tab.click("Put back the 42.88 cm layout")
+  expect coaching(tab) == "A master's cut!"
+}
+
+test "a friend's cut that ties doesn't take away that nobody has done better" {
+  set_time_limit(120s)
+  tab = open_page()
+  if each(false, true) {
+    follow(tab, link_to(pair(0), relaxed(pair(0), upright_cut())))
+  }
+
+  halve_first_slab(tab)
+  wait(6s)
+  expect coaching(tab) == "A master's cut! Nobody has found a shorter one for this ticket."
 }
 
 test "a link has the shortest layout, and not the one on the board" {
