@@ -21,6 +21,12 @@ tested claim if shop.refusal is none and @advice.lower_ascii().contains("remove"
   hands.chosen is some(:handle(:cut(index))) and shop.current.without(index) is not none
 }
 
+// The line never speaks for everyone while the page holds a shorter layout.
+tested claim if @advice.contains("Nobody") or @advice.contains("any layout") {
+  (every own in shop.layouts { own.centimeters() >= shop.shown.centimeters() })
+    and if shop.friends_cut is some(theirs) { theirs.centimeters() >= shop.shown.centimeters() }
+}
+
 fn next_step() -> Text {
   (cut, ordered) = (shop.weights.size, shop.job.ticket.orders.size)
   if hands.chosen is some(:handle(:cut(index))) and hands.drag is none and not replay.play.running {
