@@ -81,7 +81,9 @@ shortest layout. Opening it opens that ticket, adding it if it's new, and lists 
 
 - A ticket shows only the shortest friend's cut that fills it. Each relaxing is compared with it,
   to the hundredth, and it's pictured only once you've tied or beaten it.
-- It never joins your layouts, earns a star, unlocks *Even out* or changes the ticket's lengths.
+- The line says that nobody has found a shorter layout only if neither your friend's cut nor one of
+  yours that counts is shorter, to the hundredth.
+- A friend's cut never joins your layouts, earns a star, unlocks *Even out* or changes the ticket's lengths.
 - A link that can't be read, breaks the limits or doesn't fill its ticket is refused with the
   reason, and changes nothing. A reload doesn't take a link in again.
 
@@ -212,7 +214,8 @@ The compiler also lets only shop.stet save a layout, or edit or delete a ticket 
   shop.stet check that the open ticket is up to date, that every bench has its own ticket and slab,
   that filled cuts have relaxed, and that a stamp is on a layout that fills the ticket, whose stars
   have been saved. Others, in hands.stet and board.stet, check that a handle that's chosen or
-  offered is really there, and in coach.stet, that what the line says to flip or remove can be.
+  offered is really there, and in coach.stet, that what the line says to flip or remove can be,
+  and that it doesn't say that nobody has done better when someone has.
 - What the page draws and says, and how it answers the pointer and the keys. No test listens to the
   sounds.
 

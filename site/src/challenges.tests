@@ -1,11 +1,11 @@
-import json
+import json { Json }
 import test_tabs { BrowserTab, css, open_blank_tab, role, wait }
 import ./player {
   choose, coaching, comparison, copy_link, delete, everything_saved, follow, link_to,
   friends_length, halve_first_slab, layouts_saved, length_shown, lengths_to_beat, open_job,
   open_page, swipe, tag_texts, title_shown, titles_listed, write,
 }
-import ./rules/apprentice
+import ./rules/apprentice { Marks }
 import ./rules/menu
 import ./rules/notebook { Notebook }
 import ./rules/rail { Rail }
@@ -61,6 +61,17 @@ const easy_sumo = Slip {
   margin: 5,
 }
 
+data SavedEntry { marks: Marks }
+SavedEntry is Json
+data SavedRail { entries: Map<Text, SavedEntry> }
+SavedRail is Json
+
+// Reading what the page's apprentice found is much quicker than having the test's find it again.
+fn stored_marks(tab: BrowserTab) -> Marks {
+  json.decode<SavedRail>(tab.stored(:local, "rail") else panic("it's saved")).entries
+    .values()[0].marks
+}
+
 // Saves these as the layouts of the one ticket of the player's own.
 fn store_layouts(tab: BrowserTab, layouts: [Network]) {
   rail = json.decode<Rail>(tab.stored(:local, "rail") else panic("it's saved"))
@@ -72,11 +83,10 @@ fn store_layouts(tab: BrowserTab, layouts: [Network]) {
 test "the line doesn't say that nobody has done better, when a friend or the player has" {
   set_time_limit(120s)
   sumo = json.decode<Notebook>(best_cuts).layouts(menu.jobs[3])[0]
-  marks = apprentice.try_out(easy_sumo.slab(), easy_sumo.ticket()) else panic("he finds two")
-  best_known = marks.best_known.drawn_on(easy_sumo.slab())
   (tab, has_friend) = (open_page(), each(true, false))
   tab.set_reduced_motion(true)
   if has_friend { follow(tab, link_to(easy_sumo, sumo)) } else { write(tab, easy_sumo) }
+  best_known = stored_marks(tab).best_known.drawn_on(easy_sumo.slab())
   store_layouts(tab, [best_known])
   tab.click("Put back the 42.88 cm layout")
   expect lengths_to_beat(tab)[1] == "42.88" and tab.count(css(".met")) == 3

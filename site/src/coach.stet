@@ -3,7 +3,7 @@ import ./hands
 import ./replay
 import ./rules/film
 import ./rules/menu { Rank }
-import ./rules/network { Cut }
+import ./rules/network { Centimeters, Cut }
 import ./shop
 
 live advice = shop.refusal else next_step()
@@ -22,7 +22,7 @@ tested claim if shop.refusal is none and @advice.lower_ascii().contains("remove"
 }
 
 // The line never speaks for everyone while the page holds a shorter layout.
-tested claim if @advice.contains("Nobody") or @advice.contains("any layout") {
+tested claim if @advice.contains("Nobody") {
   (every own in shop.layouts { own.centimeters() >= shop.shown.centimeters() })
     and if shop.friends_cut is some(theirs) { theirs.centimeters() >= shop.shown.centimeters() }
 }
@@ -79,12 +79,18 @@ table uses_of_a_cut(is_flippable: Bool, is_removable: Bool) -> Str {
 fn comment_on(rank: Rank) -> Text {
   (length, record, best) = (shop.shown.centimeters(), shop.job.record, shop.job.best_known)
   match rank {
-    :master if length < best => "That's {best - length} cm shorter than any layout we knew of!"
+    :master if length < best => "That's {best - length} cm shorter than the best known length!"
+    :master if holds_shorter_than(length) => "A master's cut!"
     :master => "A master's cut! Nobody has found a shorter one for this ticket."
     :record => "You beat the shop's record by {record - length} cm! {suggestion()}"
     :filled if length == record => "That ties the shop's record. {suggestion()}"
     :filled => "That's {length - record} cm over the shop's record. {suggestion()}"
   }
+}
+
+// A friend or the player may have beaten the best known length, which stays as it is.
+fn holds_shorter_than(length: Centimeters) -> Bool {
+  [shop.layouts.first(), shop.friends_cut].any(held => held is some(it) and it.centimeters() < length)
 }
 
 fn suggestion() -> Text {
