@@ -87,6 +87,15 @@ shortest layout. Opening it opens that ticket, adding it if it's new, and lists 
 - A link that can't be read, breaks the limits or doesn't fill its ticket is refused with the
   reason, and changes nothing. A reload doesn't take a link in again.
 
+## Known limits
+
+- The film can stop early, also on the shop's tickets, and putting the layout back may shorten it.
+- Writing a ticket needs WebAssembly, and so do changing its margin and receiving a new one.
+- A board that opens exactly 300 device pixels wide is drawn stretched.
+- One damaged value in the browser's storage can lose all your stars, or all your tickets.
+- A browser has no lock on its storage, so of two things that you do in two tabs within
+  milliseconds, one can be lost.
+
 ## The rules that it keeps
 
 - Every length that you're asked to beat, the apprentice's or a friend's, is the measured length of
@@ -187,8 +196,8 @@ The compiler also lets only shop.stet save a layout, or edit or delete a ticket 
   rules too. Random strokes on crowded slabs have to cut wherever the portion's outline leaves room.
 - That the film finds a short layout, with cuts that meet at 120 degrees and meet the rim squarely.
   It finds a nearby resting place, so the same neighbors may do better elsewhere on the slab. It
-  can also stop before it's at rest, with a long, thin crescent along the rim or with very unequal
-  orders, though that hasn't been seen on the shop's tickets.
+  can also stop before it's at rest, as with a long, thin crescent along the rim or with very
+  unequal orders.
 - That every ticket can be filled, every record beaten, and every best known length reached. The
   lengths come from the search in site/src/rules/search.tests, and a shorter layout may exist.
 - That a layout measures the same, and still counts, once its portions are renumbered for saving.
@@ -204,9 +213,7 @@ The compiler also lets only shop.stet save a layout, or edit or delete a ticket 
 - That an edit keeps the ticket's number, cuts, layouts and friend's cut, brings the lengths that a
   new ticket would get, reaches other tabs, and leaves other tickets' cuts, layouts and stars alone.
   That canceling one changes nothing, and that a refusal names the right ticket.
-- That two tabs don't undo each other's changes. Each change is made to the newest save, but a
-  browser has no lock on its storage, so of two things that you do within milliseconds, one can be
-  lost.
+- That two tabs don't undo each other's changes. Each change is made to the newest save.
 - That every layout which one edit relaxes is saved, whichever tab's save lands last. That's tried in
   real tabs too, by test/two_tabs.py.
 - That a friend's cut earns nothing, and stays hidden until it's tied or beaten.
