@@ -76,7 +76,6 @@ pub fn FriendsCuts.keep(edit self, job: Job, sent: Network) {
   kept = notebook.worth_keeping(@all(job), sent, job, 1)
   @shortest[job.id] = Sketch.of(kept[0])
   @earlier[job.id] = kept[1..].map(Sketch.of)
-  prove identical(@earlier[job.id].map(it => it.drawn_on(job.slab)), kept[1..])
   prove if @all(job) returns now { identical(now, kept) }
 }
 

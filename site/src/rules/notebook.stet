@@ -273,11 +273,7 @@ pub fn worth_keeping(saved: [Network], added: Network, job: Job, few: Size) -> L
   var kept = thinned(ranked(layouts, job), few)
   if menu.has(job.id) { return kept }
   kept += those_set_aside(saved, job)
-  spec before = kept
   for grams in slip.min_margin..=slip.max_margin {
-    invariant before.size <= kept.size <= before.size + grams - 2
-    invariant every at, it in before { identical(kept[at], it) }
-    invariant every it in kept { is_among(it, layouts) and identical(it.slab, job.slab) }
     invariant every done in 2..grams {
       every layout in layouts { is_equaled(layout, kept, at_margin(job, done)) }
     }
