@@ -83,7 +83,8 @@ shortest layout. Opening it opens that ticket, adding it if it's new, and lists 
   to the hundredth, and it's pictured only once you've tied or beaten it.
 - The line says that nobody has found a shorter layout only if neither your friend's cut nor one of
   yours that counts is shorter, to the hundredth.
-- A friend's cut never joins your layouts, earns a star, unlocks *Even out* or changes the ticket's lengths.
+- A friend's cut never joins your layouts, earns a star, unlocks *Even out* or changes the ticket's
+  lengths.
 - A link that can't be read, breaks the limits or doesn't fill its ticket is refused with the
   reason, and changes nothing. A reload doesn't take a link in again.
 
@@ -205,8 +206,8 @@ The compiler also lets only shop.stet save a layout, or edit or delete a ticket 
 - That the layouts which are kept after the shortest are the next five, and that they last a reload.
 - That unfinished cuts last a reload, with the same weights and names.
 - That the apprentice finds two layouts at all, that they're good ones, and that he finds the same
-  ones in a browser as outside one, and as earlier versions did. Timed by hand, he takes from 0.1 s for two orders to about 5 s
-  for the most crowded eight, in a worker.
+  ones in a browser as outside one, and as earlier versions did. Timed by hand, he takes from 0.1 s
+  for two orders to about 5 s for the most crowded eight, in a worker.
 - How a title is counted, that a good ticket or link is taken, and that a link reads back as it was
   written.
 - That a deletion is confirmed first, and leaves other tickets' unfinished cuts alone.
@@ -214,8 +215,8 @@ The compiler also lets only shop.stet save a layout, or edit or delete a ticket 
   new ticket would get, reaches other tabs, and leaves other tickets' cuts, layouts and stars alone.
   That canceling one changes nothing, and that a refusal names the right ticket.
 - That two tabs don't undo each other's changes. Each change is made to the newest save.
-- That every layout which one edit relaxes is saved, whichever tab's save lands last. That's tried in
-  real tabs too, by test/two_tabs.py.
+- That every layout which one edit relaxes reaches the notebook, whichever tab's save lands last.
+  That's tried in real tabs too, by test/two_tabs.py.
 - That a friend's cut earns nothing, and stays hidden until it's tied or beaten.
 - That the page gives the rules the right things. After each event in a page test, claims in
   shop.stet check that the open ticket is up to date, that every bench has its own ticket and slab,
@@ -235,8 +236,8 @@ The line above the board says to flip or remove a cut only if that would work.
 In site/src, geometry/ and rules/ have no vars or views, and picture/ paints the canvas. The state
 is in shop.stet, hands.stet, replay.stet and progress.stet, and app.stet puts the views together.
 A ticket from new_ticket.stet or challenges.stet comes in through intake.stet. An edit goes from
-edit_ticket.stet through shop.stet, whose `follow_rail` brings each tab up to date. What
-that relaxes is saved by leaves.stet, and joins the notebook at the ticket's next save or edit.
+edit_ticket.stet through shop.stet, whose `follow_rail` brings each tab up to date. What that relaxes
+is saved by leaves.stet, and joins the notebook at the ticket's next save or edit.
 
 It uses Stet's look, icons, tabs, dialog, tooltips, shortcuts and undo. It leaves out toasts, since
 advice belongs in the one line above the board, and a refused ticket's reason in its dialog;

@@ -90,7 +90,9 @@ fn comment_on(rank: Rank) -> Text {
 
 // A friend or the player may have beaten the best known length, which stays as it is.
 fn holds_shorter_than(length: Centimeters) -> Bool {
-  [shop.layouts.first(), shop.friends_cut].any(held => held is some(it) and it.centimeters() < length)
+  [shop.layouts.first(), shop.friends_cut].any(
+    held => held is some(it) and it.centimeters() < length
+  )
 }
 
 fn suggestion() -> Text {

@@ -246,8 +246,7 @@ pub fn Notebook.forget(edit self, job: Job) {
   _ = @pages.swap_remove(job.id)
 }
 
-// The few shortest that count come first. Then come those that an edit of the margin could call
-// for.
+// The few shortest that count come first, and then those that another margin would call for.
 pub fn worth_keeping(saved: [Network], added: Network, job: Job, few: Size) -> List<Network> {
   proved require few >= 1 and counts(added, job)
   claim every kept in result {
