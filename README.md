@@ -91,6 +91,7 @@ shortest layout. Opening it opens that ticket, adding it if it's new, and lists 
 ## Known limits
 
 - The film can stop early, also on the shop's tickets, and putting the layout back may shorten it.
+- A stroke through several portions can skip one of them without a message.
 - Writing a ticket needs WebAssembly, and so do changing its margin and receiving a new one.
 - A board that opens exactly 300 device pixels wide is drawn stretched.
 - One damaged value in the browser's storage can lose all your stars, or all your tickets.
