@@ -10,8 +10,7 @@ import ./player {
   open_job, pixels, press_all, slab, swipe, tag_texts, title_shown, titles_listed,
 }
 import ./rules/menu
-import ./rules/notebook { Notebook }
-import ./rules/samples { best_cuts, rail_of_pairs }
+import ./rules/samples { best_cuts, best_layout, rail_of_pairs }
 import ./rules/shaping
 import ./toppings { Topping }
 
@@ -429,7 +428,7 @@ test "on a phone, every handle of the largest ticket is drawn over the tags" {
   tab.click("Put back the 63.92 cm layout")
   wait(1s)
   expect tab.count(css(".tag ~ #overlay")) == 1 and tab.count(css("#overlay ~ *")) == 0
-  layout = json.decode<Notebook>(best_cuts).layouts(menu.jobs[7])[0]
+  layout = best_layout(menu.jobs[7])
   for handle in shaping.handles(layout) {
     (across, down) = pixels(tab, handle.position(layout).x, handle.position(layout).y)
     color = tab.color_at(css("#overlay"), across, down)

@@ -1,15 +1,17 @@
 import json { Json }
 import test_tabs { BrowserTab, css, open_blank_tab, role, wait }
 import ./player {
-  choose, coaching, comparison, copy_link, delete, everything_saved, follow, link_to,
-  friends_length, halve_first_slab, layouts_saved, length_shown, lengths_to_beat, open_job,
-  open_page, swipe, tag_texts, title_shown, titles_listed, write,
+  coaching, comparison, copy_link, delete, everything_saved, follow, friends_length,
+  halve_first_slab, layouts_saved, length_shown, lengths_to_beat, link_to, open_job, open_page,
+  swipe, tag_texts, title_shown, titles_listed, write,
 }
 import ./rules/apprentice { Marks }
 import ./rules/menu
 import ./rules/notebook { Notebook }
 import ./rules/rail { Rail }
-import ./rules/samples { best_cuts, big_tea, level_cut, pair, rail_of_pairs, relaxed, upright_cut }
+import ./rules/samples {
+  best_cuts, best_layout, big_tee_within, level_cut, pair, rail_of_pairs, relaxed, upright_cut,
+}
 
 with test_tabs
 
@@ -82,7 +84,7 @@ fn store_layouts(tab: BrowserTab, layouts: [Network]) {
 
 test "the line doesn't say that nobody has done better, when a friend or the player has" {
   set_time_limit(120s)
-  sumo = json.decode<Notebook>(best_cuts).layouts(menu.jobs[3])[0]
+  sumo = best_layout(menu.jobs[3])
   (tab, has_friend) = (open_page(), each(true, false))
   tab.set_reduced_motion(true)
   if has_friend { follow(tab, link_to(easy_sumo, sumo)) } else { write(tab, easy_sumo) }
@@ -119,7 +121,7 @@ test "a friend's cut that ties doesn't take away that nobody has done better" {
 test "a link has the shortest layout, and not the one on the board" {
   set_time_limit(120s)
   sender = open_page(browser: "friend")
-  write(sender, Slip { ..big_tea, title: "餅 & <b>tea</b> #1?" })
+  write(sender, Slip { ..big_tee_within(6), title: "餅 & <b>tea</b> #1?" })
   halve_first_slab(sender)
   sender.click("Fresh slab")
   swipe(sender, -15.0, -0.2, 15.0, -0.2)
@@ -145,13 +147,16 @@ test "a bad link is refused with the reason, and changes nothing" {
   tab = open_job("Moon viewing")
   tab.press("h")
   before = (tab.screen(), everything_saved(tab))
-  layout = relaxed(big_tea, upright_cut())
-  whole = link_to(big_tea, layout)
+  layout = relaxed(big_tee_within(6), upright_cut())
+  whole = link_to(big_tee_within(6), layout)
   for (link, reason) in [
     ("{whole[..whole.size / 2]}", "can't be read"),
-    (link_to(Slip { ..big_tea, margin: 2 }, layout), "doesn't fill its ticket"),
-    (link_to(Slip { ..big_tea, orders: [240, 210, 30] }, layout), "doesn't fill its ticket"),
-    (link_to(Slip { ..big_tea, margin: 11 }, layout), "The margin is 2 to 10 whole grams."),
+    (link_to(big_tee_within(2), layout), "doesn't fill its ticket"),
+    (
+      link_to(Slip { ..big_tee_within(6), orders: [240, 210, 30] }, layout),
+      "doesn't fill its ticket",
+    ),
+    (link_to(big_tee_within(11), layout), "The margin is 2 to 10 whole grams."),
   ] {
     follow(tab, link)
     expect tab.has_text(role(:alert), reason)
@@ -165,7 +170,7 @@ test "with twelve tickets, a link to a new one is refused, and a link to one of 
   tab = open_page()
   tab.store(:local, "rail", json.encode(rail_of_pairs(12)))
   before = everything_saved(tab)
-  follow(tab, link_to(big_tea, upright_cut()))
+  follow(tab, link_to(big_tee_within(6), upright_cut()))
   expect tab.has_text(role(:alert), "keeps twelve tickets") and everything_saved(tab) == before
 
   // This beats the best known length, which stays as it was.
@@ -176,22 +181,22 @@ test "with twelve tickets, a link to a new one is refused, and a link to one of 
 
 test "a received ticket stays deleted after a reload, and is as new when it's written again" {
   set_time_limit(120s)
-  tab = open_page(address: link_to(big_tea, upright_cut()))
+  tab = open_page(address: link_to(big_tee_within(6), upright_cut()))
   wait(1s)
   halve_first_slab(tab)
   expect tab.count(css(".met")) == 3 and friends_length(tab) == ["Friend's cut 17.89"]
-  delete(tab, "Big tea")
+  delete(tab, "Big tee")
   tab.reload()
   wait(1s)
   expect titles_listed(tab).size == 8
   expect everything_saved(tab).all(text => text?.contains("cuts") == false)
-  write(tab, big_tea)
+  write(tab, big_tee_within(6))
   expect tag_texts(tab) == ["480.0 g"] and tab.count(css(".met")) == 0
   expect layouts_saved(tab) == [] and friends_length(tab) == []
 }
 
 test "a link that's canceled while the apprentice works adds nothing" {
-  tab = open_page(address: link_to(big_tea, upright_cut()))
+  tab = open_page(address: link_to(big_tee_within(6), upright_cut()))
   tab.click("Cancel")
   wait(1s)
   expect tab.address() == "/" and everything_saved(tab) == []
@@ -204,7 +209,7 @@ test "stars and unfinished cuts from before there were challenges are still ther
   cuts = `"cuts":[{"from":0,"to":1,"left":0,"right":1,"bow":0.0}]`
   tab.store(:local, "unfinished", `{"tea":{` + "{ends},{cuts}" + `,"is_named_by_hand":false}}`)
   tab.store(:local, "notebook", best_cuts)
-  for sent in [big_tea, pair(0)] { follow(tab, link_to(sent, upright_cut())) }
+  for sent in [big_tee_within(6), pair(0)] { follow(tab, link_to(sent, upright_cut())) }
   expect tab.texts(css(".stars")).count(stars => stars == "★★★") == 8
   expect title_shown(tab) == "Tea for two" and tag_texts(tab).size == 2
 }

@@ -10,12 +10,10 @@ import ./rules/network { Network }
 import ./rules/notebook { Notebook }
 import ./rules/rail { Rail }
 import ./rules/samples {
-  best_cuts, big_tea, pair, rail_of_pairs, relaxed, straight_marks, stroke, upright_cut,
+  best_cuts, big_tee_within, pair, rail_of_pairs, relaxed, straight_marks, stroke, upright_cut,
 }
 
 with test_tabs
-
-const big_tee = Slip { title: "Big tee", slab_number: 1, orders: [240, 240], margin: 2 }
 
 fn stars(tab: BrowserTab) -> Int { tab.count(css(".met")) }
 fn number_shown(tab: BrowserTab) -> Text { tab.texts(css(".ticket .eyebrow"))[0] }
@@ -57,20 +55,20 @@ fn open_pair(number: Int, of: Int) -> BrowserTab {
 
 test "a new title changes nothing else, needs no wait, lasts a reload and goes into links" {
   set_time_limit(120s)
-  tab = open_written(big_tee)
+  tab = open_written(big_tee_within(2))
   halve_first_slab(tab)
   wait(6s)
-  start_edit(tab, "Title", " Big tea ")
-  expect title_shown(tab) == "Big tea" and not tab.is_visible("Save")
+  start_edit(tab, "Title", " Renamed ")
+  expect title_shown(tab) == "Renamed" and not tab.is_visible("Save")
   expect number_shown(tab) == "Ticket 9" and length_shown(tab) == "17.21 cm" and stars(tab) == 3
   expect layouts_saved(tab) == ["17.21"] and lengths_to_beat(tab) == ["17.75", "17.21"]
   tab.click("Undo")
   expect tag_texts(tab) == ["480.0 g"]
   tab.reload()
-  expect title_shown(tab) == "Big tea"
+  expect title_shown(tab) == "Renamed"
   friend = open_page(address: copy_link(tab), browser: "friend")
   wait(1s)
-  expect titles_listed(friend)[8..] == ["Big tea"]
+  expect titles_listed(friend)[8..] == ["Renamed"]
 }
 
 test "a new title shows in another tab, without stopping its stroke" {
@@ -98,7 +96,7 @@ test "a ticket that's deleted in another tab takes its form with it, and doesn't
 
 test "a wider margin brings new lengths, relaxes the cut further, and shows in another tab" {
   set_time_limit(120s)
-  (tab, second) = (open_written(big_tee), open_page())
+  (tab, second) = (open_written(big_tee_within(2)), open_page())
   choose(second, "Big tee")
   halve_first_slab(tab)
   set_margin(tab, 6)
@@ -111,7 +109,7 @@ test "a wider margin brings new lengths, relaxes the cut further, and shows in a
 
 test "a saved layout isn't relaxed again, and is rated by the new lengths" {
   set_time_limit(120s)
-  tab = open_written(big_tee)
+  tab = open_written(big_tee_within(2))
   halve_first_slab(tab)
   tab.click("Fresh slab")
   set_margin(tab, 6)
@@ -124,7 +122,7 @@ test "a saved layout isn't relaxed again, and is rated by the new lengths" {
 
 test "cuts that fill the ticket only with the new margin relax at once" {
   set_time_limit(120s)
-  tab = open_written(big_tee)
+  tab = open_written(big_tee_within(2))
   swipe(tab, -15.0, -0.2, 15.0, -0.2)
   expect weights(tab) == ["236.1 g", "243.9 g"] and stars(tab) == 0
   set_margin(tab, 6)
@@ -135,7 +133,7 @@ test "cuts that fill the ticket only with the new margin relax at once" {
 
 test "a received ticket keeps its friend's cut, which still earns nothing" {
   set_time_limit(120s)
-  sender = open_written(big_tee, browser: "friend")
+  sender = open_written(big_tee_within(2), browser: "friend")
   halve_first_slab(sender)
   tab = open_page(address: copy_link(sender))
   wait(1s)
@@ -202,7 +200,7 @@ test "one of twelve tickets can be edited, unless that's canceled, and the other
   tab = open_pair(2, 2)
   tab.store(:local, "notebook", best_cuts)
   swipe(tab, -4.0, -12.0, -4.0, 12.0)
-  write(tab, big_tee)
+  write(tab, big_tee_within(2))
   var hung = stored_rail(tab)
   for number in 3..=11 {
     _ = hung.hang("pair-{number}", pair(number), straight_marks())
@@ -230,7 +228,7 @@ fn set_aside(tab: BrowserTab) -> List<Text> { tab.texts(css(".set-aside button")
 
 test "a narrower margin keeps the cut, and sets aside what doesn't fit until it's widened again" {
   set_time_limit(120s)
-  tab = open_written(big_tea)
+  tab = open_written(big_tee_within(6))
   halve_first_slab(tab)
   tab.visit(copy_link(tab))
   wait(1s)
@@ -259,10 +257,10 @@ test "a narrower margin keeps the cut, and sets aside what doesn't fit until it'
 
 test "a wider margin lists only the best six" {
   set_time_limit(120s)
-  tab = open_written(big_tee)
+  tab = open_written(big_tee_within(2))
   var book = Notebook()
   for (margin, places) in [(10, [-0.85, -0.8, -0.75, -0.7]), (2, [-0.54, -0.49, -0.44])] {
-    job = Job { ..stored_rail(tab).jobs()[0], ticket: Slip { ..big_tee, margin }.ticket() }
+    job = Job { ..stored_rail(tab).jobs()[0], ticket: big_tee_within(margin).ticket() }
     for x in places {
       book.keep(job, knife.slice(Network { slab: job.slab }, stroke(x, -12.0, x, 12.0), 2))
     }
@@ -277,7 +275,7 @@ test "a wider margin lists only the best six" {
 
 test "trying every wider margin and coming back loses neither the layout nor its stars" {
   set_time_limit(120s)
-  tab = open_written(big_tee)
+  tab = open_written(big_tee_within(2))
   halve_first_slab(tab)
   for margin in 3..=8 { set_margin(tab, margin) }
   wider: List<Text> = ["17.02", "17.05", "17.09", "17.12", "17.15", "17.18"]
@@ -293,9 +291,9 @@ test "trying every wider margin and coming back loses neither the layout nor its
 test "a friend's cut comes back with its margin, though a shorter one came for a wider margin" {
   set_time_limit(120s)
   tab = open_page()
-  follow(tab, link_to(big_tee, relaxed(big_tee, upright_cut())))
+  follow(tab, link_to(big_tee_within(2), relaxed(big_tee_within(2), upright_cut())))
   set_margin(tab, 6)
-  follow(tab, link_to(big_tea, relaxed(big_tea, upright_cut())))
+  follow(tab, link_to(big_tee_within(6), relaxed(big_tee_within(6), upright_cut())))
   expect friends_length(tab) == ["Friend's cut 17.09"]
   set_margin(tab, 2)
   expect friends_length(tab) == ["Friend's cut 17.21"]
@@ -312,7 +310,7 @@ fn two_tabs_on(written: Slip) -> (BrowserTab, BrowserTab) {
 
 test "another tab weighs its own cuts again and forgets its Undo, wherever it was" {
   set_time_limit(120s)
-  (first, second) = two_tabs_on(big_tee)
+  (first, second) = two_tabs_on(big_tee_within(2))
   swipe(second, -15.0, -0.2, 15.0, -0.2)
   choose(second, "Moon viewing")
   second.press("h")
@@ -332,7 +330,7 @@ test "another tab weighs its own cuts again and forgets its Undo, wherever it wa
 
 test "cuts that a closed tab left unfinished outlast an edit, or relax if they now fill it" {
   set_time_limit(120s)
-  (first, second) = two_tabs_on(big_tee)
+  (first, second) = two_tabs_on(big_tee_within(2))
   swipe(second, -15.0, -0.2, 15.0, -0.2)
   second.close()
   set_margin(first, 3)
@@ -346,7 +344,7 @@ test "cuts that a closed tab left unfinished outlast an edit, or relax if they n
 
 test "a tab that follows an edit doesn't replace the cuts that were left last" {
   set_time_limit(120s)
-  (first, second) = two_tabs_on(big_tea)
+  (first, second) = two_tabs_on(big_tee_within(6))
   halve_first_slab(second)
   swipe(first, -4.0, -12.0, -4.0, 12.0)
   set_margin(each(first, second), 2)
@@ -370,7 +368,11 @@ fn pass_on(before: Map<Text, Text?>, after: Map<Text, Text?>, to: BrowserTab) {
 // own, and hears only of the edit. Any tab's writes may then land after any other's.
 test "all that one edit relaxes is saved, however the tabs' saves overlap" {
   set_time_limit(5m)
-  tabs = [open_written(big_tee), open_page(browser: "second"), open_page(browser: "third")]
+  tabs = [
+    open_written(big_tee_within(2)),
+    open_page(browser: "second"),
+    open_page(browser: "third"),
+  ]
   for tab in tabs[1..] {
     pass_on(Map(), storage_of(tabs[0]), tab)
     choose(tab, "Big tee")
@@ -401,7 +403,7 @@ fn loose_leaves(tab: BrowserTab) -> List<Text> {
 
 test "what an edit relaxed shows in both tabs, and outlasts the next save, whatever that is" {
   set_time_limit(120s)
-  (first, second) = two_tabs_on(big_tee)
+  (first, second) = two_tabs_on(big_tee_within(2))
   halve_first_slab(first)
   swipe(second, -15.0, -0.2, 15.0, -0.2)
   set_margin(first, 6)
@@ -423,7 +425,7 @@ test "what an edit relaxed shows in both tabs, and outlasts the next save, whate
 
 test "a damaged leaf is ignored, and deleting a ticket takes its leaves" {
   set_time_limit(120s)
-  tab = open_written(big_tee)
+  tab = open_written(big_tee_within(2))
   halve_first_slab(tab)
   set_margin(tab, 6)
   tab.click("Fresh slab")
@@ -439,23 +441,23 @@ test "a damaged leaf is ignored, and deleting a ticket takes its leaves" {
 
 test "two tabs that edit different fields at once keep both edits" {
   set_time_limit(120s)
-  (first, second) = two_tabs_on(big_tee)
+  (first, second) = two_tabs_on(big_tee_within(2))
   second.click("Edit this ticket")
-  second.type("Title", "Big tea")
+  second.type("Title", "Renamed")
   start_edit(first, "Margin", "6")
   if each(true, false) { wait(1s) }
   second.click("Save")
   wait(1s)
   for tab in [first, second] {
-    expect title_shown(tab) == "Big tea" and has_margin(tab, 6)
+    expect title_shown(tab) == "Renamed" and has_margin(tab, 6)
     expect lengths_to_beat(tab) == ["20.79", "17.09"]
   }
 }
 
 test "of two tabs that edit two tickets into the same one at once, the second is refused" {
   set_time_limit(120s)
-  first = open_written(big_tee)
-  second = open_written(Slip { ..big_tee, title: "Other", margin: 3 })
+  first = open_written(big_tee_within(2))
+  second = open_written(Slip { ..big_tee_within(3), title: "Other" })
   for tab in [first, second] { start_edit(tab, "Margin", "6") }
   wait(1s)
   expect has_margin(first, 6) and second.has_text(role(:alert), "ticket 9, “Big tee”")
@@ -476,7 +478,7 @@ test "a tab that missed a new margin takes it in with its own edit" {
 
 test "when the browser's storage is full, an edited ticket can still be played" {
   set_time_limit(120s)
-  tab = open_written(big_tee)
+  tab = open_written(big_tee_within(2))
   tab.set_storage_full(true)
   halve_first_slab(tab)
   set_margin(tab, 6)

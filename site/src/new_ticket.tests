@@ -4,15 +4,15 @@ import ./player {
   choose, coaching, delete, fill_in, halve_first_slab, hold_and_move, layouts_saved, length_shown,
   lengths_to_beat, open_page, swipe, tag_texts, title_shown, titles_listed, write,
 }
-import ./rules/samples { best_cuts, big_tea, pair, rail_of_pairs }
+import ./rules/samples { best_cuts, big_tee_within, pair, rail_of_pairs }
 
 with test_tabs
 
 test "a written ticket opens uncut, plays as the shop's do, and lasts a reload" {
   set_time_limit(120s)
   tab = open_page()
-  write(tab, big_tea)
-  expect title_shown(tab) == "Big tea" and tag_texts(tab) == ["480.0 g"]
+  write(tab, big_tee_within(6))
+  expect title_shown(tab) == "Big tee" and tag_texts(tab) == ["480.0 g"]
   expect tab.count(css(".met")) == 0 and lengths_to_beat(tab) == ["20.79", "17.09"]
   hold_and_move(tab, -0.5, -12.0, -0.5, 12.0)
   expect tab.texts(css(".weight")) == ["239.1 g", "240.9 g"] and length_shown(tab) == "17.89 cm"
@@ -20,7 +20,7 @@ test "a written ticket opens uncut, plays as the shop's do, and lasts a reload" 
   wait(6s)
   expect length_shown(tab) == "17.09 cm"
   tab.reload()
-  expect title_shown(tab) == "Big tea" and layouts_saved(tab) == ["17.09"]
+  expect title_shown(tab) == "Big tee" and layouts_saved(tab) == ["17.09"]
   expect lengths_to_beat(tab) == ["20.79", "17.09"]
   expect tab.texts(css(".stars"))[0] == "☆☆☆" and tab.texts(css(".stars"))[8] == "★★★"
 }
@@ -94,10 +94,10 @@ test "a bad entry is explained beside its field, and the rest stays as it was ty
 
 test "the form has two to eight orders, and any of them can be taken out" {
   tab = open_page()
-  fill_in(tab, Slip { ..big_tea, orders: [31, 32, 33, 34, 35, 36, 37, 38] })
+  fill_in(tab, Slip { ..big_tee_within(6), orders: [31, 32, 33, 34, 35, 36, 37, 38] })
   expect tab.is_disabled("Add an order")
   for number in [8, 1, 2, 2, 2, 2] { tab.click("Remove order {number}") }
-  expect entries(tab) == ["Big tea", "32", "37", "6"] and tab.is_disabled("Remove order 1")
+  expect entries(tab) == ["Big tee", "32", "37", "6"] and tab.is_disabled("Remove order 1")
 }
 
 // The lengths are those that the apprentice finds outside a browser.
@@ -112,14 +112,14 @@ test "tickets at the ends of the limits are accepted" {
 
 test "canceling while the apprentice works adds nothing, and loses nothing that was typed" {
   tab = open_page()
-  fill_in(tab, big_tea)
+  fill_in(tab, big_tee_within(6))
   tab.click("Write the ticket")
   expect tab.is_visible("The apprentice is trying this ticket…")
   tab.click("Cancel")
   wait(1s)
   expect titles_listed(tab).size == 8
   tab.click("New ticket")
-  expect entries(tab) == ["Big tea", "240", "240", "6"]
+  expect entries(tab) == ["Big tee", "240", "240", "6"]
 }
 
 test "of two tabs that write at once, only one gets the last place, unless it's the same ticket" {
@@ -153,7 +153,7 @@ test "a thirteenth ticket needs one to be deleted, which leaves the others as th
     swipe(tab, -4.0, -12.0, -4.0, 12.0)
   }
 
-  write(tab, big_tea)
+  write(tab, big_tee_within(6))
   expect tab.has_text(role(:alert), "keeps twelve tickets")
   tab.click("Cancel")
   tab.click("Delete this ticket")
@@ -173,22 +173,22 @@ test "a thirteenth ticket needs one to be deleted, which leaves the others as th
   }
 
   expect tab.stored_keys(:local).all(key => tab.stored(:local, key)?.contains("pair-3") == false)
-  write(tab, big_tea)
-  expect title_shown(tab) == "Big tea"
+  write(tab, big_tee_within(6))
+  expect title_shown(tab) == "Big tee"
 }
 
 test "a ticket that's deleted under a stroke in another tab takes the stroke with it" {
   set_time_limit(120s)
   (first, second) = (open_page(), open_page())
-  write(first, big_tea)
+  write(first, big_tee_within(6))
   halve_first_slab(first)
   first.click("Fresh slab")
   hold_and_move(first, -0.5, -12.0, -0.5, 12.0)
-  delete(second, "Big tea")
+  delete(second, "Big tee")
   first.pointer_up()
-  expect coaching(first) == "“Big tea” has been deleted." and tag_texts(first) == ["400.0 g"]
-  write(second, big_tea)
-  choose(first, "Big tea")
+  expect coaching(first) == "“Big tee” has been deleted." and tag_texts(first) == ["400.0 g"]
+  write(second, big_tee_within(6))
+  choose(first, "Big tee")
   expect tag_texts(first) == ["480.0 g"] and first.is_disabled("Undo")
   expect first.texts(css(".stars")).all(stars => stars == "☆☆☆")
 }
@@ -209,20 +209,20 @@ test "a tab that missed a deletion doesn't bring the ticket back" {
   tab = open_page()
   tab.store(:local, "rail", json.encode(rail_of_pairs(2)))
   choose(tab, "Pair 2")
-  fill_in(tab, big_tea)
+  fill_in(tab, big_tee_within(6))
   is_under_way = each(true, false)
   if is_under_way { tab.click("Write the ticket") }
   tab.store(:local, "rail", json.encode(rail_of_pairs(1)), is_heard: false)
   if not is_under_way { tab.click("Write the ticket") }
   wait(1s)
-  expect titles_listed(tab)[8..] == ["Pair 1", "Big tea"] and title_shown(tab) == "Big tea"
+  expect titles_listed(tab)[8..] == ["Pair 1", "Big tee"] and title_shown(tab) == "Big tee"
 }
 
 test "when the browser's storage is full, a written ticket can still be played" {
   tab = open_page()
   tab.set_storage_full(true)
-  write(tab, big_tea)
+  write(tab, big_tee_within(6))
   halve_first_slab(tab)
-  expect title_shown(tab) == "Big tea" and layouts_saved(tab) == ["17.09"]
+  expect title_shown(tab) == "Big tee" and layouts_saved(tab) == ["17.09"]
   expect tab.screen().contains("save")
 }

@@ -1,6 +1,5 @@
 import ./menu
-import ./network { Cut }
-import ./samples { disc, halves }
+import ./samples { bowed, disc }
 import ./slip { Slip }
 import ./survey { agrees_with_survey, fills_by_survey }
 
@@ -49,8 +48,6 @@ test "the orders' sequence doesn't change what he finds" {
 test "he finds nothing for an order that's only a crumb" {
   expect try_out(disc, Ticket { orders: [1.0, 999.0], margin: 0.5 }) is none
 }
-
-fn bowed(bow: F64) -> Network { Network { ..halves, cuts: [Cut { ..halves.cuts[0], bow }] } }
 
 // A cut that's bowed by b is 20 b / sin(b) long, so these are 22.30, 20.03, 20.54 and 20.00.
 test "the record is a few percent longer than the shortest, and never ties it" {

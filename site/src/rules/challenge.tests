@@ -1,22 +1,18 @@
 import ../geometry/point { Point }
-import ./bench { Bench }
 import ./menu
-import ./notebook { Notebook }
-import ./samples { best_cuts, big_tea, upright_cut }
+import ./samples { best_layout, big_tee_within, relaxed, upright_cut }
 import ./survey { agrees_with_survey, fills_by_survey }
-
-fn best_for(job: menu.Job) -> Network { json.decode<Notebook>(best_cuts).layouts(job)[0] }
 
 test "a link carries its ticket and its layout exactly, in under 2,000 characters" {
   job = each(menu.jobs)
   sent = Slip { ..Slip.of(job), title: "餅 & <b>tea</b> #1?" }
-  fragment = fragment_for(sent, best_for(job))
-  expect read(fragment).slip == sent and read(fragment).layout == best_for(job)
+  fragment = fragment_for(sent, best_layout(job))
+  expect read(fragment).slip == sent and read(fragment).layout == best_layout(job)
   expect is_in(fragment) and fragment.size < 1900
 }
 
 test "a link that's cut off anywhere can't be read" {
-  whole = fragment_for(big_tea, upright_cut())
+  whole = fragment_for(big_tee_within(6), upright_cut())
   for size in 1..whole.size {
     expect is_in(whole[..size])
     expect read(whole[..size]) fails BadLink.unreadable
@@ -27,11 +23,11 @@ expect not is_in("") and not is_in("top")
 
 test "a link is refused if its ticket breaks a limit" {
   (sent, flaw) = each(
-    (Slip { ..big_tea, title: " " }, Flaw.title),
-    (Slip { ..big_tea, orders: [] }, Flaw.order_count),
-    (Slip { ..big_tea, orders: [301, 301] }, Flaw.order),
-    (Slip { ..big_tea, margin: Int.max_value() }, Flaw.margin),
-    (Slip { ..big_tea, slab_number: 0 }, Flaw.slab),
+    (Slip { ..big_tee_within(6), title: " " }, Flaw.title),
+    (Slip { ..big_tee_within(6), orders: [] }, Flaw.order_count),
+    (Slip { ..big_tee_within(6), orders: [301, 301] }, Flaw.order),
+    (big_tee_within(Int.max_value()), Flaw.margin),
+    (Slip { ..big_tee_within(6), slab_number: 0 }, Flaw.slab),
   )
   _ = read(fragment_for(sent, upright_cut())) catch why {
     expect why == :flawed(flaw)
@@ -42,13 +38,13 @@ test "a link is refused if its ticket breaks a limit" {
 }
 
 test "a link is refused if its layout fills some other ticket" {
-  layout = Bench(big_tea.ticket(), upright_cut()).settled().network
+  layout = relaxed(big_tee_within(6), upright_cut())
   expect layout.weights(480.0).sorted_by(it => it.units) == [234.0, 246.0]
-  expect read(fragment_for(big_tea, layout)) succeeds
+  expect read(fragment_for(big_tee_within(6), layout)) succeeds
   sent = each(
-    Slip { ..big_tea, margin: 2 },
-    Slip { ..big_tea, orders: [240, 210, 30] },
-    Slip { ..big_tea, slab_number: 2 },
+    big_tee_within(2),
+    Slip { ..big_tee_within(6), orders: [240, 210, 30] },
+    Slip { ..big_tee_within(6), slab_number: 2 },
   )
   expect read(fragment_for(sent, layout)) fails BadLink.unfilled
 }
@@ -67,7 +63,7 @@ test "a forged layout is refused, unless the survey finds that it fills the tick
   forgery: Forgery,
 ) {
   job = each(menu.jobs[0], menu.jobs[2], menu.jobs[7])
-  var layout = best_for(job)
+  var layout = best_layout(job)
   (junctions, cuts) = (layout.junctions.size, layout.cuts.size)
   match forgery {
     :moved(at, point) => layout.junctions[at % junctions] = :inside(point)

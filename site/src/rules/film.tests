@@ -6,7 +6,7 @@ import ./search { hacked }
 import ./shaping
 import ./survey { surveyed_areas, surveyed_length }
 
-fn relaxed(network: Network, wanted: Ticket) -> Relaxation {
+fn relaxation_of(network: Network, wanted: Ticket) -> Relaxation {
   relax(network, wanted, Matching(wanted.orders.size)) else panic("the network fills the ticket")
 }
 
@@ -16,13 +16,13 @@ fn ticket_for(network: Network) -> Ticket { Ticket { orders: network.weights(600
 test "a bowed cut between two halves relaxes to a diameter" {
   var bowed = Network { ..halves, junctions: [:on_rim(2.9), :on_rim(0.24)] }
   bowed.cuts[0].bow = 0.7
-  relaxing = relaxed(bowed, Ticket { orders: [100.0, 100.0], margin: 1.0 })
+  relaxing = relaxation_of(bowed, Ticket { orders: [100.0, 100.0], margin: 1.0 })
   expect relaxing.first().length() > 21.0
   expect relaxing.last().length().is_near(20.0, 0.01)
 }
 
 test "relaxed cuts meet each other at 120 degrees, and the rim squarely" {
-  network = relaxed(tee, ticket_for(tee)).last()
+  network = relaxation_of(tee, ticket_for(tee)).last()
   pulls = network.cuts.map(cut => Point.toward(network.arc(cut).heading()))
   expect (pulls[0] + pulls[1] + pulls[2]).length() < 0.01
   for cut in network.cuts {
@@ -33,15 +33,15 @@ test "relaxed cuts meet each other at 120 degrees, and the rim squarely" {
 
 test "a head start leads to the same length" {
   start = hacked(lumpy, 5, 1)
-  settled = relaxed(start, ticket_for(start))
-  again = relaxed(settled.steps[settled.steps.size / 4], ticket_for(start))
+  settled = relaxation_of(start, ticket_for(start))
+  again = relaxation_of(settled.steps[settled.steps.size / 4], ticket_for(start))
   expect again.last().length().is_near(settled.last().length(), 0.005)
 }
 
 test "the film runs until it's at rest, even when it has far to slide" {
   start = hacked(lumpy, each(4, 6), 6)
-  settled = relaxed(start, ticket_for(start)).last()
-  expect relaxed(settled, ticket_for(start)).last().length().is_near(settled.length(), 0.001)
+  settled = relaxation_of(start, ticket_for(start)).last()
+  expect relaxation_of(settled, ticket_for(start)).last().length().is_near(settled.length(), 0.001)
 }
 
 // Random pulls found these two. In the first a cut runs into the rim, and in the second, another
@@ -55,7 +55,7 @@ test "a cut that meets an obstacle doesn't stop the film" {
       shaping.pull(start, handle, handle.position(start) + Point(rng.normal(), rng.normal()) * 2.0)
   }
 
-  last = relaxed(start, ticket_for(start)).last()
+  last = relaxation_of(start, ticket_for(start)).last()
   for junction in 0..last.junctions.size {
     [a, b, c] =
       last.spokes(junction).map(cut => Point.toward(last.arc(cut).heading())) else continue
@@ -77,7 +77,7 @@ fn yanked(seed: Int) -> Network {
 
 test "cuts that were dragged as far as they would go still relax" {
   start = yanked(each(277, 663, 1973, 2050, 4274, 5063))
-  expect relaxed(start, ticket_for(start)).last().length() < start.length() - 5.0
+  expect relaxation_of(start, ticket_for(start)).last().length() < start.length() - 5.0
 }
 
 // Random slices, with one handle dragged on until it's stuck. It's none if that leaves a portion
@@ -96,7 +96,7 @@ fn wedged(seed: Int) -> Network? {
 test "wherever a drag stopped, the film leaves nothing that a nudge could shorten" (seed: u16) {
   set_time_limit(120s)
   start = wedged(seed) else return
-  settled = relaxed(start, ticket_for(start))
+  settled = relaxation_of(start, ticket_for(start))
   last = settled.last()
   for handle in shaping.handles(last) {
     for nudge in [Point(0.2, 0.0), Point(-0.2, 0.0), Point(0.0, 0.2), Point(0.0, -0.2)] {
@@ -111,7 +111,7 @@ test "wherever a drag stopped, the film leaves nothing that a nudge could shorte
 
 test "a cut that would vanish stops short, so its portions stay neighbors" {
   pinches = List.filled_by(12, seed => hacked(lumpy, 6, seed)).count(start => {
-    last = relaxed(start, ticket_for(start)).last()
+    last = relaxation_of(start, ticket_for(start)).last()
     last.cuts.any(cut => last.arc(cut).chord().length().is_near(pinched_spacing, 0.001))
   })
 

@@ -1,6 +1,4 @@
-import ./bench { Bench }
-import ./samples { big_tea, level_cut, tee, upright_cut }
-import ./slip { Slip }
+import ./samples { big_tee_within, level_cut, relaxed, tee, upright_cut }
 
 const tea = menu.jobs[0]
 
@@ -24,11 +22,7 @@ test "a saved cut that doesn't fill the ticket is ignored, and doesn't keep out 
 }
 
 fn with_margin(margin: Int) -> Job {
-  Job { ..tea, id: "written", ticket: Slip { ..big_tea, margin }.ticket() }
-}
-
-fn best_within(margin: Int) -> Network {
-  Bench(with_margin(margin).ticket, upright_cut()).settled().network
+  Job { ..tea, id: "written", ticket: big_tee_within(margin).ticket() }
 }
 
 test "a cut that a narrower margin sets aside comes back, though longer ones came meanwhile" {
@@ -37,7 +31,7 @@ test "a cut that a narrower margin sets aside comes back, though longer ones cam
     // The straight cut fills every margin, so it's kept from the first time that it's sent.
     expect sent.layout(with_margin(margin)) == if margin == 10 { none } else { upright_cut() }
     sent.keep(with_margin(margin), upright_cut())
-    sent.keep(with_margin(margin), best_within(margin))
+    sent.keep(with_margin(margin), relaxed(big_tee_within(margin), upright_cut()))
   }
 
   expect [2, 5, 6, 10].map(margin => sent.layout(with_margin(margin))?.centimeters())

@@ -1,6 +1,6 @@
 import random { Rng }
 import ./menu
-import ./samples { disc, halves, lumpy, stroke, tee }
+import ./samples { bowed, disc, halves, lumpy, stroke, tee }
 import ./search { hacked }
 import ./shaping
 import ./survey { agrees_with_survey }
@@ -138,8 +138,7 @@ test "cuts that give way to the knife still leave a real division" {
 // The cut is bowed up by 5.46 cm, on a circle of radius 11.88. What's above y = 2 is 40.01 cm².
 test "a stroke across the bulge of one cut divides it" {
   start = each(-8.5, 8.5)
-  bulging = Network { ..halves, cuts: [Cut { ..halves.cuts[0], bow: -1.0 }] }
-  sliced = slice(bulging, stroke(start, 2.0, -start, 2.0), 4)
+  sliced = slice(bowed(-1.0), stroke(start, 2.0, -start, 2.0), 4)
   expect sliced.portion_count() == 3 and agrees_with_survey(sliced)
   expect sliced.areas().sorted()[0].is_near(40.01, 0.1)
 }

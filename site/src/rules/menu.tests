@@ -1,17 +1,15 @@
-import json
-import ./bench { Bench }
-import ./notebook { Notebook }
-import ./samples { best_cuts }
+import ./samples { best_layout, relaxed }
 import ./search
+import ./slip { Slip }
 import ./survey { agrees_with_survey }
 
 expect Set.of(jobs.map(job => job.id)).size == jobs.size
 
 test "every record can be beaten, and every best known length can be reached" {
   job = each(jobs)
-  [layout] = json.decode<Notebook>(best_cuts).layouts(job) else panic("the layout fills the ticket")
+  layout = best_layout(job)
   expect agrees_with_survey(layout)
-  expect Bench(job.ticket, layout).settled().network.centimeters() == job.best_known
+  expect relaxed(Slip.of(job), layout).centimeters() == job.best_known
   expect job.rank(job.best_known) == :master
 }
 

@@ -1,5 +1,5 @@
 import ../geometry/path
-import ./samples { disc, halves, lumpy, tee }
+import ./samples { bowed, disc, lumpy, tee }
 import ./survey { surveyed_areas, surveyed_length }
 
 test "an uncut slab is one portion" {
@@ -15,12 +15,11 @@ test "three radii make two quarters and a half" {
 }
 
 test "a bow gives weight to the portion on its left" {
-  var bowed = halves
-  bowed.cuts[0].bow = tau / 12.0
+  sagging = bowed(tau / 12.0)
 
   // A sixth of a circle of radius 20 has a segment of 36.23, which is 46.1 g of this slab.
-  expect bowed.weights(400.0) == [246.1, 153.9]
-  expect bowed.length().is_near(20.0 * tau / 6.0, 1e-9)
+  expect sagging.weights(400.0) == [246.1, 153.9]
+  expect sagging.length().is_near(20.0 * tau / 6.0, 1e-9)
 }
 
 test "a junction that has gone all the way around the rim changes nothing" {
@@ -45,11 +44,10 @@ test "a length is rounded to the nearest hundredth, and a weight to the nearest 
 }
 
 test "the survey measures a bowed cut as it's worked out by hand" {
-  var bowed = halves
-  bowed.cuts[0].bow = tau / 12.0
-  some([top, bottom]) = surveyed_areas(bowed) else panic("there are two portions")
+  sagging = bowed(tau / 12.0)
+  some([top, bottom]) = surveyed_areas(sagging) else panic("there are two portions")
 
   // Half of the disc is 157.0796, and the segment is 36.2344.
   expect top.is_near(193.3140, 0.003) and bottom.is_near(120.8452, 0.003)
-  expect surveyed_length(bowed).is_near(20.94395, 0.0001)
+  expect surveyed_length(sagging).is_near(20.94395, 0.0001)
 }

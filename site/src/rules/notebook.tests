@@ -2,7 +2,7 @@ import math { pi }
 import random
 import ../geometry/slab { Slab }
 import ./friends { FriendsCuts }
-import ./samples { disc, halves, tee }
+import ./samples { bowed, disc, halves, tee }
 import ./ticket { Grams, Ticket }
 
 const even_halves = Job {
@@ -10,8 +10,6 @@ const even_halves = Job {
   slab: disc,
   ticket: Ticket { orders: [200.0, 200.0], margin: 90.0 },
 }
-
-fn bowed(bow: F64) -> Network { Network { ..halves, cuts: [Cut { ..halves.cuts[0], bow }] } }
 
 test "the six shortest layouts are kept, in order, and each only once" {
   var book = Notebook()

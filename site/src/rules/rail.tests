@@ -1,11 +1,10 @@
-import ./bench { Bench }
 import ./notebook { Sketch }
-import ./samples { big_tea, pair, rail_of_pairs, straight_marks, tee, upright_cut }
+import ./samples { big_tee_within, pair, rail_of_pairs, relaxed, straight_marks, tee, upright_cut }
 
 test "a new ticket gets the measured lengths of its two layouts, and keeps them when it's saved" {
   var hung = Rail()
-  job = hung.hang("new", big_tea, straight_marks())
-  expect job.title == "Big tea" and job.ticket.total() == 480.0 and job.best_known == 17.89
+  job = hung.hang("new", big_tee_within(6), straight_marks())
+  expect job.title == "Big tee" and job.ticket.total() == 480.0 and job.best_known == 17.89
   expect json.decode<Rail>(json.encode(hung)).jobs() == [job]
 }
 
@@ -22,7 +21,7 @@ test "a ticket is refused unless it has two layouts that fill it, with the recor
     }),
   )
   var hung = Rail()
-  expect hung.hang("new", big_tea, marks) fails Refusal.no_lengths
+  expect hung.hang("new", big_tee_within(6), marks) fails Refusal.no_lengths
   expect hung == Rail()
 }
 
@@ -41,7 +40,7 @@ test "a damaged entry is left out, and takes no room" {
     Slip { ..pair(2), orders: [100, 300] },
     Slip { ..pair(2), margin: Int.max_value() },
   )
-  expect hung.jobs().size == 11 and hung.look_up(big_tea) is none
+  expect hung.jobs().size == 11 and hung.look_up(big_tee_within(6)) is none
 }
 
 test "a new title changes nothing else, and needs no layouts" {
@@ -57,7 +56,7 @@ test "a new margin takes the lengths of the new layouts, on a full rail too" {
   var hung = rail_of_pairs(12), jobs = hung.jobs()
   wider = Slip { ..pair(3), margin: 9 }
   expect hung.slip_to_try("pair-3", Amendment { margin: 9 }) == wider
-  shortest = Bench(wider.ticket(), upright_cut()).settled().network
+  shortest = relaxed(wider, upright_cut())
   marks = Marks { best_known: Sketch.of(shortest), record: Sketch.of(upright_cut()) }
   hung.amend("pair-3", Amendment { margin: 9 }, marks)
   jobs[2] = Job {

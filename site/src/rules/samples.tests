@@ -1,13 +1,15 @@
-// Networks on a round slab, whose measurements can be worked out by hand.
+// Slabs, layouts and tickets that several test files use. The networks on the round slab have
+// measurements that can be worked out by hand.
+import json
 import math { pi }
 import ../geometry/point { Point }
 import ../geometry/slab { Slab, Wave }
 import ./apprentice { Marks }
 import ./bench { Bench }
 import ./knife { Stroke }
-import ./menu
+import ./menu { Job }
 import ./network { Cut, Network }
-import ./notebook { Sketch }
+import ./notebook { Notebook, Sketch }
 import ./rail { Rail }
 import ./slip { Slip }
 
@@ -25,6 +27,8 @@ pub const halves = Network {
   junctions: [:on_rim(pi), :on_rim(0.0)],
   cuts: [Cut { from: 0, to: 1, left: 0, right: 1 }],
 }
+
+pub fn bowed(bow: F64) -> Network { Network { ..halves, cuts: [Cut { ..halves.cuts[0], bow }] } }
 
 // Portions 0 and 1 are the top right and top left quarters, and portion 2 is the bottom half.
 pub const tee = Network {
@@ -44,7 +48,14 @@ pub fn stroke(x1: F64, y1: F64, x2: F64, y2: F64) -> Stroke {
 // A saved notebook that has the best known layout for every job.
 pub const best_cuts: Str = embed "best_cuts.json"
 
-pub const big_tea = Slip { title: "Big tea", slab_number: 1, orders: [240, 240], margin: 6 }
+pub fn best_layout(job: Job) -> Network {
+  [layout] = json.decode<Notebook>(best_cuts).layouts(job) else panic("one layout fills the ticket")
+  layout
+}
+
+pub fn big_tee_within(margin: Int) -> Slip {
+  Slip { title: "Big tee", slab_number: 1, orders: [240, 240], margin }
+}
 
 // Two straight cuts that halve the first slab. The upright one is 17.89 cm long, and is the
 // shorter.

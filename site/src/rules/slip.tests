@@ -1,4 +1,4 @@
-import ./samples { big_tea }
+import ./samples { big_tee_within }
 
 test is_title {
   ""                                      => false
@@ -13,13 +13,14 @@ test is_title {
 }
 
 test "each limit includes its ends, and nothing past them" {
-  expect [29, 30, 300, 301].map(grams => Slip { ..big_tea, orders: [99, grams] }.flaw())
+  expect [29, 30, 300, 301].map(grams => Slip { ..big_tee_within(6), orders: [99, grams] }.flaw())
     == [:order, none, none, :order]
-  expect [1, 2, 10, 11].map(margin => Slip { ..big_tea, margin }.flaw())
+  expect [1, 2, 10, 11].map(margin => big_tee_within(margin).flaw())
     == [:margin, none, none, :margin]
-  expect [1, 2, 8, 9].map(count => Slip { ..big_tea, orders: List.filled(count, 99) }.flaw())
-    == [:order_count, none, none, :order_count]
-  expect [0, 1, 8, 9].map(slab_number => Slip { ..big_tea, slab_number }.flaw())
+  expect [1, 2, 8, 9].map(
+    count => Slip { ..big_tee_within(6), orders: List.filled(count, 99) }.flaw()
+  ) == [:order_count, none, none, :order_count]
+  expect [0, 1, 8, 9].map(slab_number => Slip { ..big_tee_within(6), slab_number }.flaw())
     == [:slab, none, none, :slab]
 }
 
