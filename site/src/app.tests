@@ -1,16 +1,16 @@
 // The weights and lengths of straight cuts here were worked out apart from the page, by clipping a
 // polygon of 20,000 sides.
-import json
 import test_tabs { BrowserTab, becomes_true, css, open_tab, wait }
 import ./commands { Command }
 import ./geometry/path
 import ./geometry/point { Point }
 import ./player {
-  aim, choose, click_at, coaching, color_on_board, halve_first_slab, hold_and_move, length_shown,
-  open_job, pixels, press_all, slab, swipe, tag_texts, title_shown, titles_listed,
+  aim, choose, click_at, coaching, color_on_board, hold_and_move, hold_slice, layouts_saved,
+  length_shown, open_job, pixels, press_all, slab, slice, stars, stars_listed, store_best_cuts,
+  store_rail, swipe, tag_texts, title_shown, titles_listed, weights,
 }
 import ./rules/menu
-import ./rules/samples { best_cuts, best_layout, rail_of_pairs }
+import ./rules/samples { best_layout, level, lopsided, rail_of_pairs, upright }
 import ./rules/shaping
 import ./toppings { Topping }
 
@@ -27,9 +27,9 @@ test "each flap of the curtain brings its own ticket and slab" {
 test "a stroke divides the slab, and each portion shows its own order, weight and color" {
   tab = open_job("Tea for two")
   expect tag_texts(tab) == ["400.0 g"]
-  swipe(tab, -4.0, -12.0, -4.0, 12.0)
+  slice(tab, lopsided)
   expect tag_texts(tab) == ["Sakura 76.0 g short", "Matcha 76.0 g over"]
-  expect tab.texts(css(".weight")) == ["124.0 g", "276.0 g"]
+  expect weights(tab) == ["124.0 g", "276.0 g"]
   expect color_on_board(tab, -7.0, 2.0) == "#f7c1cd" and color_on_board(tab, 3.0, 0.0) == "#bdd494"
 }
 
@@ -40,7 +40,7 @@ test "portions stay plain until there are as many as were ordered" {
   expect coaching(tab).starts_with("That's 2 of 3 portions.")
   expect color_on_board(tab, 3.0, -4.0) == "#faf4e8"
   swipe(tab, -2.0, 12.0, -2.0, 1.0)
-  expect tab.texts(css(".weight")) == ["229.6 g", "143.6 g", "76.8 g"]
+  expect weights(tab) == ["229.6 g", "143.6 g", "76.8 g"]
   expect tab.texts(css("li.right .order")) == ["Yuzu 80 g"]
   expect tab.attribute(css("li.right i"), "style")?.contains("43.6%") == true
   expect tag_texts(tab) == ["Matcha 6.4 g short", "Sakura 9.6 g over", "Yuzu ✓ 76.8 g"]
@@ -51,7 +51,7 @@ test "the knife won't cut more portions than were ordered, and says why" {
   tab = open_job("Tea for two")
   swipe(tab, -15.0, 12.0, 15.0, 12.0)
   expect coaching(tab).starts_with("That stroke didn't divide anything.")
-  swipe(tab, -4.0, -12.0, -4.0, 12.0)
+  slice(tab, lopsided)
   swipe(tab, 6.0, -12.0, 6.0, 12.0)
   expect tag_texts(tab).size == 2 and coaching(tab).starts_with("Every portion is cut already.")
 }
@@ -106,23 +106,23 @@ test "a stroke that has no room is told so, and one that falls short is told to 
 
 test "dragging a tag onto another portion trades their orders" {
   tab = open_job("Tea for two")
-  swipe(tab, -4.0, -12.0, -4.0, 12.0)
+  slice(tab, lopsided)
   swipe(tab, -7.5, 0.0, 6.0, -2.0)
-  expect tab.texts(css(".weight")) == ["276.0 g", "124.0 g"]
+  expect weights(tab) == ["276.0 g", "124.0 g"]
 }
 
 test "each ticket keeps its cuts while another is open" {
   tab = open_job("Tea for two")
-  swipe(tab, -4.0, -12.0, -4.0, 12.0)
+  slice(tab, lopsided)
   choose(tab, "Moon viewing")
   expect tag_texts(tab) == ["480.0 g"]
   choose(tab, "Tea for two")
-  expect tab.texts(css(".weight")) == ["124.0 g", "276.0 g"]
+  expect weights(tab) == ["124.0 g", "276.0 g"]
 }
 
 test "cuts that don't fill the ticket yet are still there after a reload" {
   tab = open_job("Tea for two")
-  swipe(tab, -4.0, -12.0, -4.0, 12.0)
+  slice(tab, lopsided)
   tab.reload()
   expect tag_texts(tab) == ["Sakura 76.0 g short", "Matcha 76.0 g over"]
 }
@@ -140,7 +140,7 @@ fn take_step(tab: BrowserTab, step: Step) {
   match step {
     :slice => {
       tab.press("n")
-      swipe(tab, -4.0, -12.0, -4.0, 12.0)
+      slice(tab, lopsided)
     }
     :halve => press_all(tab, "n h")
     :nudge => press_all(tab, ". shift+down")
@@ -168,13 +168,14 @@ test "whatever was done last to unfinished cuts, a reload brings them back as th
 
 test "a second finger can't take over a stroke, and an interrupted one cuts nothing" {
   tab = open_job("Tea for two")
-  (start, end) = (pixels(tab, -4.0, -12.0), pixels(tab, -4.0, 12.0))
+  start = pixels(tab, lopsided.from.x, lopsided.from.y)
+  end = pixels(tab, lopsided.to.x, lopsided.to.y)
   tab.finger_down(slab, start.0, start.1)
   tab.finger_move(slab, end.0, end.1)
   tab.finger_down(slab, 400.0, 50.0, finger: 2)
   tab.finger_move(slab, 500.0, 90.0, finger: 2)
   tab.finger_up(finger: 2)
-  expect tab.texts(css(".weight")) == ["124.0 g", "276.0 g"]
+  expect weights(tab) == ["124.0 g", "276.0 g"]
   tab.cancel_touch()
   expect tag_texts(tab) == ["400.0 g"]
 }
@@ -182,7 +183,7 @@ test "a second finger can't take over a stroke, and an interrupted one cuts noth
 test "once the weights are right and the pointer lets go, the cuts relax" {
   set_time_limit(120s)
   tab = open_job("Tea for two")
-  hold_and_move(tab, -0.5, -12.0, -0.5, 12.0)
+  hold_slice(tab, upright)
   wait(1s)
   expect length_shown(tab) == "17.89 cm" and coaching(tab).contains("Let go")
   tab.pointer_up()
@@ -194,7 +195,7 @@ test "once the weights are right and the pointer lets go, the cuts relax" {
 test "bowing a cut or sliding its end can make the weights right" {
   set_time_limit(120s)
   tab = open_job("Tea for two")
-  swipe(tab, -4.0, -12.0, -4.0, 12.0)
+  slice(tab, lopsided)
   if each(true, false) { swipe(tab, -4.0, 3.0, 0.95, 3.0) } else { swipe(tab, -4.0, 9.7, 2.7, 8.3) }
   wait(6s)
   expect length_shown(tab) == "17.09 cm"
@@ -202,10 +203,10 @@ test "bowing a cut or sliding its end can make the weights right" {
 
 test "the slider goes back to the player's own cut" {
   tab = open_job("Tea for two")
-  halve_first_slab(tab)
+  slice(tab, upright)
   tab.type("From your cut to the relaxed one", "0")
   wait(1s)
-  expect length_shown(tab) == "17.89 cm" and tab.texts(css(".weight")) == ["199.3 g", "200.7 g"]
+  expect length_shown(tab) == "17.89 cm" and weights(tab) == ["199.3 g", "200.7 g"]
   tab.click("Watch again")
   wait(6s)
   expect length_shown(tab) == "17.09 cm"
@@ -213,7 +214,7 @@ test "the slider goes back to the player's own cut" {
 
 test "leaving while the cuts relax loses nothing" {
   tab = open_job("Tea for two")
-  halve_first_slab(tab)
+  slice(tab, upright)
   choose(tab, "Moon viewing")
   wait(1s)
   expect length_shown(tab) == "0.00 cm"
@@ -224,7 +225,7 @@ test "leaving while the cuts relax loses nothing" {
 test "a chosen cut can be removed, and that can be undone and redone" {
   tab = open_job("Tea for two")
   expect tab.is_disabled("Undo") and tab.is_disabled("Fresh slab")
-  halve_first_slab(tab)
+  slice(tab, upright)
   wait(6s)
   tab.click("Remove")
   expect coaching(tab) == "First click a cut on the board to choose it."
@@ -253,18 +254,18 @@ test "flipping a cut brings a third portion between the two that it parted" {
 
 test "in the middle of a drag, Undo waits, and Escape puts things back" {
   tab = open_job("Tea for two")
-  swipe(tab, -4.0, -12.0, -4.0, 12.0)
+  slice(tab, lopsided)
   hold_and_move(tab, -4.0, 3.0, 0.95, 3.0)
   tab.press("ctrl+z")
   expect tab.count(css("li.right")) == 2
   tab.press("escape")
   tab.pointer_up()
-  expect tab.texts(css(".weight")) == ["124.0 g", "276.0 g"]
+  expect weights(tab) == ["124.0 g", "276.0 g"]
 }
 
 test "an arrow key in the middle of a stroke doesn't choose a cut that's then taken back" {
   tab = open_job("Tea for two")
-  hold_and_move(tab, -4.0, -12.0, -4.0, 12.0)
+  hold_slice(tab, lopsided)
   tab.press("left")
   aim(tab, -4.0, -11.0)
   expect tag_texts(tab) == ["400.0 g"]
@@ -286,22 +287,22 @@ test "no key but Escape does anything in the middle of a stroke" {
 test "a tie earns one star, the best known earns three, and both are kept after a reload" {
   set_time_limit(120s)
   tab = open_job("Tea for two")
-  expect tab.count(css(".met")) == 0
-  swipe(tab, -15.0, -0.2, 15.0, -0.2)
+  expect stars(tab) == 0
+  slice(tab, level)
   wait(6s)
   expect coaching(tab).starts_with("That ties the shop's record.")
   expect tab.texts(css(".stamp b")) == ["Ticket filled"]
   expect tab.texts(css(".goals li"))
     == ["★ Fill the ticket", "☆ Beat the shop's record 20.79", "☆ Reach the best known 17.09"]
   tab.click("Fresh slab")
-  halve_first_slab(tab)
+  slice(tab, upright)
   expect tab.count(css(".stamp")) == 0
   tab.reload()
-  expect tab.texts(css(".layouts button")) == ["17.09", "20.79"]
-  expect tab.texts(css(".stars"))[..2] == ["★★★", "☆☆☆"]
+  expect layouts_saved(tab) == ["17.09", "20.79"]
+  expect stars_listed(tab)[..2] == ["★★★", "☆☆☆"]
   tab.click("Put back the 20.79 cm layout")
   wait(1s)
-  expect length_shown(tab) == "20.79 cm" and tab.count(css(".met")) == 3
+  expect length_shown(tab) == "20.79 cm" and stars(tab) == 3
   expect tab.texts(css(".stamp b")) == ["Ticket filled"]
   expect tab.is_visible("These rate your best so far. The stamp rates the layout on the board.")
 }
@@ -309,24 +310,24 @@ test "a tie earns one star, the best known earns three, and both are kept after 
 test "two tabs add to the same notebook" {
   set_time_limit(120s)
   (first, second) = (open_job("Tea for two"), open_job("Tea for two"))
-  hold_and_move(first, -15.0, -0.2, 15.0, -0.2)
-  halve_first_slab(second)
+  hold_slice(first, level)
+  slice(second, upright)
   first.pointer_up()
-  expect second.texts(css(".layouts button")) == ["17.09", "20.79"]
+  expect layouts_saved(second) == ["17.09", "20.79"]
 }
 
 test "two tabs keep the unfinished cuts of different tickets, until one is filled" {
   set_time_limit(120s)
   (first, second) = (open_job("Tea for two"), open_job("Moon viewing"))
-  hold_and_move(first, -4.0, -12.0, -4.0, 12.0)
+  hold_slice(first, lopsided)
   second.press("h")
   first.pointer_up()
   second.reload()
   choose(second, "Tea for two")
-  expect second.texts(css(".weight")) == ["124.0 g", "276.0 g"]
+  expect weights(second) == ["124.0 g", "276.0 g"]
   swipe(second, -4.0, 3.0, 0.95, 3.0)
   first.reload()
-  expect tag_texts(first) == ["400.0 g"] and first.texts(css(".layouts button")) == ["17.09"]
+  expect tag_texts(first) == ["400.0 g"] and layouts_saved(first) == ["17.09"]
   choose(first, "Moon viewing")
   expect tag_texts(first).size == 2
 }
@@ -335,7 +336,7 @@ test "the apprentice evens out the weights, but only of a ticket that's been fil
   set_time_limit(120s)
   tab = open_job("Tea for two")
   expect tab.is_disabled("Even out")
-  swipe(tab, -4.0, -12.0, -4.0, 12.0)
+  slice(tab, lopsided)
   tab.click("Even out")
   expect coaching(tab).starts_with("Fill this ticket once by hand.")
   swipe(tab, -4.0, 3.0, 0.95, 3.0)
@@ -345,7 +346,7 @@ test "the apprentice evens out the weights, but only of a ticket that's been fil
   wait(6s)
   expect length_shown(tab) == "17.09 cm"
   tab.click("Undo")
-  expect tab.texts(css(".weight")) == ["124.0 g", "276.0 g"]
+  expect weights(tab) == ["124.0 g", "276.0 g"]
 }
 
 test "a ticket can be filled with the keyboard alone" {
@@ -385,21 +386,21 @@ test "each key that works takes a refusal away" {
 
 test "a held arrow key is a drag, which is dropped if the board loses the focus" {
   tab = open_job("Tea for two")
-  swipe(tab, -4.0, -12.0, -4.0, 12.0)
+  slice(tab, lopsided)
   tab.press(".")
   tab.key_down("left")
 
   // A bow of 0.2 cm on a cut of 19.2 cm moves two thirds of their product, which weighs 2.9 g.
-  expect tab.texts(css(".weight")) == ["121.1 g", "278.9 g"]
+  expect weights(tab) == ["121.1 g", "278.9 g"]
   tab.focus("Fresh slab")
   tab.key_up("left")
-  expect tab.texts(css(".weight")) == ["124.0 g", "276.0 g"]
+  expect weights(tab) == ["124.0 g", "276.0 g"]
 }
 
 test "beating the record leads on to the next ticket, and the help leaves the board alone" {
   tab = open_job("Tea for two")
   expect not tab.is_visible("Next ticket")
-  halve_first_slab(tab)
+  slice(tab, upright)
   wait(4s)
   tab.click("How to play")
   tab.press("n")
@@ -411,7 +412,7 @@ test "beating the record leads on to the next ticket, and the help leaves the bo
 test "the largest ticket is evened out and relaxed, and fits a phone" {
   set_time_limit(120s)
   tab = open_job("New Year's Eve")
-  tab.store(:local, "notebook", best_cuts)
+  store_best_cuts(tab)
   for _ in 0..7 { tab.press("h") }
   tab.click("Even out")
   expect becomes_true(20s, () => tab.count(css(".stamp")) == 1)
@@ -424,7 +425,7 @@ test "on a phone, every handle of the largest ticket is drawn over the tags" {
   set_time_limit(120s)
   tab = open_job("New Year's Eve")
   tab.resize(390, 844)
-  tab.store(:local, "notebook", best_cuts)
+  store_best_cuts(tab)
   tab.click("Put back the 63.92 cm layout")
   wait(1s)
   expect tab.count(css(".tag ~ #overlay")) == 1 and tab.count(css("#overlay ~ *")) == 0
@@ -440,7 +441,7 @@ test "all twenty flaps are in sight above the board, and large enough for a fing
   set_time_limit(120s)
   tab = open_job("Tea for two")
   for (width, own) in [(1060, 4), (1280, 12), (390, 12)] {
-    tab.store(:local, "rail", json.encode(rail_of_pairs(own)))
+    store_rail(tab, rail_of_pairs(own))
     tab.resize(width, 844)
     (flaps, board) = (tab.bounding_boxes(css("[role=tab]")), tab.bounding_box(slab))
     expect flaps.size == 8 + own and not tab.overflows_horizontally(css("html"))
@@ -472,14 +473,14 @@ test "a notebook that can't be read doesn't stop the game" {
   tab = open_job("Tea for two")
   tab.store(:local, "notebook", `{"pages": 3}`)
   tab.reload()
-  halve_first_slab(tab)
-  expect tab.texts(css(".layouts button")) == ["17.09"]
+  slice(tab, upright)
+  expect layouts_saved(tab) == ["17.09"]
 }
 
 test "random clicks and keys break nothing" {
   set_time_limit(120s)
   tab = open_job("Moon viewing")
-  tab.store(:local, "notebook", best_cuts)
+  store_best_cuts(tab)
   for _ in 0..3 { tab.press("h") }
   tab.run_random_steps(60)
 }
@@ -493,7 +494,7 @@ test "the sound stays off after a reload" {
 
 test "the board draws the relaxed cut, with the player's own in dashes" {
   tab = open_job("Tea for two")
-  swipe(tab, -4.0, -12.0, -4.0, 12.0)
+  slice(tab, lopsided)
   swipe(tab, -4.0, 3.0, 0.95, 3.0)
   wait(4s)
 
@@ -505,18 +506,18 @@ test "the board draws the relaxed cut, with the player's own in dashes" {
 
 test "a replay is drawn where the slider is, and a drag carries on from there" {
   tab = open_job("Tea for two")
-  swipe(tab, -4.0, -12.0, -4.0, 12.0)
+  slice(tab, lopsided)
   swipe(tab, -4.0, 3.0, 0.95, 3.0)
   tab.type("From your cut to the relaxed one", "0")
   expect color_on_board(tab, -0.8, 0.0) == "#f7c1cd"
   swipe(tab, 0.95, 0.1, -4.0, 0.1)
-  expect tab.texts(css(".weight")) == ["124.0 g", "276.0 g"]
+  expect weights(tab) == ["124.0 g", "276.0 g"]
 }
 
 test "with the slider back, the pointer offers to grab the cut that's showing" {
   set_time_limit(120s)
   tab = open_job("Tea for two")
-  swipe(tab, -4.0, -12.0, -4.0, 12.0)
+  slice(tab, lopsided)
   swipe(tab, -4.0, 3.0, 0.95, 3.0)
   tab.type("From your cut to the relaxed one", "0")
   aim(tab, -0.8, 1.2)
@@ -535,7 +536,7 @@ fn thumbnail_outline(tab: BrowserTab, color: Str) -> List<Point> {
 
 test "each tag lies on its own portion, and a thumbnail has the board's colors" {
   tab = open_job("Blossom picnic")
-  tab.store(:local, "notebook", best_cuts)
+  store_best_cuts(tab)
   tab.click("Put back the 39.20 cm layout")
   wait(1s)
   canvas = tab.bounding_box(slab)
@@ -556,7 +557,7 @@ test "the verdict says how far a length is from the record of 40.10" {
     (6.0, "39.97 cm", "You beat the shop's record by 0.13 cm! To go shorter"),
   )
   tab = open_job("Moon viewing")
-  tab.store(:local, "notebook", best_cuts)
+  store_best_cuts(tab)
   swipe(tab, -14.0, tilt, 14.0, -tilt)
   swipe(tab, tilt, 12.5, -tilt, -12.5)
 
@@ -571,7 +572,7 @@ test "the verdict says how far a length is from the record of 40.10" {
 test "the player is told when the film has pinched a cut" {
   tab = open_job("The sumo stable")
   tab.set_reduced_motion(true)
-  tab.store(:local, "notebook", best_cuts)
+  store_best_cuts(tab)
   swipe(tab, -15.0, -3.0, 15.0, -3.0)
   swipe(tab, 0.0, 12.5, 0.0, -12.5)
   for key in ["h", "e"] { tab.press(key) }
@@ -582,7 +583,7 @@ test "the player is told when the film has pinched a cut" {
 fn evened_out(title: Str, strokes: [(F64, F64, F64, F64)]) -> BrowserTab {
   tab = open_job(title)
   tab.set_reduced_motion(true)
-  tab.store(:local, "notebook", best_cuts)
+  store_best_cuts(tab)
   for (x1, y1, x2, y2) in strokes { swipe(tab, x1, y1, x2, y2) }
   tab.click("Even out")
   tab
@@ -632,7 +633,7 @@ test "a saved layout that doesn't fill its ticket earns no stars, however short 
   ends = `"junctions": [{"on_rim": 0.0}, {"on_rim": 1.2}]`
   cuts = `"cuts": [{"from": 0, "to": 1, "left": 0, "right": 1}]`
   tab.store(:local, "notebook", `{"pages": {"tea": [{` + "{ends}, {cuts}" + `}]}}`)
-  expect tab.texts(css(".stars"))[0] == "☆☆☆" and tab.count(css(".layouts button")) == 0
-  tab.store(:local, "notebook", best_cuts)
-  expect tab.texts(css(".stars")).count(stars => stars == "★★★") == 8
+  expect stars_listed(tab)[0] == "☆☆☆" and tab.count(css(".layouts button")) == 0
+  store_best_cuts(tab)
+  expect stars_listed(tab).count(it => it == "★★★") == 8
 }

@@ -1,16 +1,16 @@
 import json { Json }
 import test_tabs { BrowserTab, css, open_blank_tab, role, wait }
 import ./player {
-  coaching, comparison, copy_link, delete, everything_saved, follow, friends_length,
-  halve_first_slab, layouts_saved, length_shown, lengths_to_beat, link_to, open_job, open_page,
-  swipe, tag_texts, title_shown, titles_listed, write,
+  coaching, comparison, copy_link, delete, everything_saved, follow, friends_length, layouts_saved,
+  length_shown, lengths_to_beat, link_to, open_job, open_page, slice, stars, stars_listed,
+  store_best_cuts, store_rail, stored_rail, tag_texts, title_shown, titles_listed, write,
 }
 import ./rules/apprentice { Marks }
 import ./rules/menu
 import ./rules/notebook { Notebook }
-import ./rules/rail { Rail }
 import ./rules/samples {
-  best_cuts, best_layout, big_tee_within, level_cut, pair, rail_of_pairs, relaxed, upright_cut,
+  best_layout, big_tee_within, level, level_cut, lopsided, pair, rail_of_pairs, relaxed, upright,
+  upright_cut,
 }
 
 with test_tabs
@@ -21,17 +21,17 @@ test "a friend's cut is only a length to beat, until it's beaten" {
   set_time_limit(120s)
   (sender, tab) = (open_page(browser: "friend"), open_job("Moon viewing"))
   expect not sender.is_visible("Challenge a friend")
-  swipe(sender, -15.0, -0.2, 15.0, -0.2)
+  slice(sender, level)
   follow(tab, copy_link(sender))
   expect title_shown(tab) == "Tea for two" and tag_texts(tab) == ["400.0 g"]
   expect friends_length(tab) == ["Friend's cut 20.79"] and tab.count(picture) == 0
-  expect tab.count(css(".met")) == 0 and layouts_saved(tab) == []
+  expect stars(tab) == 0 and layouts_saved(tab) == []
   expect not tab.is_visible("Challenge a friend")
-  swipe(tab, -4.0, -12.0, -4.0, 12.0)
+  slice(tab, lopsided)
   tab.click("Even out")
   expect coaching(tab).starts_with("Fill this ticket once by hand.") and comparison(tab) == ""
   tab.click("Fresh slab")
-  halve_first_slab(tab)
+  slice(tab, upright)
   wait(6s)
   expect comparison(tab) == "You beat your friend's cut by 3.70 cm!" and tab.count(picture) == 1
 }
@@ -46,12 +46,12 @@ test "a ticket keeps the shortest friend's cut, which a tie shows and a miss doe
 
   tab.reload()
   expect friends_length(tab) == ["Friend's cut 17.09"]
-  swipe(tab, -15.0, -0.2, 15.0, -0.2)
+  slice(tab, level)
   wait(6s)
   expect comparison(tab) == "You missed your friend's cut by 3.70 cm."
-  expect tab.count(css(".met")) == 1 and tab.count(picture) == 0
+  expect stars(tab) == 1 and tab.count(picture) == 0
   tab.click("Fresh slab")
-  halve_first_slab(tab)
+  slice(tab, upright)
   wait(6s)
   expect comparison(tab) == "You tied your friend's cut." and tab.count(picture) == 1
 }
@@ -70,15 +70,14 @@ SavedRail is Json
 
 // Reading what the page's apprentice found is much quicker than having the test's find it again.
 fn stored_marks(tab: BrowserTab) -> Marks {
-  json.decode<SavedRail>(tab.stored(:local, "rail") else panic("it's saved")).entries
-    .values()[0].marks
+  json.decode<SavedRail>(json.encode(stored_rail(tab))).entries.values()[0].marks
 }
 
 // Saves these as the layouts of the one ticket of the player's own.
 fn store_layouts(tab: BrowserTab, layouts: [Network]) {
-  rail = json.decode<Rail>(tab.stored(:local, "rail") else panic("it's saved"))
+  job = stored_rail(tab).jobs()[0]
   var book = Notebook()
-  for layout in layouts { book.keep(rail.jobs()[0], layout) }
+  for layout in layouts { book.keep(job, layout) }
   tab.store(:local, "notebook", json.encode(book))
 }
 
@@ -91,7 +90,7 @@ test "the line doesn't say that nobody has done better, when a friend or the pla
   best_known = stored_marks(tab).best_known.drawn_on(easy_sumo.slab())
   store_layouts(tab, [best_known])
   tab.click("Put back the 42.88 cm layout")
-  expect lengths_to_beat(tab)[1] == "42.88" and tab.count(css(".met")) == 3
+  expect lengths_to_beat(tab)[1] == "42.88" and stars(tab) == 3
   if has_friend {
     expect friends_length(tab) == ["Friend's cut 42.04"] and coaching(tab) == "A master's cut!"
   } else {
@@ -113,7 +112,7 @@ test "a friend's cut that ties doesn't take away that nobody has done better" {
     follow(tab, link_to(pair(0), relaxed(pair(0), upright_cut())))
   }
 
-  halve_first_slab(tab)
+  slice(tab, upright)
   wait(6s)
   expect coaching(tab) == "A master's cut! Nobody has found a shorter one for this ticket."
 }
@@ -122,9 +121,9 @@ test "a link has the shortest layout, and not the one on the board" {
   set_time_limit(120s)
   sender = open_page(browser: "friend")
   write(sender, Slip { ..big_tee_within(6), title: "餅 & <b>tea</b> #1?" })
-  halve_first_slab(sender)
+  slice(sender, upright)
   sender.click("Fresh slab")
-  swipe(sender, -15.0, -0.2, 15.0, -0.2)
+  slice(sender, level)
   tab = open_page(address: copy_link(sender))
   wait(1s)
   expect title_shown(tab) == "餅 & <b>tea</b> #1?" and friends_length(tab) == ["Friend's cut 17.09"]
@@ -136,7 +135,7 @@ test "a link reaches the same ticket, though its orders were written in another 
   (sender, tab) = (open_page(browser: "friend"), open_page())
   write(sender, Slip { title: "Uneven", slab_number: 1, orders: [276, 124], margin: 2 })
   write(tab, Slip { title: "Other", slab_number: 1, orders: [124, 276], margin: 2 })
-  for player in [sender, tab] { swipe(player, -4.0, -12.0, -4.0, 12.0) }
+  for player in [sender, tab] { slice(player, lopsided) }
   follow(tab, copy_link(sender))
   expect titles_listed(tab)[8..] == ["Other"] and friends_length(tab) == ["Friend's cut 16.61"]
   expect tab.count(picture) == 1
@@ -168,7 +167,7 @@ test "a bad link is refused with the reason, and changes nothing" {
 test "with twelve tickets, a link to a new one is refused, and a link to one of them is taken" {
   set_time_limit(120s)
   tab = open_page()
-  tab.store(:local, "rail", json.encode(rail_of_pairs(12)))
+  store_rail(tab, rail_of_pairs(12))
   before = everything_saved(tab)
   follow(tab, link_to(big_tee_within(6), upright_cut()))
   expect tab.has_text(role(:alert), "keeps twelve tickets") and everything_saved(tab) == before
@@ -183,15 +182,15 @@ test "a received ticket stays deleted after a reload, and is as new when it's wr
   set_time_limit(120s)
   tab = open_page(address: link_to(big_tee_within(6), upright_cut()))
   wait(1s)
-  halve_first_slab(tab)
-  expect tab.count(css(".met")) == 3 and friends_length(tab) == ["Friend's cut 17.89"]
+  slice(tab, upright)
+  expect stars(tab) == 3 and friends_length(tab) == ["Friend's cut 17.89"]
   delete(tab, "Big tee")
   tab.reload()
   wait(1s)
   expect titles_listed(tab).size == 8
   expect everything_saved(tab).all(text => text?.contains("cuts") == false)
   write(tab, big_tee_within(6))
-  expect tag_texts(tab) == ["480.0 g"] and tab.count(css(".met")) == 0
+  expect tag_texts(tab) == ["480.0 g"] and stars(tab) == 0
   expect layouts_saved(tab) == [] and friends_length(tab) == []
 }
 
@@ -208,8 +207,8 @@ test "stars and unfinished cuts from before there were challenges are still ther
   ends = `"junctions":[{"on_rim":0.0},{"on_rim":1.2}]`
   cuts = `"cuts":[{"from":0,"to":1,"left":0,"right":1,"bow":0.0}]`
   tab.store(:local, "unfinished", `{"tea":{` + "{ends},{cuts}" + `,"is_named_by_hand":false}}`)
-  tab.store(:local, "notebook", best_cuts)
+  store_best_cuts(tab)
   for sent in [big_tee_within(6), pair(0)] { follow(tab, link_to(sent, upright_cut())) }
-  expect tab.texts(css(".stars")).count(stars => stars == "★★★") == 8
+  expect stars_listed(tab).count(it => it == "★★★") == 8
   expect title_shown(tab) == "Tea for two" and tag_texts(tab).size == 2
 }

@@ -1,21 +1,21 @@
 import json
 import test_tabs { BrowserTab, css, role, wait }
 import ./player {
-  choose, coaching, comparison, copy_link, delete, everything_saved, follow, link_to,
-  friends_length, halve_first_slab, hold_and_move, layouts_saved, length_shown, lengths_to_beat,
-  open_page, press_all, swipe, tag_texts, title_shown, titles_listed, write,
+  choose, coaching, comparison, copy_link, delete, everything_saved, follow, friends_length,
+  hold_and_move, hold_slice, layouts_saved, length_shown, lengths_to_beat, link_to, open_page,
+  press_all, slice, stars, store_best_cuts, store_rail, stored_rail, tag_texts, title_shown,
+  titles_listed, weights, write,
 }
 import ./rules/knife
 import ./rules/network { Network }
 import ./rules/notebook { Notebook }
-import ./rules/rail { Rail }
 import ./rules/samples {
-  best_cuts, big_tee_within, pair, rail_of_pairs, relaxed, straight_marks, stroke, upright_cut,
+  big_tee_within, level, lopsided, pair, rail_of_pairs, relaxed, straight_marks, stroke, upright,
+  upright_cut,
 }
 
 with test_tabs
 
-fn stars(tab: BrowserTab) -> Int { tab.count(css(".met")) }
 fn number_shown(tab: BrowserTab) -> Text { tab.texts(css(".ticket .eyebrow"))[0] }
 
 fn start_edit(tab: BrowserTab, label: Str, typed: Str) {
@@ -34,12 +34,6 @@ fn has_margin(tab: BrowserTab, margin: Int) -> Bool {
   tab.is_visible("Each may be up to {margin} g over or under.")
 }
 
-fn weights(tab: BrowserTab) -> List<Text> { tab.texts(css(".weight")) }
-
-fn stored_rail(tab: BrowserTab) -> Rail {
-  json.decode<Rail>(tab.stored(:local, "rail") else panic("it's saved"))
-}
-
 fn open_written(written: Slip, browser: Str = "tab") -> BrowserTab {
   tab = open_page(browser: browser)
   write(tab, written)
@@ -48,7 +42,7 @@ fn open_written(written: Slip, browser: Str = "tab") -> BrowserTab {
 
 fn open_pair(number: Int, of: Int) -> BrowserTab {
   tab = open_page()
-  tab.store(:local, "rail", json.encode(rail_of_pairs(of)))
+  store_rail(tab, rail_of_pairs(of))
   choose(tab, "Pair {number}")
   tab
 }
@@ -56,7 +50,7 @@ fn open_pair(number: Int, of: Int) -> BrowserTab {
 test "a new title changes nothing else, needs no wait, lasts a reload and goes into links" {
   set_time_limit(120s)
   tab = open_written(big_tee_within(2))
-  halve_first_slab(tab)
+  slice(tab, upright)
   wait(6s)
   start_edit(tab, "Title", " Renamed ")
   expect title_shown(tab) == "Renamed" and not tab.is_visible("Save")
@@ -74,7 +68,7 @@ test "a new title changes nothing else, needs no wait, lasts a reload and goes i
 test "a new title shows in another tab, without stopping its stroke" {
   set_time_limit(120s)
   (first, second) = (open_pair(1, 2), open_pair(1, 2))
-  hold_and_move(second, -4.0, -12.0, -4.0, 12.0)
+  hold_slice(second, lopsided)
   start_edit(first, "Title", "Other")
   second.pointer_up()
   expect title_shown(second) == "Other" and length_shown(second) == "19.21 cm"
@@ -87,7 +81,7 @@ test "a ticket that's deleted in another tab takes its form with it, and doesn't
   tab.click("Edit this ticket")
   tab.type("Title", "Other")
   is_heard = each(true, false)
-  tab.store(:local, "rail", json.encode(rail_of_pairs(1)), is_heard: is_heard)
+  store_rail(tab, rail_of_pairs(1), is_heard: is_heard)
   if not is_heard { tab.click("Save") }
   wait(1s)
   expect coaching(tab) == "“Pair 2” has been deleted." and not tab.is_visible("Save")
@@ -98,7 +92,7 @@ test "a wider margin brings new lengths, relaxes the cut further, and shows in a
   set_time_limit(120s)
   (tab, second) = (open_written(big_tee_within(2)), open_page())
   choose(second, "Big tee")
-  halve_first_slab(tab)
+  slice(tab, upright)
   set_margin(tab, 6)
   expect lengths_to_beat(tab) == ["20.79", "17.09"] and length_shown(tab) == "17.09 cm"
   expect tab.texts(css(".saving")) == ["Relaxing took 0.12 cm off your 17.21, which is 0.7%."]
@@ -110,7 +104,7 @@ test "a wider margin brings new lengths, relaxes the cut further, and shows in a
 test "a saved layout isn't relaxed again, and is rated by the new lengths" {
   set_time_limit(120s)
   tab = open_written(big_tee_within(2))
-  halve_first_slab(tab)
+  slice(tab, upright)
   tab.click("Fresh slab")
   set_margin(tab, 6)
   for _ in 0..2 {
@@ -123,7 +117,7 @@ test "a saved layout isn't relaxed again, and is rated by the new lengths" {
 test "cuts that fill the ticket only with the new margin relax at once" {
   set_time_limit(120s)
   tab = open_written(big_tee_within(2))
-  swipe(tab, -15.0, -0.2, 15.0, -0.2)
+  slice(tab, level)
   expect weights(tab) == ["236.1 g", "243.9 g"] and stars(tab) == 0
   set_margin(tab, 6)
   expect tab.has_text(css(".saving"), "off your 23.42") and length_shown(tab) == "20.79 cm"
@@ -134,13 +128,13 @@ test "cuts that fill the ticket only with the new margin relax at once" {
 test "a received ticket keeps its friend's cut, which still earns nothing" {
   set_time_limit(120s)
   sender = open_written(big_tee_within(2), browser: "friend")
-  halve_first_slab(sender)
+  slice(sender, upright)
   tab = open_page(address: copy_link(sender))
   wait(1s)
   set_margin(tab, 10)
   expect lengths_to_beat(tab) == ["20.64", "16.95"] and stars(tab) == 0
   expect friends_length(tab) == ["Friend's cut 17.21"] and tab.count(css(".friend svg")) == 0
-  halve_first_slab(tab)
+  slice(tab, upright)
   wait(6s)
   expect length_shown(tab) == "16.95 cm"
   expect comparison(tab) == "You beat your friend's cut by 0.26 cm!"
@@ -198,18 +192,18 @@ fn other_tickets(tab: BrowserTab, left_out: Str) -> List<List<Text>> {
 test "one of twelve tickets can be edited, unless that's canceled, and the others don't change" {
   set_time_limit(5m)
   tab = open_pair(2, 2)
-  tab.store(:local, "notebook", best_cuts)
-  swipe(tab, -4.0, -12.0, -4.0, 12.0)
+  store_best_cuts(tab)
+  slice(tab, lopsided)
   write(tab, big_tee_within(2))
   var hung = stored_rail(tab)
   for number in 3..=11 {
     _ = hung.hang("pair-{number}", pair(number), straight_marks())
   }
 
-  tab.store(:local, "rail", json.encode(hung))
+  store_rail(tab, hung)
   others = other_tickets(tab, "Big tee")
   choose(tab, "Big tee")
-  swipe(tab, -15.0, -0.2, 15.0, -0.2)
+  slice(tab, level)
   before = (tab.screen(), everything_saved(tab))
   start_edit(tab, "Margin", "6")
   expect tab.is_visible("The apprentice is trying this ticket…")
@@ -229,7 +223,7 @@ fn set_aside(tab: BrowserTab) -> List<Text> { tab.texts(css(".set-aside button")
 test "a narrower margin keeps the cut, and sets aside what doesn't fit until it's widened again" {
   set_time_limit(120s)
   tab = open_written(big_tee_within(6))
-  halve_first_slab(tab)
+  slice(tab, upright)
   tab.visit(copy_link(tab))
   wait(1s)
   expect friends_length(tab) == ["Friend's cut 17.09"] and set_aside(tab) == []
@@ -247,7 +241,7 @@ test "a narrower margin keeps the cut, and sets aside what doesn't fit until it'
   tab.click("Put back the 17.09 cm layout")
   expect length_shown(tab) == "17.09 cm" and stars(tab) == 0
   tab.click("Fresh slab")
-  halve_first_slab(tab)
+  slice(tab, upright)
   tab.click("Fresh slab")
   expect layouts_saved(tab) == ["17.21"] and set_aside(tab) == ["17.09"]
   set_margin(tab, 6)
@@ -276,7 +270,7 @@ test "a wider margin lists only the best six" {
 test "trying every wider margin and coming back loses neither the layout nor its stars" {
   set_time_limit(120s)
   tab = open_written(big_tee_within(2))
-  halve_first_slab(tab)
+  slice(tab, upright)
   for margin in 3..=8 { set_margin(tab, margin) }
   wider: List<Text> = ["17.02", "17.05", "17.09", "17.12", "17.15", "17.18"]
   expect layouts_saved(tab) == wider and set_aside(tab) == []
@@ -311,7 +305,7 @@ fn two_tabs_on(written: Slip) -> (BrowserTab, BrowserTab) {
 test "another tab weighs its own cuts again and forgets its Undo, wherever it was" {
   set_time_limit(120s)
   (first, second) = two_tabs_on(big_tee_within(2))
-  swipe(second, -15.0, -0.2, 15.0, -0.2)
+  slice(second, level)
   choose(second, "Moon viewing")
   second.press("h")
   is_dragging = each(true, false)
@@ -331,7 +325,7 @@ test "another tab weighs its own cuts again and forgets its Undo, wherever it wa
 test "cuts that a closed tab left unfinished outlast an edit, or relax if they now fill it" {
   set_time_limit(120s)
   (first, second) = two_tabs_on(big_tee_within(2))
-  swipe(second, -15.0, -0.2, 15.0, -0.2)
+  slice(second, level)
   second.close()
   set_margin(first, 3)
   third = open_page()
@@ -345,8 +339,8 @@ test "cuts that a closed tab left unfinished outlast an edit, or relax if they n
 test "a tab that follows an edit doesn't replace the cuts that were left last" {
   set_time_limit(120s)
   (first, second) = two_tabs_on(big_tee_within(6))
-  halve_first_slab(second)
-  swipe(first, -4.0, -12.0, -4.0, 12.0)
+  slice(second, upright)
+  slice(first, lopsided)
   set_margin(each(first, second), 2)
   expect weights(second) == ["246.0 g", "234.0 g"] and second.count(css(".stamp")) == 0
   first.reload()
@@ -380,7 +374,7 @@ test "all that one edit relaxes is saved, however the tabs' saves overlap" {
 
   for at in each([0, 1], [1, 0]) {
     before = storage_of(tabs[at])
-    if at == 0 { halve_first_slab(tabs[at]) } else { swipe(tabs[at], -15.0, -0.2, 15.0, -0.2) }
+    if at == 0 { slice(tabs[at], upright) } else { slice(tabs[at], level) }
     for other in tabs.filter(it => it != tabs[at]) { pass_on(before, storage_of(tabs[at]), other) }
   }
 
@@ -404,8 +398,8 @@ fn loose_leaves(tab: BrowserTab) -> List<Text> {
 test "what an edit relaxed shows in both tabs, and outlasts the next save, whatever that is" {
   set_time_limit(120s)
   (first, second) = two_tabs_on(big_tee_within(2))
-  halve_first_slab(first)
-  swipe(second, -15.0, -0.2, 15.0, -0.2)
+  slice(first, upright)
+  slice(second, level)
   set_margin(first, 6)
   all: List<Text> = ["17.09", "17.21", "20.79"]
   expect layouts_saved(first) == all and layouts_saved(second) == all
@@ -426,7 +420,7 @@ test "what an edit relaxed shows in both tabs, and outlasts the next save, whate
 test "a damaged leaf is ignored, and deleting a ticket takes its leaves" {
   set_time_limit(120s)
   tab = open_written(big_tee_within(2))
-  halve_first_slab(tab)
+  slice(tab, upright)
   set_margin(tab, 6)
   tab.click("Fresh slab")
   [key] = loose_leaves(tab) else panic("the edit relaxed one layout")
@@ -468,10 +462,10 @@ test "of two tabs that edit two tickets into the same one at once, the second is
 test "a tab that missed a new margin takes it in with its own edit" {
   set_time_limit(120s)
   tab = open_pair(1, 2)
-  swipe(tab, -4.0, -12.0, -4.0, 12.0)
+  slice(tab, lopsided)
   var hung = stored_rail(tab)
   hung.amend("pair-1", Amendment { margin: 9 }, straight_marks())
-  tab.store(:local, "rail", json.encode(hung), is_heard: false)
+  store_rail(tab, hung, is_heard: false)
   start_edit(tab, "Title", "Other")
   expect title_shown(tab) == "Other" and has_margin(tab, 9) and tab.is_disabled("Undo")
 }
@@ -480,7 +474,7 @@ test "when the browser's storage is full, an edited ticket can still be played" 
   set_time_limit(120s)
   tab = open_written(big_tee_within(2))
   tab.set_storage_full(true)
-  halve_first_slab(tab)
+  slice(tab, upright)
   set_margin(tab, 6)
   expect layouts_saved(tab) == ["17.09", "17.21"] and tab.screen().contains("save")
 }

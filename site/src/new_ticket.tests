@@ -1,10 +1,10 @@
-import json
 import test_tabs { BrowserTab, css, role, wait }
 import ./player {
-  choose, coaching, delete, fill_in, halve_first_slab, hold_and_move, layouts_saved, length_shown,
-  lengths_to_beat, open_page, swipe, tag_texts, title_shown, titles_listed, write,
+  choose, coaching, delete, fill_in, hold_slice, layouts_saved, length_shown, lengths_to_beat,
+  open_page, slice, stars, stars_listed, store_best_cuts, store_rail, tag_texts, title_shown,
+  titles_listed, weights, write,
 }
-import ./rules/samples { best_cuts, big_tee_within, pair, rail_of_pairs }
+import ./rules/samples { big_tee_within, lopsided, pair, rail_of_pairs, upright }
 
 with test_tabs
 
@@ -13,16 +13,16 @@ test "a written ticket opens uncut, plays as the shop's do, and lasts a reload" 
   tab = open_page()
   write(tab, big_tee_within(6))
   expect title_shown(tab) == "Big tee" and tag_texts(tab) == ["480.0 g"]
-  expect tab.count(css(".met")) == 0 and lengths_to_beat(tab) == ["20.79", "17.09"]
-  hold_and_move(tab, -0.5, -12.0, -0.5, 12.0)
-  expect tab.texts(css(".weight")) == ["239.1 g", "240.9 g"] and length_shown(tab) == "17.89 cm"
+  expect stars(tab) == 0 and lengths_to_beat(tab) == ["20.79", "17.09"]
+  hold_slice(tab, upright)
+  expect weights(tab) == ["239.1 g", "240.9 g"] and length_shown(tab) == "17.89 cm"
   tab.pointer_up()
   wait(6s)
   expect length_shown(tab) == "17.09 cm"
   tab.reload()
   expect title_shown(tab) == "Big tee" and layouts_saved(tab) == ["17.09"]
   expect lengths_to_beat(tab) == ["20.79", "17.09"]
-  expect tab.texts(css(".stars"))[0] == "☆☆☆" and tab.texts(css(".stars"))[8] == "★★★"
+  expect stars_listed(tab)[0] == "☆☆☆" and stars_listed(tab)[8] == "★★★"
 }
 
 const uneven = Slip { title: "Uneven", slab_number: 1, orders: [276, 124], margin: 2 }
@@ -31,17 +31,17 @@ test "a written ticket keeps its orders' sequence, and has to be filled by hand 
   set_time_limit(120s)
   tab = open_page()
   write(tab, uneven)
-  halve_first_slab(tab)
+  slice(tab, upright)
   tab.click("Even out")
   expect coaching(tab).starts_with("Fill this ticket once by hand.")
   tab.click("Fresh slab")
-  hold_and_move(tab, -4.0, -12.0, -4.0, 12.0)
+  hold_slice(tab, lopsided)
   expect tag_texts(tab).has("Matcha ✓ 124.0 g") and length_shown(tab) == "19.21 cm"
   tab.pointer_up()
   wait(9s)
   expect length_shown(tab) == "16.61 cm"
   tab.click("Fresh slab")
-  halve_first_slab(tab)
+  slice(tab, upright)
   tab.click("Even out")
   expect coaching(tab).starts_with("The apprentice is evening out")
 }
@@ -125,7 +125,7 @@ test "canceling while the apprentice works adds nothing, and loses nothing that 
 test "of two tabs that write at once, only one gets the last place, unless it's the same ticket" {
   set_time_limit(120s)
   (first, second) = (open_page(), open_page())
-  first.store(:local, "rail", json.encode(rail_of_pairs(11)))
+  store_rail(first, rail_of_pairs(11))
   is_same = each(true, false)
   fill_in(first, pair(12))
   fill_in(second, pair(if is_same { 12 } else { 13 }))
@@ -143,14 +143,14 @@ test "of two tabs that write at once, only one gets the last place, unless it's 
 test "a thirteenth ticket needs one to be deleted, which leaves the others as they were" {
   set_time_limit(120s)
   tab = open_page()
-  tab.store(:local, "rail", json.encode(rail_of_pairs(12)))
-  tab.store(:local, "notebook", best_cuts)
+  store_rail(tab, rail_of_pairs(12))
+  store_best_cuts(tab)
   expect not tab.is_visible("Delete this ticket")
   for title in ["Pair 2", "Pair 3", "Pair 4"] {
     choose(tab, title)
-    halve_first_slab(tab)
+    slice(tab, upright)
     tab.click("Fresh slab")
-    swipe(tab, -4.0, -12.0, -4.0, 12.0)
+    slice(tab, lopsided)
   }
 
   write(tab, big_tee_within(6))
@@ -158,12 +158,12 @@ test "a thirteenth ticket needs one to be deleted, which leaves the others as th
   tab.click("Cancel")
   tab.click("Delete this ticket")
   tab.click("Cancel")
-  (titles, stars) = (titles_listed(tab), tab.texts(css(".stars")))
+  (titles, earned) = (titles_listed(tab), stars_listed(tab))
   expect titles.size == 20
   delete(tab, "Pair 3")
   for _ in 0..2 {
     expect titles_listed(tab) == titles[..10] + titles[11..]
-    expect tab.texts(css(".stars")) == stars[..10] + stars[11..]
+    expect stars_listed(tab) == earned[..10] + earned[11..]
     for title in ["Pair 2", "Pair 4"] {
       choose(tab, title)
       expect length_shown(tab) == "19.21 cm" and layouts_saved(tab) == ["17.09"]
@@ -181,22 +181,22 @@ test "a ticket that's deleted under a stroke in another tab takes the stroke wit
   set_time_limit(120s)
   (first, second) = (open_page(), open_page())
   write(first, big_tee_within(6))
-  halve_first_slab(first)
+  slice(first, upright)
   first.click("Fresh slab")
-  hold_and_move(first, -0.5, -12.0, -0.5, 12.0)
+  hold_slice(first, upright)
   delete(second, "Big tee")
   first.pointer_up()
   expect coaching(first) == "“Big tee” has been deleted." and tag_texts(first) == ["400.0 g"]
   write(second, big_tee_within(6))
   choose(first, "Big tee")
   expect tag_texts(first) == ["480.0 g"] and first.is_disabled("Undo")
-  expect first.texts(css(".stars")).all(stars => stars == "☆☆☆")
+  expect stars_listed(first).all(it => it == "☆☆☆")
 }
 
 test "two tabs that both ask to delete a ticket delete only that one" {
   (first, second) = (open_page(), open_page())
-  first.store(:local, "rail", json.encode(rail_of_pairs(2)))
-  first.store(:local, "notebook", best_cuts)
+  store_rail(first, rail_of_pairs(2))
+  store_best_cuts(first)
   choose(first, "Pair 1")
   first.click("Delete this ticket")
   delete(second, "Pair 1")
@@ -207,12 +207,12 @@ test "two tabs that both ask to delete a ticket delete only that one" {
 test "a tab that missed a deletion doesn't bring the ticket back" {
   set_time_limit(120s)
   tab = open_page()
-  tab.store(:local, "rail", json.encode(rail_of_pairs(2)))
+  store_rail(tab, rail_of_pairs(2))
   choose(tab, "Pair 2")
   fill_in(tab, big_tee_within(6))
   is_under_way = each(true, false)
   if is_under_way { tab.click("Write the ticket") }
-  tab.store(:local, "rail", json.encode(rail_of_pairs(1)), is_heard: false)
+  store_rail(tab, rail_of_pairs(1), is_heard: false)
   if not is_under_way { tab.click("Write the ticket") }
   wait(1s)
   expect titles_listed(tab)[8..] == ["Pair 1", "Big tee"] and title_shown(tab) == "Big tee"
@@ -222,7 +222,7 @@ test "when the browser's storage is full, a written ticket can still be played" 
   tab = open_page()
   tab.set_storage_full(true)
   write(tab, big_tee_within(6))
-  halve_first_slab(tab)
+  slice(tab, upright)
   expect title_shown(tab) == "Big tee" and layouts_saved(tab) == ["17.09"]
   expect tab.screen().contains("save")
 }

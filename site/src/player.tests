@@ -1,7 +1,11 @@
 // Steps for page tests. Places on the board are in centimeters from its middle, with y pointing up.
+import json
 import test_tabs { BrowserTab, TestColor, css, open_tab, wait }
 import ./rules/challenge
+import ./rules/knife { Stroke }
 import ./rules/network { Network }
+import ./rules/rail { Rail }
+import ./rules/samples { best_cuts }
 import ./rules/slip { Slip }
 
 pub const slab = css("#mochi")
@@ -41,6 +45,16 @@ pub fn swipe(tab: BrowserTab, x1: F64, y1: F64, x2: F64, y2: F64) {
   tab.pointer_up()
 }
 
+// This makes a stroke, and doesn't let go.
+pub fn hold_slice(tab: BrowserTab, made: Stroke) {
+  hold_and_move(tab, made.from.x, made.from.y, made.to.x, made.to.y)
+}
+
+pub fn slice(tab: BrowserTab, made: Stroke) {
+  hold_slice(tab, made)
+  tab.pointer_up()
+}
+
 pub fn click_at(tab: BrowserTab, x: F64, y: F64) { swipe(tab, x, y, x, y) }
 
 pub fn press_all(tab: BrowserTab, keys: Str) {
@@ -57,6 +71,9 @@ pub fn tag_texts(tab: BrowserTab) -> List<Text> { tab.texts(css(".tag")) }
 pub fn coaching(tab: BrowserTab) -> Text { tab.texts(css(".coach"))[0] }
 pub fn title_shown(tab: BrowserTab) -> Text { tab.texts(css(".ticket h2"))[0] }
 pub fn titles_listed(tab: BrowserTab) -> List<Text> { tab.texts(css("[role=tab] .sr-only")) }
+pub fn stars_listed(tab: BrowserTab) -> List<Text> { tab.texts(css(".stars")) }
+pub fn stars(tab: BrowserTab) -> Int { tab.count(css(".met")) }
+pub fn weights(tab: BrowserTab) -> List<Text> { tab.texts(css(".weight")) }
 pub fn lengths_to_beat(tab: BrowserTab) -> List<Text> { tab.texts(css(".goals b")) }
 pub fn layouts_saved(tab: BrowserTab) -> List<Text> { tab.texts(css(".layouts button")) }
 pub fn length_shown(tab: BrowserTab) -> Text { tab.texts(css(".length"))[0] }
@@ -67,8 +84,16 @@ pub fn everything_saved(tab: BrowserTab) -> List<Text?> {
   tab.stored_keys(:local).map(key => tab.stored(:local, key))
 }
 
-// This cut is 17.89 cm long, and leaves 199.3 g on its left.
-pub fn halve_first_slab(tab: BrowserTab) { swipe(tab, -0.5, -12.0, -0.5, 12.0) }
+pub fn stored_rail(tab: BrowserTab) -> Rail {
+  json.decode<Rail>(tab.stored(:local, "rail") else panic("it's saved"))
+}
+
+pub fn store_rail(tab: BrowserTab, hung: Rail, is_heard: Bool = true) {
+  tab.store(:local, "rail", json.encode(hung), is_heard: is_heard)
+}
+
+// This gives each of the shop's tickets three stars, which also unlocks Even out.
+pub fn store_best_cuts(tab: BrowserTab) { tab.store(:local, "notebook", best_cuts) }
 
 pub fn fill_in(tab: BrowserTab, written: Slip) {
   tab.click("New ticket")

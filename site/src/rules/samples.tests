@@ -57,10 +57,15 @@ pub fn big_tee_within(margin: Int) -> Slip {
   Slip { title: "Big tee", slab_number: 1, orders: [240, 240], margin }
 }
 
-// Two straight cuts that halve the first slab. The upright one is 17.89 cm long, and is the
-// shorter.
-pub fn upright_cut() -> Network { first_slab_cut_by(stroke(-0.5, -12.0, -0.5, 12.0)) }
-pub fn level_cut() -> Network { first_slab_cut_by(stroke(-15.0, -0.2, 15.0, -0.2)) }
+// Three strokes across the first slab. Of 400 g, the upright one leaves 199.3 g on its left, and is
+// 17.89 cm long. The level one halves it too, in 23.42 cm. The lopsided one leaves only 124.0 g on
+// its left, and is 19.21 cm long.
+pub const upright = stroke(-0.5, -12.0, -0.5, 12.0)
+pub const level = stroke(-15.0, -0.2, 15.0, -0.2)
+pub const lopsided = stroke(-4.0, -12.0, -4.0, 12.0)
+
+pub fn upright_cut() -> Network { first_slab_cut_by(upright) }
+pub fn level_cut() -> Network { first_slab_cut_by(level) }
 
 fn first_slab_cut_by(made: Stroke) -> Network {
   knife.slice(Network { slab: menu.jobs[0].slab }, made, 2)
