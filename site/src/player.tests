@@ -1,4 +1,6 @@
 // Steps for page tests. Places on the board are in centimeters from its middle, with y pointing up.
+// The weights and lengths that page tests expect of straight cuts were worked out apart from the
+// page, by clipping a polygon of 20,000 sides.
 import json
 import test_tabs { BrowserTab, TestColor, css, open_tab, wait }
 import ./rules/challenge
