@@ -1,6 +1,9 @@
 // What the line above the board says once the cuts have relaxed, or a cut is chosen.
 import test_tabs { BrowserTab, css, wait }
-import ./player { click_at, coaching, length_shown, open_job, store_best_cuts, swipe }
+import ./player {
+  click_at, coaching, layouts_saved, length_shown, open_job, slice, store_best_cuts, swipe,
+}
+import ./rules/samples { level }
 
 with test_tabs
 
@@ -23,6 +26,19 @@ test "the verdict says how far a length is from the record of 40.10" {
   expect length_shown(tab) == length and coaching(tab).starts_with(verdict)
 }
 
+test "a tie is told to cross elsewhere, and putting it back relaxes and saves nothing more" {
+  set_time_limit(120s)
+  tab = open_job("Tea for two")
+  slice(tab, level)
+  wait(6s)
+  expect coaching(tab) == "That ties the shop's record. Try crossing the slab somewhere else."
+  tab.press(".")
+  expect coaching(tab) == "You've chosen the red cut. Drag it to bow it, or remove it."
+  tab.click("Fresh slab")
+  tab.click("Put back the 20.79 cm layout")
+  expect tab.is_visible("These cuts were relaxed already.") and layouts_saved(tab) == ["20.79"]
+}
+
 test "the player is told when the film has pinched a cut" {
   tab = open_job("The sumo stable")
   tab.set_reduced_motion(true)
@@ -41,6 +57,10 @@ fn evened_out(title: Str, strokes: [(F64, F64, F64, F64)]) -> BrowserTab {
   for (x1, y1, x2, y2) in strokes { swipe(tab, x1, y1, x2, y2) }
   tab.click("Even out")
   tab
+}
+
+fn upright_strokes(places: [F64]) -> List<(F64, F64, F64, F64)> {
+  places.map(x => (x, -12.0, x, 12.0))
 }
 
 const wedged_strokes = [(-15.0, 7.0, 15.0, 2.0), (9.0, -12.0, -2.0, 12.0), (-15.0, -1.0, 15.0, 2.0)]
@@ -65,14 +85,26 @@ test "a red cut that can be flipped keeps that advice" {
     .ends_with("The cut in the red spot wants to vanish, so click it and flip it.")
 }
 
+test "with no cut to flip, the advice is to slice again, or to trade orders that differ" {
+  set_time_limit(120s)
+  tab = evened_out("Three generations", upright_strokes([-5.0, 1.0]))
+  expect length_shown(tab) == "30.07 cm"
+  expect coaching(tab)
+    == "That's 3.35 cm over the shop's record. To go shorter, change the neighbors: "
+      + "slice another way, or drag a name onto another portion."
+  other = evened_out("Moon viewing", upright_strokes([-5.0, 0.0, 5.0]))
+  expect length_shown(other) == "50.96 cm"
+  expect coaching(other)
+    == "That's 10.86 cm over the shop's record. To go shorter, change the neighbors: "
+      + "slice another way."
+}
+
 // The claims in coach.stet judge each line.
 test "the line offers only what can be done, with any cut chosen or with none" {
   set_time_limit(120s)
   tab = match each(0..3) {
-    0 => evened_out("Three generations", [(-5.0, -12.0, -5.0, 12.0), (1.0, -12.0, 1.0, 12.0)])
-    1 => evened_out("Moon viewing", [
-      (-5.0, -12.0, -5.0, 12.0), (0.0, -12.0, 0.0, 12.0), (5.0, -12.0, 5.0, 12.0),
-    ])
+    0 => evened_out("Three generations", upright_strokes([-5.0, 1.0]))
+    1 => evened_out("Moon viewing", upright_strokes([-5.0, 0.0, 5.0]))
     else => evened_out("The sumo stable", wedged_strokes)
   }
 

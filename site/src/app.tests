@@ -4,9 +4,9 @@ import ./geometry/path
 import ./geometry/point { Point }
 import ./player {
   choose, click_at, coaching, color_on_board, length_shown, open_job, slab, slice, store_best_cuts,
-  swipe, tag_texts, weights,
+  swipe, tag_texts, title_shown, weights, write,
 }
-import ./rules/samples { lopsided, upright }
+import ./rules/samples { big_tee_within, lopsided, upright }
 import ./toppings { Topping }
 
 with test_tabs
@@ -38,6 +38,19 @@ test "beating the record leads on to the next ticket, and the help leaves the bo
   tab.click("Back to the board")
   tab.click("Next ticket")
   expect tag_texts(tab) == ["450.0 g"]
+}
+
+test "the shop's last ticket leads on only once there's a written one" {
+  set_time_limit(120s)
+  tab = open_job("New Year's Eve")
+  store_best_cuts(tab)
+  tab.click("Put back the 63.92 cm layout")
+  wait(6s)
+  expect tab.count(css(".stamp")) == 1 and not tab.is_visible("Next ticket")
+  write(tab, big_tee_within(2))
+  choose(tab, "New Year's Eve")
+  tab.click("Next ticket")
+  expect title_shown(tab) == "Big tee"
 }
 
 test "dragging a tag onto another portion trades their orders" {

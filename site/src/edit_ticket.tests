@@ -2,9 +2,9 @@ import json
 import test_tabs { BrowserTab, css, role, wait }
 import ./player {
   choose, coaching, comparison, copy_link, delete, everything_saved, follow, friends_length,
-  hold_and_move, hold_slice, layouts_saved, length_shown, lengths_to_beat, link_to, open_page,
-  press_all, slice, stars, store_best_cuts, store_rail, stored_rail, tag_texts, title_shown,
-  titles_listed, weights, write,
+  has_margin, hold_and_move, hold_slice, layouts_saved, length_shown, lengths_to_beat, link_to,
+  open_page, press_all, set_aside, set_margin, slice, stars, start_edit, store_best_cuts,
+  store_rail, stored_rail, tag_texts, title_shown, titles_listed, weights, write,
 }
 import ./rules/knife
 import ./rules/network { Network }
@@ -17,22 +17,6 @@ import ./rules/samples {
 with test_tabs
 
 fn number_shown(tab: BrowserTab) -> Text { tab.texts(css(".ticket .eyebrow"))[0] }
-
-fn start_edit(tab: BrowserTab, label: Str, typed: Str) {
-  tab.click("Edit this ticket")
-  tab.type(label, typed)
-  tab.click("Save")
-}
-
-fn set_margin(tab: BrowserTab, margin: Int) {
-  start_edit(tab, "Margin", "{margin}")
-  wait(6s)
-  expect has_margin(tab, margin) and not tab.is_visible("Save")
-}
-
-fn has_margin(tab: BrowserTab, margin: Int) -> Bool {
-  tab.is_visible("Each may be up to {margin} g over or under.")
-}
 
 fn open_written(written: Slip, browser: Str = "tab") -> BrowserTab {
   tab = open_page(browser: browser)
@@ -218,8 +202,6 @@ test "one of twelve tickets can be edited, unless that's canceled, and the other
   expect others.size == 19 and other_tickets(tab, "Big tee") == others
 }
 
-fn set_aside(tab: BrowserTab) -> List<Text> { tab.texts(css(".set-aside button")) }
-
 test "a narrower margin keeps the cut, and sets aside what doesn't fit until it's widened again" {
   set_time_limit(120s)
   tab = open_written(big_tee_within(6))
@@ -282,6 +264,23 @@ test "trying every wider margin and coming back loses neither the layout nor its
   }
 }
 
+test "a layout that's put back relaxes to the new margin, and is set aside by a narrower one" {
+  set_time_limit(120s)
+  tab = open_written(big_tee_within(2))
+  slice(tab, upright)
+  set_margin(tab, 10)
+  expect layouts_saved(tab) == ["16.95", "17.21"]
+  set_margin(tab, 9)
+  expect lengths_to_beat(tab) == ["20.68", "16.99"]
+  expect layouts_saved(tab) == ["17.21"] and stars(tab) == 2 and set_aside(tab) == ["16.95"]
+  tab.click("Put back the 17.21 cm layout")
+  wait(6s)
+  expect length_shown(tab) == "16.99 cm" and stars(tab) == 3
+  set_margin(tab, 2)
+  expect layouts_saved(tab) == ["17.21"] and stars(tab) == 3
+  expect set_aside(tab) == ["16.95", "16.99"]
+}
+
 test "a friend's cut comes back with its margin, though a shorter one came for a wider margin" {
   set_time_limit(120s)
   tab = open_page()
@@ -289,10 +288,12 @@ test "a friend's cut comes back with its margin, though a shorter one came for a
   set_margin(tab, 6)
   follow(tab, link_to(big_tee_within(6), relaxed(big_tee_within(6), upright_cut())))
   expect friends_length(tab) == ["Friend's cut 17.09"]
-  set_margin(tab, 2)
-  expect friends_length(tab) == ["Friend's cut 17.21"]
-  set_margin(tab, 6)
-  expect friends_length(tab) == ["Friend's cut 17.09"]
+
+  // No cut was sent for a margin of 5 or 10.
+  for (margin, length) in [(5, "17.21"), (10, "17.09"), (2, "17.21"), (6, "17.09")] {
+    set_margin(tab, margin)
+    expect friends_length(tab) == ["Friend's cut {length}"] and stars(tab) == 0
+  }
 }
 
 // The first tab has the ticket open, and uncut.

@@ -56,6 +56,28 @@ test "a ticket can be filled with the keyboard alone" {
   expect length_shown(tab) == "17.09 cm"
 }
 
+test "the period key goes round the cuts, the junctions and the names, and says what each is" {
+  set_time_limit(120s)
+  tab = open_job("Three generations")
+  swipe(tab, -15.0, 0.0, 15.0, 0.0)
+  swipe(tab, -2.0, 12.0, -2.0, 1.0)
+  var spoken = List<Text>()
+  for _ in 0..11 {
+    tab.press(".")
+    spoken += tab.texts(css(".board [aria-live]"))
+    if spoken.size == 1 {
+      expect coaching(tab)
+        == "You've chosen the red cut. Flip it to change the neighbors, or remove it."
+    }
+  }
+
+  expect spoken[0] == "The cut between Yuzu and Sakura"
+  expect spoken[3] == "An end of the cut between Yuzu and Sakura"
+  expect spoken[6] == "The junction of Sakura, Matcha, Yuzu"
+  expect spoken[7] == "The name of Matcha"
+  expect spoken[10] == spoken[0]
+}
+
 test "choosing a cut by its key answers the request to choose one" {
   tab = open_job("Tea for two")
   for key in ["h", "x"] { tab.press(key) }

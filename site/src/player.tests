@@ -78,6 +78,7 @@ pub fn stars(tab: BrowserTab) -> Int { tab.count(css(".met")) }
 pub fn weights(tab: BrowserTab) -> List<Text> { tab.texts(css(".weight")) }
 pub fn lengths_to_beat(tab: BrowserTab) -> List<Text> { tab.texts(css(".goals b")) }
 pub fn layouts_saved(tab: BrowserTab) -> List<Text> { tab.texts(css(".layouts button")) }
+pub fn set_aside(tab: BrowserTab) -> List<Text> { tab.texts(css(".set-aside button")) }
 pub fn length_shown(tab: BrowserTab) -> Text { tab.texts(css(".length"))[0] }
 pub fn friends_length(tab: BrowserTab) -> List<Text> { tab.texts(css(".rival")) }
 pub fn comparison(tab: BrowserTab) -> Text { tab.texts(css(".versus")).join("") }
@@ -113,6 +114,22 @@ pub fn write(tab: BrowserTab, written: Slip) {
   fill_in(tab, written)
   tab.click("Write the ticket")
   wait(1s)
+}
+
+pub fn start_edit(tab: BrowserTab, label: Str, typed: Str) {
+  tab.click("Edit this ticket")
+  tab.type(label, typed)
+  tab.click("Save")
+}
+
+pub fn set_margin(tab: BrowserTab, margin: Int) {
+  start_edit(tab, "Margin", "{margin}")
+  wait(6s)
+  expect has_margin(tab, margin) and not tab.is_visible("Save")
+}
+
+pub fn has_margin(tab: BrowserTab, margin: Int) -> Bool {
+  tab.is_visible("Each may be up to {margin} g over or under.")
 }
 
 pub fn delete(tab: BrowserTab, title: Str) {

@@ -1,8 +1,9 @@
 // What lasts a reload, what two tabs share, and what a damaged save does.
 import test_tabs { BrowserTab, css, open_tab, wait }
 import ./player {
-  choose, coaching, hold_slice, layouts_saved, length_shown, open_job, press_all, slice, stars,
-  stars_listed, store_best_cuts, swipe, tag_texts, title_shown, weights,
+  choose, coaching, friends_length, hold_slice, layouts_saved, length_shown, open_job, open_page,
+  press_all, set_aside, set_margin, slice, stars, stars_listed, store_best_cuts, swipe, tag_texts,
+  title_shown, weights,
 }
 import ./rules/samples { level, lopsided, upright }
 
@@ -125,4 +126,27 @@ test "the sound stays off after a reload" {
   tab.click("Mute")
   tab.reload()
   expect tab.is_visible("Unmute")
+}
+
+// Each line has a key and its text, just as an earlier version saved them, so don't bring it up to
+// date. It has "Big tee" at a margin of 6, with a friend's cut and one of the player's for margins
+// of 2 and 6, the last on a leaf. Ticket 1 has the lopsided cut, with its names traded.
+const earlier_storage: Str = embed "earlier_storage.txt"
+
+test "all that an earlier version saved still loads and counts" {
+  set_time_limit(120s)
+  tab = open_page()
+  for line in earlier_storage.trim().lines() {
+    (key, text) = line.cut(' ')
+    tab.store(:local, key, text else panic("it has a text"), is_heard: false)
+  }
+
+  tab.reload()
+  expect tag_texts(tab).sorted() == ["Matcha 76.0 g short", "Sakura 76.0 g over"]
+  choose(tab, "Big tee")
+  expect layouts_saved(tab) == ["17.09", "17.21"] and stars(tab) == 3
+  expect friends_length(tab) == ["Friend's cut 17.09"]
+  set_margin(tab, 2)
+  expect layouts_saved(tab) == ["17.21"] and stars(tab) == 3 and set_aside(tab) == ["17.09"]
+  expect friends_length(tab) == ["Friend's cut 17.21"]
 }

@@ -1,8 +1,8 @@
 // The knife, as the pointer uses it.
 import test_tabs { BrowserTab, css }
 import ./player {
-  aim, coaching, color_on_board, hold_and_move, open_job, pixels, slab, slice, swipe, tag_texts,
-  weights,
+  aim, coaching, color_on_board, hold_and_move, length_shown, open_job, pixels, slab, slice, swipe,
+  tag_texts, weights,
 }
 import ./rules/samples { lopsided }
 
@@ -71,6 +71,23 @@ test "a stroke right across a portion divides it, though a cut lies against the 
     }
 
     tab.press("ctrl+z")
+  }
+}
+
+test "a stroke over a cut that skims a dent divides one portion or both" {
+  set_time_limit(120s)
+  tab = open_job("The sumo stable")
+  swipe(tab, -15.0, 4.0, 15.0, 9.0)
+  expect plain_weights(tab) == [48.2, 491.8]
+  swipe(tab, -3.0, -12.0, -3.0, 12.0)
+  expect plain_weights(tab) == [48.8, 169.8, 321.4]
+  expect coaching(tab).starts_with("That's 3 of 5 portions.")
+  tab.click("Undo")
+  expect plain_weights(tab) == [48.2, 491.8]
+  swipe(tab, 3.0, -12.0, 3.0, 12.0)
+  for _ in 0..2 {
+    expect plain_weights(tab) == [17.3, 31.6, 178.8, 312.3] and length_shown(tab) == "41.21 cm"
+    tab.reload()
   }
 }
 
