@@ -23,7 +23,7 @@ tested claim if shop.refusal is none and @advice.lower_ascii().contains("remove"
 
 // The line never speaks for everyone while the page holds a shorter layout.
 tested claim if @advice.contains("Nobody") {
-  (every own in shop.layouts { own.centimeters() >= shop.shown.centimeters() })
+  (every own in shop.best_layouts { own.centimeters() >= shop.shown.centimeters() })
     and if shop.friends_cut is some(theirs) { theirs.centimeters() >= shop.shown.centimeters() }
 }
 
@@ -90,7 +90,7 @@ fn comment_on(rank: Rank) -> Text {
 
 // A friend or the player may have beaten the best known length, which stays as it is.
 fn holds_shorter_than(length: Centimeters) -> Bool {
-  [shop.layouts.first(), shop.friends_cut].any(
+  [shop.best_layouts.first(), shop.friends_cut].any(
     held => held is some(it) and it.centimeters() < length
   )
 }

@@ -8,8 +8,9 @@ import ./rules/bench { Bench }
 import ./rules/friends { FriendsCuts }
 import ./rules/menu { Job }
 import ./rules/network { Network }
-import ./rules/notebook { Leaf, Notebook, Sketch }
+import ./rules/notebook { Leaf, Notebook }
 import ./rules/rail { Rail }
+import ./rules/sketch { Sketch }
 import ./rules/slip { Amendment, Slip }
 import ./rules/unfinished { Unfinished }
 import ./shop
@@ -49,7 +50,7 @@ fn with_leaves(take book: Notebook) -> Notebook {
 }
 
 // The job's best layouts, shortest first.
-pub fn layouts(job: Job) -> List<Network> { @book.best(job) }
+pub fn best_layouts(job: Job) -> List<Network> { @book.best(job) }
 pub fn layouts_set_aside(job: Job) -> List<Network> { @book.set_aside(job) }
 
 // A job has no stars until its ticket has been filled.

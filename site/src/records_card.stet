@@ -30,11 +30,11 @@ pub view RecordsCard() {
       </div>
     }
     <h2 class="eyebrow">"Your shortest layouts"</h2>
-    if shop.layouts.is_empty() {
+    if shop.best_layouts.is_empty() {
       <p class="note">"None yet. Your best six are kept here."</p>
     }
-    <Layouts class="layouts" layouts={shop.layouts}/>
-    if shop.layouts.first() is some(shortest) {
+    <Layouts class="layouts" layouts={shop.best_layouts}/>
+    if shop.best_layouts.first() is some(shortest) {
       <ChallengeButton key={shop.job.id} shortest={shortest}/>
     }
     if not @set_aside.is_empty() {
@@ -67,7 +67,7 @@ view FriendsCut(layout: Network) {
 
   <div class="friend">
     <p class="rival"><span>"Friend's cut "</span><b>"{length}"</b></p>
-    if shop.layouts.any(own => own.centimeters() <= length) {
+    if shop.best_layouts.any(own => own.centimeters() <= length) {
       <div role="img" aria-label="Your friend's layout"><Thumbnail layout={layout}/></div>
     } else {
       <p class="note">"Tie it or beat it to see how it was cut."</p>

@@ -13,7 +13,7 @@ import ./rules/slip { Amendment }
 
 pub var job = progress.job_left_open()
 pub live job_number = progress.jobs.find_where(it => it.id == @job.id) else panic("it's listed")
-pub live layouts = progress.layouts(@job)
+pub live best_layouts = progress.best_layouts(@job)
 pub live friends_cut = progress.friends_cut(@job)
 
 // Each job that's been opened keeps its cuts and its history, under its id, while the player looks

@@ -5,9 +5,9 @@ import random { Rng }
 import ../geometry/slab { Slab }
 import ./contacts
 import ./network { Network }
-import ./notebook { Sketch }
 import ./relaxation { Relaxation }
 import ./search { Attempt }
+import ./sketch { Sketch }
 import ./ticket { Ticket }
 
 // After this many tries from an uncut slab, he works on his shortest layout.

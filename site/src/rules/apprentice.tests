@@ -1,3 +1,4 @@
+import ./judge { can_fill }
 import ./menu
 import ./samples { bowed, disc }
 import ./slip { Slip }
@@ -11,7 +12,7 @@ fn expect_two_real_layouts(slab_number: Int, orders: List<Int>, margin: Int) {
   expect best.centimeters() < record.centimeters()
   for layout in [best, record] {
     expect agrees_with_survey(layout) and fills_by_survey(layout, orders, margin)
-    expect notebook.can_fill(layout, written.slab(), written.ticket())
+    expect can_fill(layout, written.slab(), written.ticket())
   }
 }
 

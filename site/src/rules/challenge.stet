@@ -2,8 +2,8 @@
 // and no length, so there's nothing in it that has to be taken on trust.
 import codec
 import json { Json }
+import ./judge { can_fill }
 import ./network { Cut, Junction, Network }
-import ./notebook { can_fill }
 import ./slip { Flaw, Slip }
 
 const prefix = "challenge-"

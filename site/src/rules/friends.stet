@@ -1,9 +1,11 @@
 // The shortest cut that a friend has sent for each job. They're kept apart from the notebook, which
 // is all that stars go by, and are checked again as they're read.
 import json { Json }
+import ./judge { counts, is_set_aside }
+import ./keeping { is_always_equaled, is_among, worth_keeping }
 import ./menu { Job }
 import ./network { Network }
-import ./notebook { Sketch, counts, is_always_equaled, is_among, is_set_aside }
+import ./sketch { Sketch }
 
 pub type FriendsCuts {
   shortest: Map<Text, Sketch> = Map(),
@@ -73,7 +75,7 @@ pub fn FriendsCuts.keep(edit self, job: Job, sent: Network) {
   }
 
   if not counts(sent, job) { return }
-  kept = notebook.worth_keeping(@all(job), sent, job, 1)
+  kept = worth_keeping(@all(job), sent, job, 1)
   @shortest[job.id] = Sketch.of(kept[0])
   @earlier[job.id] = kept[1..].map(Sketch.of)
   prove if @all(job) returns now { identical(now, kept) }

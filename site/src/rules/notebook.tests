@@ -2,6 +2,7 @@ import math { pi }
 import random
 import ../geometry/slab { Slab }
 import ./friends { FriendsCuts }
+import ./network { Cut }
 import ./samples { bowed, disc, halves, tee }
 import ./ticket { Grams, Ticket }
 
@@ -14,15 +15,15 @@ const even_halves = Job {
 test "the six shortest layouts are kept, in order, and each only once" {
   var book = Notebook()
   for bow in [0.5, 0.1, 0.7, 0.1, 0.3, 0.8, 0.2, 0.6, 0.4] { book.keep(even_halves, bowed(bow)) }
-  expect book.layouts(even_halves) == [0.1, 0.2, 0.3, 0.4, 0.5, 0.6].map(bowed)
-  expect book.layouts(Job { ..even_halves, id: "another" }) == []
+  expect book.all_that_count(even_halves) == [0.1, 0.2, 0.3, 0.4, 0.5, 0.6].map(bowed)
+  expect book.all_that_count(Job { ..even_halves, id: "another" }) == []
 }
 
 test "a saved layout is ignored if it doesn't fill the ticket" {
   broken = each(tee, bowed(1.2), Network { ..halves, junctions: [] })
   var book = Notebook()
   book.pages[even_halves.id] = [Sketch { junctions: broken.junctions, cuts: broken.cuts }]
-  expect book.layouts(even_halves) == []
+  expect book.all_that_count(even_halves) == []
 }
 
 // Its halves really weigh 192.4 g and 207.6 g, but rounding makes the scale read within the margin.
@@ -32,7 +33,7 @@ test "a saved layout is ignored if an angle is too large to measure by" {
   book.pages[job.id] = [
     Sketch { junctions: [:on_rim(1000000000000276.0), :on_rim(4.8)], cuts: halves.cuts },
   ]
-  expect book.layouts(job) == []
+  expect book.all_that_count(job) == []
 }
 
 test "a layout that doesn't count can't take the place of one that does" {
@@ -41,7 +42,7 @@ test "a layout that doesn't count can't take the place of one that does" {
   var book = Notebook()
   book.keep(even_halves, bowed(0.01))
   book.keep(even_halves, each(tangled, elsewhere))
-  expect book.layouts(even_halves) == [bowed(0.01)]
+  expect book.all_that_count(even_halves) == [bowed(0.01)]
 }
 
 // A cut that's bowed by b is 20 b / sin(b) long, so these are 21.73, 20.86, 20.03 and 21.25.
@@ -65,12 +66,12 @@ test "layouts that a narrower margin sets aside earn nothing, and outlast any nu
   (wide, narrow) = (with_margin(10.0), with_margin(2.0))
   var book = Notebook()
   for bow in [0.11, 0.05] { book.keep(wide, bowed(bow)) }
-  expect book.layouts(narrow) == [] and book.stars(narrow) == 0
+  expect book.all_that_count(narrow) == [] and book.stars(narrow) == 0
   for shift in 0..8 { book.keep(narrow, waved(shift)) }
-  expect book.layouts(narrow) == [0, 1, 2, 3, 4, 5].map(waved)
+  expect book.all_that_count(narrow) == [0, 1, 2, 3, 4, 5].map(waved)
   expect book.set_aside(narrow) == [0.05, 0.11].map(bowed)
   expect book.set_aside(with_margin(5.0)) == [bowed(0.11)] and book.set_aside(wide) == []
-  expect book.layouts(wide).has(bowed(0.05)) and book.layouts(wide).has(bowed(0.11))
+  expect book.all_that_count(wide).has(bowed(0.05)) and book.all_that_count(wide).has(bowed(0.11))
 }
 
 test "a layout that's kept for a narrower margin isn't listed as a seventh" {
@@ -128,7 +129,7 @@ test "each margin has the shortest of all that was ever saved or sent" (seed: u1
 
   for grams in 2..=10 {
     job = with_margin(Grams.units(10 * grams))
-    expect book.layouts(job).first()?.length() == shortest_of(ever, job)
+    expect book.all_that_count(job).first()?.length() == shortest_of(ever, job)
     expect sent.layout(job)?.length() == shortest_of(ever, job)
   }
 }

@@ -2,9 +2,9 @@
 // lengths, and checks them again as they're read, so a length to beat is always a measured one.
 import json { Json }
 import ./apprentice { Marks }
+import ./judge { can_fill, counts }
 import ./menu { Job }
 import ./network { Centimeters, Network }
-import ./notebook { can_fill, counts }
 import ./slip { Amendment, Slip }
 
 const capacity = 12

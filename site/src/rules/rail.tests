@@ -1,5 +1,5 @@
-import ./notebook { Sketch }
 import ./samples { big_tee_within, pair, rail_of_pairs, relaxed, straight_marks, tee, upright_cut }
+import ./sketch { Sketch }
 
 test "a new ticket gets the measured lengths of its two layouts, and keeps them when it's saved" {
   var hung = Rail()

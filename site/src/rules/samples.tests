@@ -9,8 +9,9 @@ import ./bench { Bench }
 import ./knife { Stroke }
 import ./menu { Job }
 import ./network { Cut, Network }
-import ./notebook { Notebook, Sketch }
+import ./notebook { Notebook }
 import ./rail { Rail }
+import ./sketch { Sketch }
 import ./slip { Slip }
 
 pub const disc = Slab { half_width: 10.0, half_height: 10.0 }
@@ -49,7 +50,8 @@ pub fn stroke(x1: F64, y1: F64, x2: F64, y2: F64) -> Stroke {
 pub const best_cuts: Str = embed "best_cuts.json"
 
 pub fn best_layout(job: Job) -> Network {
-  [layout] = json.decode<Notebook>(best_cuts).layouts(job) else panic("one layout fills the ticket")
+  [layout] =
+    json.decode<Notebook>(best_cuts).all_that_count(job) else panic("one layout fills the ticket")
   layout
 }
 
