@@ -5,12 +5,17 @@ limits site
   may connect to self
 
   // Stars come only from cuts on the bench, and a ticket is deleted only where the shop has asked.
-  only site/src/shop may use site/src/progress.keep
-  only site/src/shop may use site/src/progress.keep_on_a_leaf
-  only site/src/progress may use site/src/leaves.add
-  only site/src/shop may use site/src/progress.delete
+  only site/src/shop may use site/src/progress/own_layouts.keep
+  only site/src/shop may use site/src/progress/own_layouts.keep_on_a_leaf
+  only site/src/shop may use site/src/progress/tickets.delete
 
   // An edit goes through the shop, which brings the benches up to date.
-  only site/src/shop may use site/src/progress.amend
+  only site/src/shop may use site/src/progress/tickets.amend
+
+  // These are only steps of an edit or a deletion.
+  only site/src/progress/tickets may use site/src/progress/own_layouts.gather_leaves
+  only site/src/progress/tickets may use site/src/progress/own_layouts.forget
+  only site/src/progress/tickets may use site/src/progress/friends_cuts.forget
+  only site/src/progress/tickets may use site/src/progress/unfinished_cuts.forget
 
 ui site/

@@ -4,7 +4,7 @@ import icons { Icon }
 import router
 import widgets/dialog
 import ./intake
-import ./progress
+import ./progress/friends_cuts
 import ./rules/challenge { BadLink }
 import ./rules/network { Network }
 import ./rules/rail { Refusal }
@@ -33,7 +33,7 @@ task take_link {
 fn receive(take fragment: Text) {
   received = challenge.read(fragment)
   job = await intake.job_for(received.slip)
-  progress.keep_friends_cut(job, received.layout)
+  friends_cuts.keep(job, received.layout)
   shop.choose_job(job)
 }
 

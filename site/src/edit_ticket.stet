@@ -2,7 +2,7 @@
 import unicode
 import widgets/dialog
 import ./intake
-import ./progress
+import ./progress/tickets
 import ./rules/apprentice { Marks }
 import ./rules/menu { Job }
 import ./rules/rail { Refusal }
@@ -37,7 +37,7 @@ pub view EditTicket(job: Job, on.close) {
   // Nothing is saved until the apprentice has tried a new margin.
   fn carry_out(take wanted: Amendment) {
     var marks: Marks? = none
-    if progress.slip_to_try(job, wanted) is some(amended) {
+    if tickets.slip_to_try(job, wanted) is some(amended) {
       @is_waiting = true
       marks = await intake.try_out(amended)
     }

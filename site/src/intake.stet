@@ -1,6 +1,6 @@
 // Takes in a ticket that's been written or received, and has the apprentice try it.
 import worker
-import ./progress
+import ./progress/tickets
 import ./rules/apprentice { Marks }
 import ./rules/menu { Job }
 import ./rules/rail { Refusal }
@@ -8,9 +8,9 @@ import ./rules/slip { Slip }
 
 // The job that a slip is for. If it's new, nothing is saved until the apprentice has tried it.
 pub fn job_for(slip: Slip) -> Job {
-  if progress.look_up(slip) is some(job) { return job }
+  if tickets.look_up(slip) is some(job) { return job }
   marks = await try_out(slip)
-  progress.hang(slip, marks)
+  tickets.hang(slip, marks)
 }
 
 pub fn try_out(slip: Slip) -> Marks? {

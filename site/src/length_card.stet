@@ -1,6 +1,6 @@
 // How long the cuts are, and how much relaxing took off them.
 import icons { Icon }
-import ./progress
+import ./progress/tickets
 import ./replay
 import ./rules/network { Centimeters }
 import ./shop
@@ -23,7 +23,7 @@ pub view LengthCard() {
       }
     </p>
     if shop.verdict is some(:record | :master)
-        and progress.jobs.get(shop.job_number + 1) is some(next) {
+        and tickets.jobs.get(shop.job_number + 1) is some(next) {
       <button class="primary" on.click={shop.choose_job(next)}>
         "Next ticket"<Icon name={icons.arrow_right}/>
       </button>

@@ -2,14 +2,15 @@
 // board.
 import ./challenges { ChallengeButton }
 import ./picture/frame
-import ./progress
+import ./progress/friends_cuts
+import ./progress/own_layouts
 import ./rules/bench { Bench }
 import ./rules/menu { Rank }
 import ./rules/network { Network }
 import ./shop
 import ./toppings { topping_of }
 
-live set_aside = progress.layouts_set_aside(shop.job)
+live set_aside = own_layouts.set_aside(shop.job)
 
 pub view RecordsCard() {
   <section class="paper">
@@ -22,7 +23,7 @@ pub view RecordsCard() {
     </ul>
     if shop.friends_cut is some(layout) {
       <FriendsCut layout={layout}/>
-    } else if progress.has_friends_cut_set_aside(shop.job) {
+    } else if friends_cuts.has_set_aside(shop.job) {
       <div class="friend">
         <p class="note">
           "Your friend's cut needs a wider margin, and is kept until there is one."
@@ -76,7 +77,7 @@ view FriendsCut(layout: Network) {
 }
 
 view Goal(rank: Rank, children: view()) {
-  is_met = progress.stars[shop.job_number] >= rank.stars
+  is_met = own_layouts.stars[shop.job_number] >= rank.stars
 
   <li class.met={is_met}>
     <span class="star" role="img" aria-label={if is_met { "Earned" } else { "Not earned" }}>

@@ -2,7 +2,11 @@
 import extra/undo { History }
 import widgets/dialog
 import ./hands
-import ./progress
+import ./progress/friends_cuts
+import ./progress/open_ticket
+import ./progress/own_layouts
+import ./progress/tickets
+import ./progress/unfinished_cuts
 import ./replay
 import ./rules/apprentice { Marks }
 import ./rules/bench { Bench }
@@ -11,10 +15,10 @@ import ./rules/network { Network }
 import ./rules/relaxation { fills }
 import ./rules/slip { Amendment }
 
-pub var job = progress.job_left_open()
-pub live job_number = progress.jobs.find_where(it => it.id == @job.id) else panic("it's listed")
-pub live best_layouts = progress.best_layouts(@job)
-pub live friends_cut = progress.friends_cut(@job)
+pub var job = open_ticket.recall()
+pub live job_number = tickets.jobs.find_where(it => it.id == @job.id) else panic("it's listed")
+pub live best_layouts = own_layouts.best(@job)
+pub live friends_cut = friends_cuts.to_beat(@job)
 
 // Each job that's been opened keeps its cuts and its history, under its id, while the player looks
 // at another.
@@ -43,22 +47,22 @@ pub live verdict: Rank? = if @current.relaxed is not none and replay.playhead is
 
 // The rules are proved of a bench and a notebook. These say that the page hands them the right
 // things.
-tested claim every listed in progress.jobs {
+tested claim every listed in tickets.jobs {
   if @benches.get(listed.id) is some(bench) {
     bench.ticket == listed.ticket and bench.network.slab == listed.slab
   }
 }
 
-tested claim @job == progress.jobs[@job_number]
+tested claim @job == tickets.jobs[@job_number]
 
 tested claim (@committed.relaxed is not none) == @committed.is_filled()
 
 tested claim if @verdict is some(rank) {
-  fills(@shown, @job.ticket, @current.matching) and progress.stars[@job_number] >= rank.stars
+  fills(@shown, @job.ticket, @current.matching) and own_layouts.stars[@job_number] >= rank.stars
 }
 
 fn fresh_bench(fresh: Job) -> Bench { Bench.uncut(fresh.ticket, fresh.slab) }
-fn first_bench(opened: Job) -> Bench { progress.bench_left(opened) else fresh_bench(opened) }
+fn first_bench(opened: Job) -> Bench { unfinished_cuts.bench_left(opened) else fresh_bench(opened) }
 fn no_history() -> History<Bench> { History<Bench>.new(max_steps: 100) }
 
 pub fn refuse(reason: Str) { @refusal = reason }
@@ -76,8 +80,8 @@ pub fn commit(changed: Bench, lead_in: List<Network> = []) {
   come_to_rest()
   @histories[@job.id].record(@benches[@job.id])
   @benches[@job.id] = changed.settled()
-  if @current.relaxed is not none { progress.keep(@job, @current.numbered_by_order()) }
-  progress.leave_bench(@job, @committed)
+  if @current.relaxed is not none { own_layouts.keep(@job, @current.numbered_by_order()) }
+  unfinished_cuts.leave(@job, @committed)
   show_relaxing(lead_in)
 }
 
@@ -93,7 +97,7 @@ pub fn choose_job(chosen: Job) {
   }
 
   @job = chosen
-  progress.leave_open(chosen)
+  open_ticket.remember(chosen)
 }
 
 pub fn ask_to_delete(take unwanted: Job) {
@@ -104,18 +108,18 @@ pub fn ask_to_delete(take unwanted: Job) {
     is_destructive: true,
   )
   if not is_sure { return }
-  progress.delete(unwanted)
+  tickets.delete(unwanted)
   follow_rail()
 }
 
 pub fn amend(take before: Job, amendment: Amendment, marks: Marks?) {
-  progress.amend(before, amendment, marks)
+  tickets.amend(before, amendment, marks)
   follow_rail()
 
   // Cuts that another tab left unfinished may fill the ticket now, and that tab may have closed.
   if @job.id == before.id
       and @job.ticket != before.ticket
-      and progress.bench_left(before) is some(left) {
+      and unfinished_cuts.bench_left(before) is some(left) {
     _ = weigh_again(@job, left)
   }
 }
@@ -123,10 +127,10 @@ pub fn amend(take before: Job, amendment: Amendment, marks: Marks?) {
 // Tickets may have been deleted or edited, in this tab or in another.
 pub fn follow_rail() {
   drop_deleted_jobs()
-  has_new_margin = progress.jobs[@job_number].ticket != @job.ticket
+  has_new_margin = tickets.jobs[@job_number].ticket != @job.ticket
   if has_new_margin { come_to_rest() }
-  @job = progress.jobs[@job_number]
-  for listed in progress.jobs {
+  @job = tickets.jobs[@job_number]
+  for listed in tickets.jobs {
     bench = @benches.get(listed.id) else continue
     if bench.ticket == listed.ticket { continue }
     @benches[listed.id] = weigh_again(listed, bench)
@@ -139,13 +143,16 @@ pub fn follow_rail() {
 // Relaxes the cuts if they fill the edited ticket, and saves whatever has become of them.
 fn weigh_again(edited: Job, before: Bench) -> Bench {
   after = before.with_margin(edited.ticket.margin).settled()
-  if after.relaxed is not none { progress.keep_on_a_leaf(edited, after.numbered_by_order()) }
-  progress.replace_bench(edited, before, after)
+  if after.relaxed is not none {
+    own_layouts.keep_on_a_leaf(edited, after.numbered_by_order())
+  }
+
+  unfinished_cuts.update(edited, before, after)
   after
 }
 
 fn drop_deleted_jobs() {
-  ids = progress.jobs.map(it => it.id)
+  ids = tickets.jobs.map(it => it.id)
   @benches.retain((id, _) => ids.has(id))
   @histories.retain((id, _) => ids.has(id))
   if ids.has(@job.id) { return }
@@ -161,11 +168,11 @@ pub fn put_back(layout: Network) { commit(Bench.restored(@job.ticket, layout)) }
 pub fn step_back() {
   come_to_rest()
   @histories[@job.id].undo(edit @benches[@job.id])
-  progress.leave_bench(@job, @committed)
+  unfinished_cuts.leave(@job, @committed)
 }
 
 pub fn step_forward() {
   come_to_rest()
   @histories[@job.id].redo(edit @benches[@job.id])
-  progress.leave_bench(@job, @committed)
+  unfinished_cuts.leave(@job, @committed)
 }

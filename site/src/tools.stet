@@ -1,6 +1,6 @@
 // The changes that a button or a key makes to the cuts.
 import ./hands
-import ./progress
+import ./progress/own_layouts
 import ./rules/bench { Bench }
 import ./rules/film
 import ./rules/network { Network }
@@ -38,7 +38,7 @@ fn commit_or_refuse(changed: Bench?, reason: Str) {
 
 // The apprentice saves the player from weighing out each new arrangement, once they've done one.
 pub fn even_out() {
-  if progress.stars[shop.job_number] == 0 {
+  if own_layouts.stars[shop.job_number] == 0 {
     shop.refuse(
       "Fill this ticket once by hand. After that, the apprentice will even out the weights for you."
     )

@@ -9,13 +9,8 @@ import ./keeping {
 import ./menu { Job }
 import ./network { Network, rounding_keeps_order }
 import ./sketch { Sketch }
-import ./slip
 
 const layouts_per_job = 6
-
-// A layout that's waiting to go in the notebook, and the margin that it was saved at.
-pub data Leaf { margin: Int, sketch: Sketch } where slip.is_margin(margin)
-pub Leaf is Json { is_saved = true }
 
 pub type Notebook { pages: Map<Text, List<Sketch>> = Map() }
 pub Notebook is Json
@@ -120,12 +115,6 @@ pub fn Notebook.keep(edit self, job: Job, layout: Network) {
   proof rounding_keeps_order(kept[0].length(), layout.length())
   @pages[job.id] = kept.map(Sketch.of)
   prove identical(@page(job), kept)
-}
-
-pub fn Notebook.take_in(edit self, job: Job, leaves: [Leaf]) {
-  for leaf in leaves {
-    @keep(at_margin(job, leaf.margin), leaf.sketch.drawn_on(job.slab))
-  }
 }
 
 // This follows from what `keep` claims. `edited` has the lengths to beat of its own margin.
