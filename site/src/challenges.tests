@@ -36,7 +36,7 @@ test "a friend's cut is only a length to beat, until it's beaten" {
   expect comparison(tab) == "You beat your friend's cut by 3.70 cm!" and tab.count(picture) == 1
 }
 
-test "a ticket keeps the shortest friend's cut, which a tie shows and a miss doesn't" {
+test "a ticket lists the shortest friend's cut, which a tie shows and a miss doesn't" {
   set_time_limit(120s)
   tab = open_page()
   for (cut, kept) in [(level_cut(), "20.79"), (upright_cut(), "17.09"), (level_cut(), "17.09")] {

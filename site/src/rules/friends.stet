@@ -1,5 +1,6 @@
-// The shortest cut that a friend has sent for each job. They're kept apart from the notebook, which
-// is all that stars go by, and are checked again as they're read.
+// The cuts that friends have sent. Each job has a list of them, with the shortest for each margin.
+// They're kept apart from the notebook, which is all that stars go by, and are checked again as
+// they're read.
 import json { Json }
 import ./judge { counts, is_set_aside }
 import ./keeping { is_always_equaled, is_among, worth_keeping }
@@ -7,23 +8,47 @@ import ./menu { Job }
 import ./network { Network }
 import ./sketch { Sketch }
 
-pub type FriendsCuts {
-  shortest: Map<Text, Sketch> = Map(),
-  // The cuts that are kept for other margins than the one that `shortest` was chosen by.
-  earlier: Map<Text, List<Sketch>> = Map(),
-}
+// A job's list is stored as its first cut and the rest, under names from when it had only one. That
+// has to stay. A tab that's still running an earlier version would read any other shape as empty,
+// and erase it with its next save. Only `all`, `set_all`, `forget` and `is_same_except` know of it.
+pub type FriendsCuts { heads: Map<Text, Sketch> = Map(), tails: Map<Text, List<Sketch>> = Map() }
 
-pub FriendsCuts is Json
+pub FriendsCuts is Json {
+  heads as "shortest"
+  tails as "earlier"
+}
 
 pub fn FriendsCuts.new() -> FriendsCuts { FriendsCuts {} }
 
 // All that's kept for a job, whether it counts or not.
 fn FriendsCuts.all(self, job: Job) -> List<Network> {
-  latest = @shortest.get(job.id) else return []
-  [latest.drawn_on(job.slab)] + (@earlier.get(job.id) else []).map(it => it.drawn_on(job.slab))
+  head = @heads.get(job.id) else return []
+  [head.drawn_on(job.slab)] + (@tails.get(job.id) else []).map(it => it.drawn_on(job.slab))
 }
 
-pub fn FriendsCuts.layout(self, job: Job) -> Network? {
+fn FriendsCuts.set_all(edit self, job: Job, layouts: [Network]) {
+  @heads[job.id] = Sketch.of(layouts[0])
+  @tails[job.id] = layouts[1..].map(Sketch.of)
+}
+
+pub fn FriendsCuts.forget(edit self, job: Job) {
+  claim not @heads.has(job.id) and not @tails.has(job.id)
+  claim @is_same_except(job.id, old self)
+
+  _ = @heads.swap_remove(job.id)
+  _ = @tails.swap_remove(job.id)
+}
+
+spec fn FriendsCuts.is_same_except(self, changed: Str, before: FriendsCuts) -> Bool {
+  every id: Text {
+    id == changed
+      or (identical(@heads.get(id), before.heads.get(id))
+        and identical(@tails.get(id), before.tails.get(id)))
+  }
+}
+
+// The shortest that counts.
+pub fn FriendsCuts.to_beat(self, job: Job) -> Network? {
   claim if result is some(layout) { counts(layout, job) and is_among(layout, @all(job)) }
 
   claim every other in @all(job) {
@@ -40,14 +65,6 @@ pub fn FriendsCuts.set_aside(self, job: Job) -> List<Network> {
   }
 
   @all(job).filter(layout => is_set_aside(layout, job))
-}
-
-spec fn FriendsCuts.is_same_except(self, changed: Str, before: FriendsCuts) -> Bool {
-  every id: Text {
-    id == changed
-      or (identical(@shortest.get(id), before.shortest.get(id))
-        and identical(@earlier.get(id), before.earlier.get(id)))
-  }
 }
 
 pub fn FriendsCuts.keep(edit self, job: Job, sent: Network) {
@@ -67,24 +84,15 @@ pub fn FriendsCuts.keep(edit self, job: Job, sent: Network) {
       and if counts(sent, job) { is_always_equaled(sent, now, job) }
   }
 
-  claim if counts(sent, job) and @all(job) returns _ and @layout(job) returns found {
+  claim if counts(sent, job) and @all(job) returns _ and @to_beat(job) returns found {
     found is some(kept)
       and kept.length() <= sent.length()
       and (identical(kept, sent) or is_among(kept, (old self).all(job)))
-      and if (old self).layout(job) is some(earlier) { kept.length() <= earlier.length() }
+      and if (old self).to_beat(job) is some(earlier) { kept.length() <= earlier.length() }
   }
 
   if not counts(sent, job) { return }
   kept = worth_keeping(@all(job), sent, job, 1)
-  @shortest[job.id] = Sketch.of(kept[0])
-  @earlier[job.id] = kept[1..].map(Sketch.of)
+  @set_all(job, kept)
   prove if @all(job) returns now { identical(now, kept) }
-}
-
-pub fn FriendsCuts.forget(edit self, job: Job) {
-  claim not @shortest.has(job.id) and not @earlier.has(job.id)
-  claim @is_same_except(job.id, old self)
-
-  _ = @shortest.swap_remove(job.id)
-  _ = @earlier.swap_remove(job.id)
 }

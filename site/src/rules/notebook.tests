@@ -130,6 +130,6 @@ test "each margin has the shortest of all that was ever saved or sent" (seed: u1
   for grams in 2..=10 {
     job = with_margin(Grams.units(10 * grams))
     expect book.all_that_count(job).first()?.length() == shortest_of(ever, job)
-    expect sent.layout(job)?.length() == shortest_of(ever, job)
+    expect sent.to_beat(job)?.length() == shortest_of(ever, job)
   }
 }
