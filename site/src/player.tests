@@ -4,7 +4,7 @@
 import json
 import test_tabs { BrowserTab, TestColor, css, open_tab, wait }
 import ./rules/challenge
-import ./rules/knife { Stroke }
+import ./rules/chords { Stroke }
 import ./rules/network { Network }
 import ./rules/rail { Rail }
 import ./rules/samples { best_cuts }

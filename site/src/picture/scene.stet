@@ -1,7 +1,7 @@
 // Everything on the board that moves: the portions, the cuts, their handles and the knife.
 import ../geometry/point { Point }
+import ../rules/chords { Stroke }
 import ../rules/film
-import ../rules/knife { Stroke }
 import ../rules/network { Network }
 import ../rules/shaping { Handle }
 import ./mochi

@@ -1,8 +1,9 @@
 // The work on one job: the cuts so far, which portion is for which order, and how they relaxed.
 import ../geometry/point { Point }
 import ../geometry/slab { Slab }
+import ./chords { Stroke }
 import ./film
-import ./knife { Blade, Stroke }
+import ./knife
 import ./matching { Matching }
 import ./network { Cut, Network, rounding_keeps_order }
 import ./rearranging
@@ -195,13 +196,7 @@ pub fn Bench.halved(self) -> Bench? {
   }
 
   if @has_every_portion() { return none }
-
-  // The cuts that are there give way only if they have to.
-  for blade in [Blade.plain, :forgiving] {
-    if knife.halve_largest(@network, blade) is some(halved) { return Bench(@ticket, halved) }
-  }
-
-  none
+  Bench(@ticket, try knife.halve_largest(@network))
 }
 
 pub fn Bench.without(self, cut: Int) -> Bench? {

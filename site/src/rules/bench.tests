@@ -1,5 +1,6 @@
 import random
 import ./menu
+import ./plain_knife
 import ./samples { halves, stroke, tee }
 import ./search { hacked }
 
@@ -66,5 +67,5 @@ test "numbering the portions by order changes no measurement" (seed: u16) {
 test "a portion can be halved, though a cut lies against the rim" {
   var rng = random.new(each(1720, 3803))
   bench = Bench(menu.jobs[7].ticket, knife.crowded(edit rng))
-  expect knife.halve_largest(bench.network, :plain) is none and bench.halved() is not none
+  expect plain_knife.halve_largest(bench.network) is none and bench.halved() is not none
 }

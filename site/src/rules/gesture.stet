@@ -3,7 +3,7 @@
 import ../geometry/path
 import ../geometry/point { Point }
 import ./bench { Bench }
-import ./knife { Stroke }
+import ./chords { Stroke }
 import ./network { Network }
 import ./shaping { Handle }
 

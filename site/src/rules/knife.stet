@@ -1,48 +1,27 @@
-// Straight strokes of the knife. A stroke divides each portion that it goes well into, and the cut
-// carries on to that portion's edges.
-import math { pi, tau }
-import ../geometry/path
+// The player's knife. A stroke divides each portion that it goes well into, and the cut carries on
+// to that portion's edges. Unlike the plain knife, it finds a way wherever the new cut has room.
 import ../geometry/point { Point }
-import ./network { Cut, Network }
+import ./chords { Chord, Landing, Pass, Stroke }
+import ./network { Network }
+import ./plain_knife { cut_between_newest, split }
 import ./soundness { has_room_when_split, is_sound }
 
-// A stroke has to go this share of the way across a portion to divide it.
-const min_coverage = 0.4
+// The ways for an old cut to give way, in centimeters to its left, from the least to the most.
+const sidesteps = [0.0, 0.02, -0.02, 0.05, -0.05]
 
-// A new junction keeps this many centimeters from the old ones, so that four cuts never meet.
-const clearance = 1.0
-
-pub data Stroke { from: Point, to: Point }
-
-// The player's knife finds a way to cut wherever the new cut has room. The apprentice's gives up
-// sooner, and has to stay as it is, since every written ticket's lengths depend on just what it
-// cuts.
-pub type Blade = forgiving | plain
-
-// A place on a portion's edge.
-type Landing = on_cut(index: Int, share: F64) | on_rim(angle: F64)
-
-// `along` is 0 at the stroke's start and 1 at its end.
-data Hit { landing: Landing, along: F64 }
-
-// A part of the stroke's line that lies within one portion.
-data Chord { entry: Hit, exit: Hit }
-
-fn Chord.covered(self) -> F64 { min(@exit.along, 1.0) - max(@entry.along, 0.0) }
+// For each centimeter that it moves, its parts bow this many radians the same way, which lifts an
+// end that lies along the rim.
+const bow_per_centimeter = 0.2
 
 // Divides the portions in the order that the stroke reaches them, until there are `limit`.
-pub fn slice(network: Network, stroke: Stroke, limit: Int, blade: Blade = :forgiving) -> Network {
+pub fn slice(network: Network, stroke: Stroke, limit: Int) -> Network {
   claim if is_sound(network) { is_sound(result) }
   claim identical(result.slab, network.slab)
   claim network.portion_count() <= result.portion_count() <= max(limit, network.portion_count())
 
   var sliced = network
-  for turn, portion in portions_reached(network, stroke) {
-    // The stroke enters this portion just where it left the last. It's moved a hair to its left, or
-    // rounding would decide which way the two junctions are staggered.
-    aside = (stroke.to - stroke.from).unit().turned_left() * 0.03 * F64(turn)
-    moved = Stroke { from: stroke.from + aside, to: stroke.to + aside }
-    divided = divide(sliced, portion, moved, blade) else continue
+  for pass in chords.passes_along(network, stroke) {
+    divided = divide(sliced, pass) else continue
     if divided.portion_count() <= limit and is_sound(divided) { sliced = divided }
   }
 
@@ -50,139 +29,56 @@ pub fn slice(network: Network, stroke: Stroke, limit: Int, blade: Blade = :forgi
 }
 
 // Slices the largest portion by the shortest of several strokes through its middle.
-pub fn halve_largest(network: Network, blade: Blade) -> Network? {
+pub fn halve_largest(network: Network) -> Network? {
   claim if result is some(halved) {
     is_sound(halved)
       and identical(halved.slab, network.slab)
       and halved.portion_count() == network.portion_count() + 1
   }
 
-  areas = network.areas()
-  portion = try areas.find(try areas.max())
-  middle = path.roomiest_point(network.outline(portion))
-  var choices = List<Network>()
-  for step in 0..12 {
-    reach = Point.toward(pi * F64(step) / 12.0) * network.slab.half_width
-    through = Stroke { from: middle - reach, to: middle + reach }
-    halved = divide(network, portion, through, blade) else continue
-    if is_sound(halved) { choices.push(halved) }
-  }
-
-  choices.min_by(choice => choice.length())
+  // The cuts that are there give way only if they have to.
+  if plain_knife.halve_largest(network) is some(halved) { return halved }
+  chords.halving_passes(network)
+    .filter_map(pass => divide(network, pass))
+    .filter(is_sound)
+    .min_by(halved => halved.length())
 }
 
 // Whether a stroke goes far enough across some portion to divide it, given the room.
 pub fn reaches(network: Network, stroke: Stroke) -> Bool {
-  not portions_reached(network, stroke).is_empty()
+  not chords.passes_along(network, stroke).is_empty()
 }
 
-fn portions_reached(network: Network, stroke: Stroke) -> List<Int> {
-  var reached = List<(F64, Int)>()
-  for portion in 0..network.portion_count() {
-    if chord_across(network, portion, stroke) is some(chord) {
-      reached.push((chord.entry.along, portion))
-    }
-  }
-
-  reached.sorted_by(it => it.0).map(it => it.1)
-}
-
-fn divide(network: Network, portion: Int, stroke: Stroke, blade: Blade) -> Network? {
+fn divide(network: Network, pass: Pass) -> Network? {
   claim if result is some(divided) {
     identical(divided.slab, network.slab) and divided.portion_count() == network.portion_count() + 1
   }
 
-  chord = try chord_across(network, portion, stroke)
-  var divided = network, exit = chord.exit.landing
+  chord = try chords.across(network, pass)
+  var marked = network
+  add_junction(edit marked, chord.entry.landing)
+  add_junction(edit marked, exit_after_entry(network, chord))
+  cut_between_newest(marked, pass.portion)
+}
 
-  // If both ends are on one cut, the first will have split it in two.
-  if (chord.entry.landing, chord.exit.landing) is (:on_cut(a, first), :on_cut(b, second))
-      and a == b {
-    if blade == :plain { return none }
-    exit = if second < first {
-      :on_cut(a, second / first)
+// Where a chord ends, once its entry has been made a junction. If both ends were on one cut, that
+// has been split in two, so the exit is on one of the parts.
+fn exit_after_entry(network: Network, chord: Chord) -> Landing {
+  match (chord.entry.landing, chord.exit.landing) {
+    (:on_cut(index, entry), :on_cut(_, exit)) if chord.has_ends_on_one_cut() => if exit < entry {
+      :on_cut(index, exit / entry)
     } else {
-      :on_cut(network.cuts.size, (second - first) / (1.0 - first))
+      :on_cut(network.cuts.size, (exit - entry) / (1.0 - entry))
     }
+    else => chord.exit.landing
   }
-
-  from = add_junction(edit divided, chord.entry.landing, blade)
-  to = add_junction(edit divided, exit, blade)
-  cut = Cut { from, to, left: portion, right: network.portion_count() }
-  if not hand_over_edge(edit divided, cut) { return none }
-  divided.cuts.push(cut)
-  divided
 }
 
-fn chord_across(network: Network, portion: Int, stroke: Stroke) -> Chord? {
-  hits = hits_on_edge(network, portion, stroke).sorted_by(hit => hit.along)
-  List
-    .filled_by(hits.size / 2, pair => Chord { entry: hits[2 * pair], exit: hits[2 * pair + 1] })
-    .filter(chord => chord.covered() >= min_coverage * (chord.exit.along - chord.entry.along))
-    .max_by(chord => chord.covered())
-}
-
-fn hits_on_edge(network: Network, portion: Int, stroke: Stroke) -> List<Hit> {
-  if network.cuts.is_empty() {
-    whole_rim = ending_at(network.slab.trace(), network.slab.rim_point(0.0))
-    return hits_on_rim(whole_rim, 0.0, tau, stroke, 0.0)
-  }
-
-  var hits = List<Hit>()
-  for index, cut in network.cuts {
-    if not cut.borders(portion) { continue }
-    side = ending_at(network.arc(cut).trace(), network.position(cut.to))
-    for crossing in clear_crossings(side, stroke, clearance) {
-      hits.push(Hit { landing: :on_cut(index, crossing.along_path), along: crossing.along_line })
-    }
-
-    if network.stretch_from(cut.with_on_left(portion).to) is some(rim) {
-      stretch = network.slab.trace(start: rim.start, turn: rim.turn)
-      rim_side = ending_at(stretch, network.position(rim.to))
-      hits += hits_on_rim(rim_side, rim.start, rim.turn, stroke, clearance)
-    }
-  }
-
-  hits
-}
-
-fn hits_on_rim(side: [Point], start: F64, turn: F64, stroke: Stroke, gap: F64) -> List<Hit> {
-  clear_crossings(side, stroke, gap)
-    .map(it => Hit { landing: :on_rim(start + turn * it.along_path), along: it.along_line })
-}
-
-// A trace misses its end by a rounding error, and a stroke could slip between it and the next side.
-fn ending_at(take side: List<Point>, end: Point) -> List<Point> {
-  side[side.size - 1] = end
-  side
-}
-
-// Where the stroke's line crosses a side, moved if need be to `gap` from the side's ends.
-fn clear_crossings(side: [Point], stroke: Stroke, gap: F64) -> List<path.Crossing> {
-  margin = min(gap / path.length(side), 0.5)
-  path.crossings(side, stroke.from, stroke.to)
-    .map(it => path.Crossing { ..it, along_path: it.along_path.clamp(margin, 1.0 - margin) })
-}
-
-fn add_junction(edit network: Network, landing: Landing, blade: Blade) -> Int {
-  junction = network.junctions.size
+fn add_junction(edit network: Network, landing: Landing) {
   match landing {
     :on_rim(angle) => network.junctions.push(:on_rim(angle))
-    :on_cut(index, share) => match blade {
-      :plain => split(edit network, index, share)
-      :forgiving => split_clear(edit network, index, share)
-    }
+    :on_cut(index, share) => split_clear(edit network, index, share)
   }
-
-  junction
-}
-
-// The cut keeps the part that's before the new junction, and the other part becomes the last cut.
-fn split(edit network: Network, index: Int, share: F64) {
-  (cut, junction) = (network.cuts[index], network.junctions.size)
-  network.junctions.push(:inside(network.arc(cut).point_at(share)))
-  network.cuts[index] = Cut { ..cut, to: junction, bow: cut.bow * share }
-  network.cuts.push(Cut { ..cut, from: junction, bow: cut.bow * (1.0 - share) })
 }
 
 // A cut's room is measured at the points of its trace. Its two parts get new points, which may be a
@@ -191,7 +87,7 @@ fn split(edit network: Network, index: Int, share: F64) {
 fn split_clear(edit network: Network, index: Int, share: F64) {
   steps = F64(network.arc(network.cuts[index]).trace().size - 1)
   for place in [share, (share * steps).floor() / steps, (share * steps).ceil() / steps] {
-    for leftward in [0.0, 0.02, -0.02, 0.05, -0.05] {
+    for leftward in sidesteps {
       var tried = copy network
       split(edit tried, index, place)
       give_way(edit tried, index, leftward)
@@ -205,25 +101,11 @@ fn split_clear(edit network: Network, index: Int, share: F64) {
   split(edit network, index, share)
 }
 
-// Moves a cut that has just been split this many centimeters to its left. The parts bow that way
-// too, which lifts an end that lies along the rim.
+// Moves a cut that has just been split this many centimeters to its left.
 fn give_way(edit network: Network, index: Int, leftward: F64) {
   last = network.cuts.size - 1
   onward = network.arc(network.cuts[last])
   step = Point.toward(onward.heading()).turned_left() * leftward
   network.junctions[network.cuts[last].from] = :inside(onward.from + step)
-  for part in [index, last] { network.cuts[part].bow -= leftward * 0.2 }
-}
-
-// Walks around the part of a portion that a new cut has on its right, and renames it on each cut
-// there. Returns false if the walk doesn't come back to the new cut.
-fn hand_over_edge(edit network: Network, new_cut: Cut) -> Bool {
-  var junction = new_cut.from
-  loop {
-    junction = network.stretch_from(junction)?.to else junction
-    if junction == new_cut.to { return true }
-    index = network.cut_leaving(junction, new_cut.left) else return false
-    network.cuts[index] = Cut { ..network.cuts[index].leaving(junction), left: new_cut.right }
-    junction = network.cuts[index].to
-  }
+  for part in [index, last] { network.cuts[part].bow -= leftward * bow_per_centimeter }
 }

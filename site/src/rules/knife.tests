@@ -1,4 +1,5 @@
 import random { Rng }
+import ../geometry/path
 import ./menu
 import ./samples { bowed, disc, halves, lumpy, stroke, tee }
 import ./search { hacked }
@@ -44,24 +45,14 @@ test "the knife stops once there are enough portions" {
 }
 
 test "halving takes the short way across the largest portion" {
-  halved = halve_largest(tee, each(Blade.all)) else panic("the bottom half can be halved")
+  halved = each(halve_largest(tee), plain_knife.halve_largest(tee))
+    else panic("the bottom half can be halved")
   expect halved.weights(400.0)[..2] == [100.0, 100.0]
   expect halved.length().is_near(40.0, 0.3)
 }
 
 test "any run of strokes leaves a real division" (seed: u16) {
   expect agrees_with_survey(hacked(lumpy, 2 + Int(seed) % 8, seed))
-}
-
-test "a stroke exactly through a corner leaves each portion as often as it enters" (seed: u16) {
-  network = hacked(lumpy, 1 + Int(seed) % 4, seed)
-  reach = each(Point(30.0, 0.0), Point(-30.0, 0.0), Point(0.0, 30.0), Point(0.0, -30.0))
-  for corner in network.positions() + [lumpy.rim_point(0.0)] {
-    through = Stroke { from: corner - reach, to: corner + reach }
-    for portion in 0..network.portion_count() {
-      expect hits_on_edge(network, portion, through).size % 2 == 0
-    }
-  }
 }
 
 fn any_point(edit rng: Rng) -> Point { Point(rng.float() - 0.5, rng.float() - 0.5) * 26.0 }

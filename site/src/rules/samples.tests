@@ -6,7 +6,8 @@ import ../geometry/point { Point }
 import ../geometry/slab { Slab, Wave }
 import ./apprentice { Marks }
 import ./bench { Bench }
-import ./knife { Stroke }
+import ./chords { Stroke }
+import ./knife
 import ./menu { Job }
 import ./network { Cut, Network }
 import ./notebook { Notebook }

@@ -3,10 +3,11 @@ import math { pi }
 import random { Rng }
 import ../geometry/point { Point }
 import ../geometry/slab { Slab }
+import ./chords { Stroke }
 import ./film
-import ./knife { Stroke }
 import ./matching { Matching }
 import ./network { Network }
+import ./plain_knife
 import ./rearranging
 import ./relaxation { Relaxation }
 import ./ticket { Ticket }
@@ -17,12 +18,8 @@ pub fn hacked(slab: Slab, portions: Int, seed: Int) -> Network {
   while network.portion_count() < portions {
     middle = Point(rng.float() - 0.5, rng.float() - 0.5) * 16.0
     reach = Point.toward(rng.float() * pi) * 4.0
-    network = knife.slice(
-      network,
-      Stroke { from: middle - reach, to: middle + reach },
-      portions,
-      blade: :plain,
-    )
+    stroke = Stroke { from: middle - reach, to: middle + reach }
+    network = plain_knife.slice(network, stroke, portions)
   }
 
   network
@@ -43,7 +40,7 @@ pub fn changed(ticket: Ticket, network: Network, edit rng: Rng) -> Attempt? {
   match rng.below(3) {
     0 => attempt.network = try rearranging.flip(network, cut)
     1 => attempt =
-      Attempt(ticket, try knife.halve_largest(try rearranging.remove(network, cut), :plain))
+      Attempt(ticket, try plain_knife.halve_largest(try rearranging.remove(network, cut)))
     else => {
       ordered = attempt.matching.order_of.map(order => ticket.orders[order])
       first = rng.below(ordered.size)
