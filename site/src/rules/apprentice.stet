@@ -1,5 +1,10 @@
 // The apprentice tries a new ticket, to set its two lengths. He counts his tries and not the time,
 // and always draws the same random numbers, so he finds the same layouts on every device.
+//
+// His lengths must never change. Going back to a margin has him set them again, and if they came
+// out shorter than an earlier version's, the player would lose stars. They depend on search.stet
+// and all that it calls, such as the plain knife, the film and the check for tangles.
+// apprentice.tests pins some of them.
 import json { Json }
 import random { Rng }
 import ../geometry/slab { Slab }
@@ -39,7 +44,7 @@ fn marks_for(slab: Slab, ticket: Ticket) -> Marks? {
   var tried = List<Attempt>(), rng = random.new(1)
   while tries_left > 0 {
     attempt = new_change(ticket, found, tried, edit rng)
-      else Attempt(ticket, search.hacked(slab, ticket.orders.size, tried.size))
+      else Attempt(ticket, search.random_start(slab, ticket.orders.size, tried.size))
     tried.push(attempt)
     outcome = attempt.settled(ticket)
     tries_left -= tries_charged(outcome)

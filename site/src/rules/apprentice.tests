@@ -61,7 +61,7 @@ test "the record is a few percent longer than the shortest, and never ties it" {
 // version's, the player would lose stars. So these numbers mustn't be brought up to date.
 test "he starts from the same slices that he always has" {
   totals = menu.jobs.map(
-    job => List.filled_by(80, seed => search.hacked(job.slab, 7, seed).length()).sum()
+    job => List.filled_by(80, seed => search.random_start(job.slab, 7, seed).length()).sum()
   )
   expect totals.map(it => it.to_fixed(3)) == [
     "5414.028", "5419.665", "5452.914", "5426.921", "5340.187", "5527.099", "5278.842", "5627.816",

@@ -2,7 +2,7 @@ import random
 import ./menu
 import ./plain_knife
 import ./samples { halves, stroke, tee }
-import ./search { hacked }
+import ./search { random_start }
 
 const wanted = Ticket { orders: [200.0, 110.0, 90.0], margin: 4.0 }
 
@@ -57,8 +57,8 @@ test "numbering the portions by order changes no measurement" (seed: u16) {
   job = each(menu.jobs)
   count = job.ticket.orders.size
   var rng = random.new(seed)
-  bench =
-    Bench(job.ticket, hacked(job.slab, count, seed)).traded(rng.below(count), rng.below(count))
+  bench = Bench(job.ticket, random_start(job.slab, count, seed))
+    .traded(rng.below(count), rng.below(count))
   numbered = bench.numbered_by_order()
   expect is_sound(numbered) and numbered.length() == bench.network.length()
   expect bench.matching.order_of.map(order => numbered.areas()[order]) == bench.network.areas()

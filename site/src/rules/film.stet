@@ -1,5 +1,8 @@
 // Moves a network as soap film would: every cut pulls itself shorter, and each portion pushes back
 // when its area reaches the edge of its margin.
+//
+// The apprentice evens out and relaxes with this too, and his lengths must never change (see
+// apprentice.stet). Any change to a step or a constant here could change them.
 import math
 import ./contacts { Contact, pinched_spacing }
 import ./limits { Limit }

@@ -2,7 +2,7 @@ import random
 import ../geometry/point { Point }
 import ./menu
 import ./samples { halves, lumpy, tee }
-import ./search { hacked }
+import ./search { random_start }
 import ./shaping
 import ./survey { surveyed_areas, surveyed_length }
 
@@ -32,14 +32,14 @@ test "relaxed cuts meet each other at 120 degrees, and the rim squarely" {
 }
 
 test "a head start leads to the same length" {
-  start = hacked(lumpy, 5, 1)
+  start = random_start(lumpy, 5, 1)
   settled = relaxation_of(start, ticket_for(start))
   again = relaxation_of(settled.steps[settled.steps.size / 4], ticket_for(start))
   expect again.last().length().is_near(settled.last().length(), 0.005)
 }
 
 test "the film runs until it's at rest, even when it has far to slide" {
-  start = hacked(lumpy, each(4, 6), 6)
+  start = random_start(lumpy, each(4, 6), 6)
   settled = relaxation_of(start, ticket_for(start)).last()
   expect relaxation_of(settled, ticket_for(start)).last().length().is_near(settled.length(), 0.001)
 }
@@ -48,7 +48,7 @@ test "the film runs until it's at rest, even when it has far to slide" {
 // cut.
 test "a cut that meets an obstacle doesn't stop the film" {
   seed = each(89, 221)
-  var start = hacked(menu.jobs[1].slab, 5, seed), rng = random.new(seed)
+  var start = random_start(menu.jobs[1].slab, 5, seed), rng = random.new(seed)
   for _ in 0..6 {
     handle = rng.choice(shaping.handles(start)) else panic("there's a cut")
     start =
@@ -65,7 +65,7 @@ test "a cut that meets an obstacle doesn't stop the film" {
 
 // Random slices, with three handles pulled so hard that they often go as far as they can.
 fn yanked(seed: Int) -> Network {
-  var network = hacked(menu.jobs[seed % 8].slab, 2 + seed % 5, seed), rng = random.new(seed)
+  var network = random_start(menu.jobs[seed % 8].slab, 2 + seed % 5, seed), rng = random.new(seed)
   for _ in 0..3 {
     handle = rng.choice(shaping.handles(network)) else panic("there's a cut")
     target = handle.position(network) + Point(rng.normal(), rng.normal()) * 5.0
@@ -83,7 +83,7 @@ test "cuts that were dragged as far as they would go still relax" {
 // Random slices, with one handle dragged on until it's stuck. It's none if that leaves a portion
 // much smaller than the shop's least order, which is 40 g.
 fn wedged(seed: Int) -> Network? {
-  var network = hacked(menu.jobs[seed % 8].slab, 3 + seed % 2, seed), rng = random.new(seed)
+  var network = random_start(menu.jobs[seed % 8].slab, 3 + seed % 2, seed), rng = random.new(seed)
   handle = rng.choice(shaping.handles(network)) else panic("there's a cut")
   toward = Point(rng.normal(), rng.normal()).unit()
   for reach in [20.0, 1.0, 0.05] {
@@ -110,7 +110,7 @@ test "wherever a drag stopped, the film leaves nothing that a nudge could shorte
 }
 
 test "a cut that would vanish stops short, so its portions stay neighbors" {
-  pinches = List.filled_by(12, seed => hacked(lumpy, 6, seed)).count(start => {
+  pinches = List.filled_by(12, seed => random_start(lumpy, 6, seed)).count(start => {
     last = relaxation_of(start, ticket_for(start)).last()
     last.cuts.any(cut => last.arc(cut).chord().length().is_near(pinched_spacing, 0.001))
   })
@@ -139,7 +139,7 @@ fn survey_every_step(start: Network, wanted: Ticket, matching: Matching) {
 
 test "by the survey, a relaxed network keeps its neighbors and its margins" (seed: u16) {
   set_time_limit(120s)
-  start = hacked(lumpy, 2 + Int(seed) % 7, seed)
+  start = random_start(lumpy, 2 + Int(seed) % 7, seed)
   survey_every_step(start, ticket_for(start), Matching(start.portion_count()))
 }
 
@@ -149,7 +149,7 @@ test "by the survey, each of the shop's tickets stays filled all through a relax
 
   // Some random slices can't be evened out.
   for seed in first_seed..first_seed + 20 {
-    sliced = hacked(job.slab, job.ticket.orders.size, seed)
+    sliced = random_start(job.slab, job.ticket.orders.size, seed)
     matching = job.ticket.match_by_size(sliced.weights(job.ticket.total()))
     evened = even_out(sliced, job.ticket, matching)?.last() else continue
     survey_every_step(evened, job.ticket, matching)
@@ -168,7 +168,7 @@ test "evening out brings each portion to its order, and keeps its neighbors" {
 
 test "evening out doesn't give up at a tangle that comes undone" {
   job = menu.jobs[3]
-  sliced = hacked(job.slab, 5, 112)
+  sliced = random_start(job.slab, 5, 112)
   matching = job.ticket.match_by_size(sliced.weights(job.ticket.total()))
   evened = even_out(sliced, job.ticket, matching)?.last() else panic("it gave up")
   expect relaxation.fills(evened, job.ticket, matching)

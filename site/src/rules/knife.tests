@@ -2,7 +2,7 @@ import random { Rng }
 import ../geometry/path
 import ./menu
 import ./samples { bowed, disc, halves, lumpy, stroke, tee }
-import ./search { hacked }
+import ./search { random_start }
 import ./shaping
 import ./survey { agrees_with_survey }
 
@@ -52,14 +52,14 @@ test "halving takes the short way across the largest portion" {
 }
 
 test "any run of strokes leaves a real division" (seed: u16) {
-  expect agrees_with_survey(hacked(lumpy, 2 + Int(seed) % 8, seed))
+  expect agrees_with_survey(random_start(lumpy, 2 + Int(seed) % 8, seed))
 }
 
 fn any_point(edit rng: Rng) -> Point { Point(rng.float() - 0.5, rng.float() - 0.5) * 26.0 }
 
 // Random cuts, some of them dragged until they stop against the rim or each other.
 pub fn crowded(edit rng: Rng) -> Network {
-  var network = hacked(menu.jobs[rng.below(8)].slab, 2 + rng.below(3), rng.below(100000))
+  var network = random_start(menu.jobs[rng.below(8)].slab, 2 + rng.below(3), rng.below(100000))
   for _ in 0..=rng.below(3) {
     (handle, target) =
       (rng.choice(shaping.handles(network)) else panic("it's cut"), any_point(edit rng))

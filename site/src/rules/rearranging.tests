@@ -1,7 +1,7 @@
 import random
 import ./knife
 import ./samples { disc, halves, lumpy, stroke, tee }
-import ./search { hacked }
+import ./search { random_start }
 import ./survey { agrees_with_survey }
 
 fn pairs(network: Network) -> List<(Int, Int)> {
@@ -29,7 +29,7 @@ test "flipping the middle of a cross makes neighbors of the other two quarters" 
 
 test "flips keep the count of portions, and a removal takes one away" (seed: u16) {
   count = 3 + Int(seed) % 6
-  var network = hacked(lumpy, count, seed), rng = random.new(seed)
+  var network = random_start(lumpy, count, seed), rng = random.new(seed)
   for _ in 0..6 {
     network = flip(network, rng.below(network.cuts.size)) else network
   }

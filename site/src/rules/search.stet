@@ -1,4 +1,6 @@
 // The moves of a search for short layouts. Each is a player's move, then Even out, then the film.
+// The apprentice's lengths come from these, and must never change (see apprentice.stet). So each
+// move has to stay as it is, down to the order in which it draws its random numbers.
 import math { pi }
 import random { Rng }
 import ../geometry/point { Point }
@@ -12,8 +14,8 @@ import ./rearranging
 import ./relaxation { Relaxation }
 import ./ticket { Ticket }
 
-// A slab that has been sliced at random into this many portions.
-pub fn hacked(slab: Slab, portions: Int, seed: Int) -> Network {
+// A slab that has been sliced at random into this many portions. The apprentice starts from these.
+pub fn random_start(slab: Slab, portions: Int, seed: Int) -> Network {
   var rng = random.new(seed), network = Network { slab }
   while network.portion_count() < portions {
     middle = Point(rng.float() - 0.5, rng.float() - 0.5) * 16.0

@@ -4,7 +4,7 @@ import ./menu { Job }
 
 // Slices the slab at random, and then tries random changes, keeping each one that helps.
 pub fn climb(job: Job, seed: Int, changes: Int) -> Network? {
-  start = Attempt(job.ticket, hacked(job.slab, job.ticket.orders.size, seed))
+  start = Attempt(job.ticket, random_start(job.slab, job.ticket.orders.size, seed))
   var best: Network = try start.settled(job.ticket)?.last(), rng = random.new(seed)
   for _ in 0..changes {
     tried = changed(job.ticket, best, edit rng)?.settled(job.ticket) else continue

@@ -1,6 +1,6 @@
 import random
 import ./samples { halves, lumpy, tee }
-import ./search { hacked }
+import ./search { random_start }
 import ./survey { agrees_with_survey }
 
 test "a junction goes where it's pulled" {
@@ -22,7 +22,7 @@ test "a junction that's pulled off the slab stops just short of the rim" {
 }
 
 fn check_pulls(seed: u16) {
-  start = hacked(lumpy, 2 + Int(seed) % 6, seed)
+  start = random_start(lumpy, 2 + Int(seed) % 6, seed)
   var network = start, rng = random.new(seed)
   for _ in 0..12 {
     handle = rng.choice(handles(network)) else panic("there's a cut")

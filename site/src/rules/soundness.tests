@@ -1,7 +1,7 @@
 import random
 import ./knife
 import ./samples { disc, halves, lumpy, stroke, tee }
-import ./search { hacked }
+import ./search { random_start }
 import ./survey { agrees_with_survey }
 
 // Two level cuts make three bands, with portion 1 in the middle.
@@ -101,7 +101,7 @@ type Damage = renamed | sides_swapped | rejoined | moved | bowed | doubled | dro
 
 // Nonsense seldom gets past the first check, so this starts from a real division.
 test "a damaged division is refused, unless it's still a real one" (seed: u16) {
-  var network = hacked(lumpy, 2 + Int(seed) % 7, seed), rng = random.new(seed)
+  var network = random_start(lumpy, 2 + Int(seed) % 7, seed), rng = random.new(seed)
   (index, junction) = (rng.below(network.cuts.size), rng.below(network.junctions.size))
   cut = network.cuts[index]
   match each(Damage.all) {

@@ -1,6 +1,6 @@
 import ../geometry/point { Point }
 import ./samples { disc, tee }
-import ./search { hacked }
+import ./search { random_start }
 import ./ticket { Grams, Ticket }
 
 const quarters = Job {
@@ -25,7 +25,8 @@ fn readings(bench: Bench) -> List<(Int, Int)> {
 
 test "unfinished cuts come back with the same weight for each order" (seed: u16) {
   job = each(menu.jobs)
-  bench = Bench.restored(job.ticket, hacked(job.slab, 1 + Int(seed) % job.ticket.orders.size, seed))
+  bench =
+    Bench.restored(job.ticket, random_start(job.slab, 1 + Int(seed) % job.ticket.orders.size, seed))
   left = if bench.has_every_portion() { bench.traded(0, 1) } else { bench }
   if left.is_filled() { return }
   expect readings(reloaded(left, job)) == readings(left)
@@ -39,7 +40,7 @@ test "a trade outlasts a reload, though trading back would fill the ticket" {
 }
 
 test "a save is ignored if it's tangled, has too many portions, or isn't unfinished" {
-  layout = each(Network { ..tee, junctions: [] }, hacked(disc, 4, 1), tee)
+  layout = each(Network { ..tee, junctions: [] }, random_start(disc, 4, 1), tee)
   saved = Unfinished { junctions: layout.junctions, cuts: layout.cuts, is_named_by_hand: false }
   expect saved.resumed(quarters) is none
 }
