@@ -1,6 +1,3 @@
-.writing { width: min(29rem, 100vw - 1.5rem); }
-h2 { font-size: 1.6rem; }
-.entries { display: grid; gap: 0.5rem; min-width: 0; margin: 0; padding: 0; border: 0; }
 .order-entry { display: grid; grid-template-columns: minmax(0, 1fr) auto; align-items: start; gap: 0.3rem; }
 .add { justify-self: start; margin-left: 4.2rem; }
 

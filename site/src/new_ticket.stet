@@ -1,114 +1,44 @@
-// The form for writing a ticket. What's typed stays there until a ticket has been opened from it.
+// Writing a ticket. What's typed stays in the form until a ticket has been opened from it.
 import icons { Icon }
-import unicode
-import widgets/dialog
 import ./intake
 import ./picture/frame
 import ./rules/menu
-import ./rules/rail { Refusal }
 import ./rules/slip { Slip }
 import ./shop
-import ./slip_form { Field, Refused, grams_in }
+import ./slip_form { Draft, OrderField, SlipForm }
 
-data Draft {
-  title: Text = "",
-  orders: List<Text> = ["", ""],
-  margin: Text = "5",
-  slab_number: Int = 1,
-  was_sent: Bool = false,
-}
+const hint = "Two to eight orders of 30 to 300 g, and a margin of 2 to 10 g. The slab will weigh "
+  + "what the orders add up to."
 
 var draft = Draft {}
 var is_open = false
 
 pub fn open() { @is_open = true }
 
-fn Draft.slip(self) -> Slip? {
-  var orders = List<Int>()
-  for typed in @orders { orders.push(try grams_in(typed)) }
-  margin = try grams_in(@margin)
-  written = Slip { title: unicode.trim(@title), slab_number: @slab_number, orders, margin }
-  if written.flaw() is none { written } else { none }
+fn open_job_for(take written: Slip) {
+  shop.choose_job(await intake.job_for(written))
+  @draft = Draft {}
 }
 
 pub view NewTicket() {
   if @is_open {
-    <dialog.Dialog class="writing" aria-label="Write a ticket" on.close={@is_open = false}>
-      <h2>"Write a ticket"</h2>
-      <p class="muted">
-        "Two to eight orders of 30 to 300 g, and a margin of 2 to 10 g. The slab will weigh what "
-        "the orders add up to."
-      </p>
-      <Form/>
-    </dialog.Dialog>
+    <SlipForm
+      heading="Write a ticket"
+      hint={hint}
+      button="Write the ticket"
+      draft={edit @draft}
+      carry_out={written => await open_job_for(written)}
+      orders={Orders}
+      slabs={Slabs}
+      on.close={@is_open = false}
+    />
   }
-}
-
-// Closing the form stops the apprentice.
-view Form() {
-  var pending: Slip? = none
-  var refusal: Refusal? = none
-
-  fn send() {
-    @refusal = none
-    @draft.was_sent = true
-    @pending = @draft.slip()
-    await slip_form.focus_first_mistake()
-  }
-
-  task write {
-    restart on @pending
-
-    written = @pending else return
-    job = await intake.job_for(written) catch Refusal(why) {
-      @refusal = why
-      @pending = none
-      return
-    }
-
-    shop.choose_job(job)
-    @draft = Draft {}
-    @is_open = false
-  }
-
-  <form on.submit={await send()}>
-    <fieldset class="entries" disabled={@pending is not none}>
-      <Field
-        label="Title"
-        id="title"
-        kind={:title}
-        was_sent={@draft.was_sent}
-        typed={edit @draft.title}
-      />
-      <Orders/>
-      <Field
-        label="Margin"
-        id="margin"
-        kind={:margin}
-        was_sent={@draft.was_sent}
-        typed={edit @draft.margin}
-      />
-      <Slabs/>
-    </fieldset>
-    if @pending is not none { <intake.Waiting/> }
-    if @refusal is some(why) { <Refused why={why}/> }
-    <footer>
-      <button type="button" on.click={@is_open = false}>"Cancel"</button>
-      <button class="primary">"Write the ticket"</button>
-    </footer>
-  </form>
 }
 
 view Orders() {
   for at in 0..@draft.orders.size {
     <div class="order-entry">
-      <Field
-        label="Order {at + 1}"
-        id="order-{at + 1}"
-        kind={:order}
-        was_sent={@draft.was_sent}
-        typed={edit @draft.orders[at]}
-      />
+      <OrderField number={at + 1} was_sent={@draft.was_sent} typed={edit @draft.orders[at]}/>
       <button
         type="button"
         class="icon ghost"
