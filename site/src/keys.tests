@@ -2,8 +2,8 @@
 import test_tabs { css, wait }
 import ./commands { Command }
 import ./player {
-  aim, coaching, hold_and_move, hold_slice, length_shown, open_job, slice, swipe, tag_texts,
-  weights,
+  aim, coaching, hold_and_move, hold_slice, length_shown, open_job, open_page, press_all, slice,
+  stars, swipe, tag_texts, weights,
 }
 import ./rules/samples { lopsided }
 
@@ -39,6 +39,16 @@ test "no key but Escape does anything in the middle of a stroke" {
     tab.press(key)
     expect tab.screen() == before
   }
+}
+
+test "the README's first ticket goes as it says" {
+  tab = open_page()
+  tab.press("h")
+  expect weights(tab) == ["190.4 g", "209.6 g"]
+  press_all(tab, ". left left")
+  wait(6s)
+  expect length_shown(tab) == "17.09 cm" and tab.has_text(css(".saving"), "off your 17.47,")
+  expect stars(tab) == 3
 }
 
 test "a ticket can be filled with the keyboard alone" {
